@@ -1,0 +1,50 @@
+const timing = Timing { delay: 5m, window: 48h }
+
+fn at(elapsed: Duration) -> Moment { Moment.from_seconds(1_800_000_000) + elapsed }
+
+fn to(recipient: Str) -> Triplet { (Network("192.0.2.0/24"), "bo@far.test", recipient) }
+
+// Describes the verdict on an attempt, with the time at which a retry will get through.
+fn Greylist.outcome(edit self, triplet: Triplet, elapsed: Duration) -> Text {
+  match @attempt(triplet, timing, at(elapsed)) {
+    :admitted => "admitted"
+    :deferred(deferral) => "{deferral.reason.name} until {deferral.opens - at(0s)}"
+  }
+}
+
+test "a retry gets through anywhere in the window, however many early ones came before" {
+  var list = Greylist.new()
+  expect list.outcome(to("ann"), 0s) == "first_attempt until 300s"
+  for early in [0s, 1m, 5m - 1ms] {
+    expect list.outcome(to("ann"), early) == "too_early until 300s"
+  }
+
+  expect list.outcome(to("ann"), each(5m, 1h, 48h)) == "admitted"
+}
+
+test "a retry after the window starts a new wait" {
+  var list = Greylist.new()
+  _ = list.outcome(to("ann"), 0s)
+  expect list.outcome(to("ann"), 48h + 1s) == "too_late until 173101s"
+  expect list.outcome(to("ann"), 48h + 301s) == "admitted"
+}
+
+test "another network, sender or recipient has a wait of its own" {
+  var list = Greylist.new()
+  _ = list.outcome(to("ann"), 0s)
+  (network, sender, _) = to("ann")
+  other: Triplet = match each(0..3) {
+    0 => (Network("192.0.3.0/24"), sender, "ann")
+    1 => (network, "", "ann")
+    else => to("cy")
+  }
+
+  expect list.outcome(other, 5m) == "first_attempt until 600s"
+}
+
+test "a wait that began while the clock was years ahead still takes only the delay" {
+  var list = Greylist.new()
+  _ = list.outcome(to("ann"), 90_000h)
+  expect list.outcome(to("ann"), 0s) == "first_attempt until 300s"
+  expect list.outcome(to("ann"), 5m) == "admitted"
+}

@@ -1,0 +1,59 @@
+// An SMTP gate that greylists strangers. README.md says how to run it.
+import cli
+import net
+import system
+import tasks
+import server/listener
+import server/saved_state
+import ./command { HostName }
+import ./greylist { Timing }
+import ./policy { Policy }
+import ./state { database }
+import ./talk
+
+data ServeOptions {
+  listen: net.Address,     // where callers connect
+  hostname: HostName,      // the name that the gate greets them with
+  data: cli.File?,         // the folder for what the gate remembers (data by default)
+  delay: Duration = 5m,    // how long a stranger has to wait
+  window: Duration = 48h,  // how long after its first attempt a stranger may retry
+} where 0s < delay < window, "--delay has to be above zero and shorter than --window"
+
+// An SMTP gate that judges callers by their manners and their retries.
+type Mode =
+  | serve(ServeOptions)  // take mail
+
+Mode is cli.Cli
+
+fn serve(options: ServeOptions) {
+  policy = Policy {
+    hostname: options.hostname,
+    timing: Timing { delay: options.delay, window: options.window },
+  }
+
+  data: Path = options.data?.path() else "data"
+  with saved_state.Store = database.open_in(data) {
+    database.upkeep().run(() => listen_for_mail(options.listen, policy))
+  }
+}
+
+fn listen_for_mail(address: net.Address, policy: Policy) {
+  has_listened = listener.serve(
+    address.host,
+    address.port,
+    talk.options,
+    port => Console.line("listening on {address.line_with_port(port)}"),
+    connection => talk.handle_connection(edit connection, policy),
+    talk.send_goodbye,
+  )
+  if not has_listened { tasks.quit(1) }
+}
+
+// The exit code is 2 for a bad option, 3 if the data is in use, 4 if it's damaged, and 1 for any
+// other failure.
+fn main() {
+  system.private_file_modes()  // so that this machine's other users can't read what it saves
+  match cli.read<Mode>("frontdoor") {
+    :serve(options) => serve(options)
+  }
+}

@@ -1,0 +1,72 @@
+// These tests run the real main on a simulated network, disk and clock.
+import tasks
+import server/scenarios { close, move_clock, power_loss, start, write_bytes }
+
+with scenarios
+
+fn with_server(scene: fn()) {
+  settings: List<Str> = ["serve", "--listen", "127.0.0.1:8090", "--hostname", "mx.example.org"]
+  scenarios.run(main, settings: settings, scene)
+}
+
+// Sends text on the named connection, which stays open, and returns the reply.
+fn send(connection: Str, text: Str) -> Text {
+  write_bytes(connection, text, 10s).bytes().utf8_lossy()
+}
+
+fn say(connection: Str, line: Str) -> Text { send(connection, "{line}\r\n").trim_end() }
+
+fn code(reply: Str) -> Text { reply.first_bytes(3) }
+
+// Opens a new connection, and goes as far as naming the sender.
+fn begin_mail(connection: Str, sender: Str = "bo@far.test") {
+  expect send(connection, "") == "220 mx.example.org ESMTP\r\n"
+  expect code(say(connection, "EHLO far.test")) == "250"
+  expect code(say(connection, "MAIL FROM:<{sender}>")) == "250"
+}
+
+// Makes a new call, and returns the reply to its recipient.
+fn attempt(recipient: Str, sender: Str = "bo@far.test", connection: Str = "bo") -> Text {
+  begin_mail(connection, sender)
+  reply = say(connection, "RCPT TO:<{recipient}>")
+  close(connection)
+  reply
+}
+
+// ## Greylisting
+
+test "a stranger gets through after the delay, despite an early retry and a power failure" {
+  with_server(() => {
+    expect attempt("ann@example.org").starts_with("451 4.7.1 Greylisted")
+    move_clock(4m)
+    expect code(attempt("ann@example.org")) == "451"
+    power_loss()
+    start([])
+    move_clock(1m)
+    expect attempt("Ann@Example.org", "BO@far.test") == "250 2.1.5 OK"
+    expect code(attempt("ann@example.org", "eve@far.test")) == "451"
+  })
+}
+
+// ## The conversation
+
+test "commands have to come in order" {
+  with_server(() => {
+    _ = send("bo", "")
+    for (line, expected) in [
+      ("MAIL FROM:<bo@far.test>", "503"),
+      ("HELO far.test", "250"),
+      ("RCPT TO:<ann@example.org>", "503"),
+      ("MAIL FROM:<bo@far.test>", "250"),
+      ("MAIL FROM:<bo@far.test>", "503"),
+      ("RSET", "250"),
+      ("RCPT TO:<ann@example.org>", "503"),
+      ("NOOP", "250"),
+    ] {
+      expect code(say("bo", line)) == expected
+    }
+
+    goodbye = write_bytes("bo", "QUIT\r\n", 1s)
+    expect goodbye.bytes() == "221 2.0.0 Goodbye\r\n" and goodbye.is_closed()
+  })
+}

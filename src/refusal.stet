@@ -1,0 +1,21 @@
+// The causes of a refusal, and what the caller is told for each.
+import ./greylist { Deferral }
+
+pub type Cause =
+  | greylisted(Deferral)
+  | unknown_command
+  | bad_argument
+  | no_hello
+  | out_of_order
+  | not_saved
+
+pub fn Cause.reply(self) -> Text {
+  match self {
+    :greylisted(deferral) => "451 4.7.1 Greylisted, please try again from {deferral.opens}"
+    :unknown_command => "500 5.5.2 Command not recognized"
+    :bad_argument => "501 5.5.4 Bad address or argument"
+    :no_hello => "503 5.5.1 Send HELO or EHLO first"
+    :out_of_order => "503 5.5.1 Bad sequence of commands"
+    :not_saved => "451 4.3.0 Local error, please try again later"
+  }
+}

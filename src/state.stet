@@ -1,0 +1,14 @@
+// All that the gate remembers across restarts.
+import server/saved_state
+import server/store
+import ./greylist { Greylist }
+
+pub type State { pub greylist: Greylist = Greylist.new() }
+pub State is store.Tables
+
+pub const database = saved_state.Database<State>.new()
+
+pub State is saved_state.Stored {
+  // Each table is private to the module that has its rules.
+  fn rules(_before: State, _after: State, edit _tx: saved_state.Tx) {}
+}
