@@ -1,12 +1,15 @@
 // An SMTP gate that greylists strangers. README.md says how to run it.
 import cli
+import io
 import net
+import settings
 import system
 import tasks
 import server/listener
 import server/saved_state
 import ./command { HostName }
 import ./greylist { Timing }
+import ./mailboxes { Mailboxes }
 import ./policy { Policy }
 import ./state { database }
 import ./talk
@@ -14,6 +17,7 @@ import ./talk
 data ServeOptions {
   listen: net.Address,     // where callers connect
   hostname: HostName,      // the name that the gate greets them with
+  mailboxes: cli.File,     // the addresses to take mail for, one on each line
   data: cli.File?,         // the folder for what the gate remembers (data by default)
   delay: Duration = 5m,    // how long a stranger has to wait
   window: Duration = 48h,  // how long after its first attempt a stranger may retry
@@ -28,12 +32,23 @@ Mode is cli.Cli
 fn serve(options: ServeOptions) {
   policy = Policy {
     hostname: options.hostname,
+    mailboxes: read_mailboxes(options.mailboxes.path()),
     timing: Timing { delay: options.delay, window: options.window },
   }
 
   data: Path = options.data?.path() else "data"
   with saved_state.Store = database.open_in(data) {
     database.upkeep().run(() => listen_for_mail(options.listen, policy))
+  }
+}
+
+fn read_mailboxes(file: Path) -> Mailboxes {
+  text = io.read_text(file) catch e { fail settings.invalid("--mailboxes", "{e}") }
+  mailboxes.parse(text) catch e {
+    fail match e {
+      :not_an_address(number) => settings.invalid("--mailboxes", "line {number} isn't an address")
+      :empty => settings.invalid("--mailboxes", "it lists no address")
+    }
   }
 }
 

@@ -1,12 +1,19 @@
 // These tests run the real main on a simulated network, disk and clock.
 import tasks
-import server/scenarios { close, move_clock, power_loss, start, write_bytes }
+import server/scenarios { close, move_clock, power_loss, run_command, start, write_bytes }
 
 with scenarios
 
+const serve_command = "serve --listen 127.0.0.1:8090 --hostname mx.example.org --mailboxes list"
+const mailbox_list = "ann@example.org\ncy@example.org\n"
+
 fn with_server(scene: fn()) {
-  settings: List<Str> = ["serve", "--listen", "127.0.0.1:8090", "--hostname", "mx.example.org"]
-  scenarios.run(main, settings: settings, scene)
+  scenarios.run(
+    main,
+    settings: serve_command.words().list(),
+    files: [("list", mailbox_list)],
+    scene,
+  )
 }
 
 // Sends text on the named connection, which stays open, and returns the reply.
@@ -68,5 +75,27 @@ test "commands have to come in order" {
 
     goodbye = write_bytes("bo", "QUIT\r\n", 1s)
     expect goodbye.bytes() == "221 2.0.0 Goodbye\r\n" and goodbye.is_closed()
+  })
+}
+
+test "mail for an address that isn't ours is refused for good, however often it's tried" {
+  with_server(() => {
+    for _ in 0..2 {
+      expect attempt("zed@example.org").starts_with("550 5.1.1 No such mailbox")
+      expect attempt("ann@far.test").starts_with("550 5.7.1 Relaying denied")
+      move_clock(5m)
+    }
+  })
+}
+
+// ## Starting
+
+test "a bad setting stops the gate from starting" {
+  scenarios.run(main, autostart: false, files: [("list", "ann@example.org\nann")], () => {
+    bad_list = run_command(serve_command)
+    expect bad_list.exit_code == 2 and bad_list.stderr.contains("line 2 isn't an address")
+
+    no_window = run_command("{serve_command} --delay 2h --window 1h")
+    expect no_window.exit_code == 2 and no_window.stderr.contains("shorter than --window")
   })
 }

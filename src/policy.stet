@@ -1,5 +1,6 @@
 // What the administrator chose when starting the gate.
 import ./command { HostName }
 import ./greylist { Timing }
+import ./mailboxes { Mailboxes }
 
-pub data Policy { hostname: HostName, timing: Timing }
+pub data Policy { hostname: HostName, mailboxes: Mailboxes, timing: Timing }

@@ -3,6 +3,8 @@ import ./greylist { Deferral }
 
 pub type Cause =
   | greylisted(Deferral)
+  | no_such_mailbox
+  | other_domain
   | unknown_command
   | bad_argument
   | no_hello
@@ -12,6 +14,8 @@ pub type Cause =
 pub fn Cause.reply(self) -> Text {
   match self {
     :greylisted(deferral) => "451 4.7.1 Greylisted, please try again from {deferral.opens}"
+    :no_such_mailbox => "550 5.1.1 No such mailbox"
+    :other_domain => "550 5.7.1 Relaying denied"
     :unknown_command => "500 5.5.2 Command not recognized"
     :bad_argument => "501 5.5.4 Bad address or argument"
     :no_hello => "503 5.5.1 Send HELO or EHLO first"

@@ -57,7 +57,13 @@ fn Session.respond(edit self, request: Command, policy: Policy) -> Text {
 
 fn Session.add_recipient(self, recipient: MailAddress, policy: Policy) -> Text {
   sender = @sender else fail Cause.out_of_order
-  triplet: Triplet = (origin.network_of(@address), sender.lower_ascii(), recipient.lower_ascii())
+  mailbox = match policy.mailboxes.look_up(recipient) {
+    :found(found) => found
+    :no_such_mailbox => fail Cause.no_such_mailbox
+    :other_domain => fail Cause.other_domain
+  }
+
+  triplet: Triplet = (origin.network_of(@address), sender.lower_ascii(), mailbox.address)
   verdict = database.change(rules.no_caller(), (state, tx) => {
     state.greylist.attempt(triplet, policy.timing, tx.now)
   }) catch e {

@@ -1,0 +1,41 @@
+// The addresses that the gate takes mail for.
+import smtp
+
+// Only `Mailboxes.look_up` makes one of these, so mail can't be accepted for anything else.
+pub type Mailbox { pub readonly address: Text }
+
+pub type Lookup = found(Mailbox) | no_such_mailbox | other_domain
+
+// Everything in here is in lower case.
+pub type Mailboxes { addresses: Set<Text>, domains: Set<Text> }
+
+pub type InvalidList = not_an_address(line_number: Int) | empty
+
+// Reads a list with an address on each line. Blank lines and those that start with # are skipped.
+pub fn parse(text: Str) -> Mailboxes {
+  // RFC 5321 says that postmaster has to work, both alone and in each domain.
+  var addresses = Set<Text>(), domains = Set<Text>()
+  addresses.add("postmaster")
+  for index, line in text.lines() {
+    entry = line.trim().lower_ascii()
+    if entry.is_empty() or entry.starts_with("#") { continue }
+    if smtp.Address.parse(entry) is none { fail InvalidList.not_an_address(index + 1) }
+    domain = entry.cut_last('@').1 else panic("an address has a domain")
+    addresses.add(entry)
+    addresses.add("postmaster@{domain}")
+    domains.add(domain)
+  }
+
+  if domains.is_empty() { fail InvalidList.empty }
+  Mailboxes { addresses, domains }
+}
+
+pub fn Mailboxes.look_up(self, recipient: Str) -> Lookup {
+  claim (result is :found(_)) == @addresses.has(recipient.lower_ascii())
+  claim if result is :found(mailbox) { mailbox.address == recipient.lower_ascii() }
+
+  address = recipient.lower_ascii()
+  if @addresses.has(address) { return :found(Mailbox { address }) }
+  if address.cut_last('@').1 is some(domain) and not @domains.has(domain) { return :other_domain }
+  :no_such_mailbox
+}
