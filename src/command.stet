@@ -11,6 +11,7 @@ pub type Command =
   | hello(name: HostName)
   | mail(sender: MailAddress)  // The sender of a bounce is empty.
   | recipient(address: MailAddress)
+  | data
   | reset
   | noop
   | quit
@@ -31,6 +32,7 @@ pub fn parse(line: [u8]) -> Command {
       if address.is_empty() { fail Cause.bad_argument }
       :recipient(address)
     }
+    "DATA" => :data
     "RSET" => :reset
     "NOOP" => :noop
     "QUIT" => :quit

@@ -11,16 +11,21 @@ import ./command { HostName }
 import ./greylist { Timing }
 import ./mailboxes { Mailboxes }
 import ./policy { Policy }
+import ./spool
 import ./state { database }
 import ./talk
 
+type MessageSize = Size where it > 0
+
 data ServeOptions {
-  listen: net.Address,     // where callers connect
-  hostname: HostName,      // the name that the gate greets them with
-  mailboxes: cli.File,     // the addresses to take mail for, one on each line
-  data: cli.File?,         // the folder for what the gate remembers (data by default)
-  delay: Duration = 5m,    // how long a stranger has to wait
-  window: Duration = 48h,  // how long after its first attempt a stranger may retry
+  listen: net.Address,                 // where callers connect
+  hostname: HostName,                  // the name that the gate greets them with
+  mailboxes: cli.File,                 // the addresses to take mail for, one on each line
+  data: cli.File?,                     // the folder for what the gate remembers (data by default)
+  spool: cli.File?,                    // the folder for accepted mail (spool by default)
+  max_size: MessageSize = 52_428_800,  // the largest message, in bytes
+  delay: Duration = 5m,                // how long a stranger has to wait
+  window: Duration = 48h,              // how long after its first attempt a stranger may retry
 } where 0s < delay < window, "--delay has to be above zero and shorter than --window"
 
 // An SMTP gate that judges callers by their manners and their retries.
@@ -34,10 +39,13 @@ fn serve(options: ServeOptions) {
     hostname: options.hostname,
     mailboxes: read_mailboxes(options.mailboxes.path()),
     timing: Timing { delay: options.delay, window: options.window },
+    spool: options.spool?.path() else "spool",
+    max_message_size: options.max_size,
   }
 
   data: Path = options.data?.path() else "data"
   with saved_state.Store = database.open_in(data) {
+    spool.prepare(policy.spool)  // The store is locked by now, so this gate is the only one.
     database.upkeep().run(() => listen_for_mail(options.listen, policy))
   }
 }

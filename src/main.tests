@@ -1,16 +1,19 @@
 // These tests run the real main on a simulated network, disk and clock.
 import tasks
-import server/scenarios { close, move_clock, power_loss, run_command, start, write_bytes }
+import server/scenarios {
+  close, kill, main_host, move_clock, power_loss, read_file, run_command, set_disk_fault, start,
+  wait, write_bytes,
+}
 
 with scenarios
 
 const serve_command = "serve --listen 127.0.0.1:8090 --hostname mx.example.org --mailboxes list"
 const mailbox_list = "ann@example.org\ncy@example.org\n"
 
-fn with_server(scene: fn()) {
+fn with_server(flags: Str = "", scene: fn()) {
   scenarios.run(
     main,
-    settings: serve_command.words().list(),
+    settings: "{serve_command} {flags}".words().list(),
     files: [("list", mailbox_list)],
     scene,
   )
@@ -55,6 +58,108 @@ test "a stranger gets through after the delay, despite an early retry and a powe
   })
 }
 
+// ## The spool
+
+fn spool_files(folder: Str) -> List<Text> {
+  names = main_host().edit_disk(disk => disk.files.keys())
+  names.filter(name => name.starts_with("spool/{folder}/")).map(name => read_file(name) else "")
+}
+
+// Gets bo@far.test past the greylist for Ann.
+fn introduce_bo() {
+  expect code(attempt("ann@example.org")) == "451"
+  move_clock(5m)
+}
+
+// Goes as far as the start of a message from Bo to Ann.
+fn begin_message(connection: Str) {
+  begin_mail(connection)
+  expect code(say(connection, "RCPT TO:<ann@example.org>")) == "250"
+  expect code(say(connection, "DATA")) == "354"
+}
+
+test "accepted mail is in the spool, for just the recipients who were accepted" {
+  with_server(() => {
+    introduce_bo()
+    begin_mail("bo", "Bo@far.test")
+    for (name, expected) in [("ann", "250"), ("cy", "451"), ("zed", "550"), ("ANN", "250")] {
+      expect code(say("bo", "RCPT TO:<{name}@example.org>")) == expected
+    }
+
+    expect code(say("bo", "DATA")) == "354"
+    reply = say("bo", "Subject: hi\r\n\r\n..dot\n.\nbare\r\n.")
+    id = reply.strip_prefix("250 2.0.0 Queued as ") else panic("not queued")
+    expect code(say("bo", "DATA")) == "503"
+
+    power_loss()
+    [file] = spool_files("new") else panic("not one message")
+    expect read_file("spool/new/{id}.eml") == file
+    expect file.starts_with(
+      "Return-Path: <Bo@far.test>\r\nEnvelope-To: <ann@example.org>\r\n"
+        + "Received: from far.test ([127.0.0.1])\r\n\tby mx.example.org with ESMTP id {id};\r\n"
+        + "\tMon, 01 Mar 2027 09:05:"
+    )
+    expect file.ends_with(" +0000\r\nSubject: hi\r\n\r\n.dot\n.\nbare\r\n")
+  })
+}
+
+test "a stranger can't send a message by ignoring the refusal" {
+  with_server(() => {
+    begin_mail("bo")
+    expect code(say("bo", "RCPT TO:<ann@example.org>")) == "451"
+    expect code(say("bo", "DATA")) == "554"
+  })
+}
+
+test "a message that's too large, or has no room, is refused and isn't run as commands" {
+  with_server("--max-size 12", () => {
+    introduce_bo()
+    begin_message("large")
+    expect send("large", "NOOP\r\nNOOP!\r\n") == ""
+    expect code(say("large", "QUIT\r\n.")) == "552"
+
+    begin_message("no room")
+    set_disk_fault(:full)
+    expect say("no room", "QUIT\r\n.") == "451 4.3.0 Local error, please try again later"
+    set_disk_fault(:ok)
+    expect spool_files("new").is_empty() and spool_files("tmp").is_empty()
+
+    begin_message("fits")
+    expect code(say("fits", "NOOP\r\nNOOP\r\n.")) == "250"
+  })
+}
+
+test "an unfinished message leaves nothing behind" {
+  with_server(() => {
+    introduce_bo()
+    begin_message("bo")
+    _ = send("bo", "half\r\n")
+    expect spool_files("new").is_empty()
+    if each(true, false) {
+      close("bo")
+    } else {
+      kill()
+      start([])
+    }
+
+    wait(1s)
+    expect spool_files("new").is_empty() and spool_files("tmp").is_empty()
+  })
+}
+
+test "whatever fails, a message is spooled whole or not at all, and an accepted one is kept" {
+  with_server(() => {
+    introduce_bo()
+    begin_message("bo")
+    reply = simulate(() => say("bo", "hello\r\n."))
+    power_loss()
+    start([])
+    files = spool_files("new")
+    expect files.size <= 1 and files.all(file => file.ends_with("+0000\r\nhello\r\n"))
+    expect files.size == 1 or code(reply) != "250"
+  })
+}
+
 // ## The conversation
 
 test "commands have to come in order" {
@@ -67,6 +172,7 @@ test "commands have to come in order" {
       ("MAIL FROM:<bo@far.test>", "250"),
       ("MAIL FROM:<bo@far.test>", "503"),
       ("RSET", "250"),
+      ("DATA", "503"),
       ("RCPT TO:<ann@example.org>", "503"),
       ("NOOP", "250"),
     ] {

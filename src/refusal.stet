@@ -9,6 +9,9 @@ pub type Cause =
   | bad_argument
   | no_hello
   | out_of_order
+  | no_recipients
+  | too_many_recipients
+  | too_large
   | not_saved
 
 pub fn Cause.reply(self) -> Text {
@@ -20,6 +23,9 @@ pub fn Cause.reply(self) -> Text {
     :bad_argument => "501 5.5.4 Bad address or argument"
     :no_hello => "503 5.5.1 Send HELO or EHLO first"
     :out_of_order => "503 5.5.1 Bad sequence of commands"
+    :no_recipients => "554 5.5.1 No recipient was accepted"
+    :too_many_recipients => "452 4.5.3 Too many recipients"
+    :too_large => "552 5.3.4 Message too large"
     :not_saved => "451 4.3.0 Local error, please try again later"
   }
 }

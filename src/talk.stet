@@ -1,53 +1,72 @@
 // Holds the SMTP conversation with one caller.
 import addr { Addr }
+import io
 import net
+import uuid { Uuid }
 import server/listener { Connection }
 import server/rules
 import ./command { Command, HostName, MailAddress }
 import ./greylist { Triplet }
+import ./mailboxes { Mailbox }
+import ./message { Decoder }
 import ./origin
 import ./policy { Policy }
 import ./refusal { Cause }
+import ./spool { Envelope }
 import ./state { database }
 
 const max_line_size = 2_048  // RFC 5321 asks for 512, and more for extensions.
+const max_recipients = 100   // A caller with more sends the message again for the rest.
 
 pub const options: listener.Options = listener.Options {
   idle_timeout: 5m,  // RFC 5321, 4.5.3.2.7
+  request_read_timeout: 1h,
   shutdown_timeout: 4s,
+  files_per_connection: 2,
+  memory_per_connection: 256 << 10,
 }
 
-type Session { address: Addr, hello: HostName? = none, sender: MailAddress? = none }
+type Session { address: Addr, hello: HostName? = none, envelope: Envelope? = none }
 
 pub fn handle_connection(edit connection: Connection, policy: Policy) {
   var session = Session { address: connection.address() else return }
   connection.send("220 {policy.hostname} ESMTP\r\n")
   loop {
     connection.mark_idle()  // A shutdown doesn't wait for a connection that is between commands.
-    line = connection.read_line(max_line_size)
-    reply = session.respond(command.parse(line), policy) catch Cause(cause) { cause.reply() }
+    reply = session.respond(edit connection, policy) catch Cause(cause) { cause.reply() }
     connection.send("{reply}\r\n")
+    connection.flush()  // The next command may have to wait for the disk.
     if reply.starts_with("221") { return }
   }
 }
 
-// Returns the reply, or fails with the cause of a refusal.
-fn Session.respond(edit self, request: Command, policy: Policy) -> Text {
-  match request {
+// Reads a command and returns its reply, or fails with the cause of a refusal.
+fn Session.respond(edit self, edit connection: Connection, policy: Policy) -> Text {
+  match command.parse(connection.read_line(max_line_size)) {
     :hello(name) => {
       @hello = name
-      @sender = none
+      @envelope = none
       "250 {policy.hostname}"
     }
     :mail(sender) => {
-      if @hello is none { fail Cause.no_hello }
-      if @sender is not none { fail Cause.out_of_order }
-      @sender = sender
+      hello = @hello else fail Cause.no_hello
+      if @envelope is not none { fail Cause.out_of_order }
+      @envelope = Envelope { address: @address, hello, sender }
       "250 2.1.0 OK"
     }
-    :recipient(recipient) => @add_recipient(recipient, policy)
+    :recipient(recipient) => {
+      edit envelope = @envelope else fail Cause.out_of_order
+      if envelope.recipients.size >= max_recipients { fail Cause.too_many_recipients }
+      envelope.recipients.push_unique(admit(envelope, recipient, policy))
+      "250 2.1.5 OK"
+    }
+    :data => {
+      if (@envelope else fail Cause.out_of_order).recipients.is_empty() { fail Cause.no_recipients }
+      envelope = @envelope.take() else panic("there is an envelope")
+      "250 2.0.0 Queued as {receive_message(edit connection, envelope, policy)}"
+    }
     :reset => {
-      @sender = none
+      @envelope = none
       "250 2.0.0 OK"
     }
     :noop => "250 2.0.0 OK"
@@ -55,26 +74,66 @@ fn Session.respond(edit self, request: Command, policy: Policy) -> Text {
   }
 }
 
-fn Session.add_recipient(self, recipient: MailAddress, policy: Policy) -> Text {
-  sender = @sender else fail Cause.out_of_order
+// Returns the recipient's mailbox, if this caller may send to it now.
+fn admit(envelope: Envelope, recipient: MailAddress, policy: Policy) -> Mailbox {
   mailbox = match policy.mailboxes.look_up(recipient) {
     :found(found) => found
     :no_such_mailbox => fail Cause.no_such_mailbox
     :other_domain => fail Cause.other_domain
   }
 
-  triplet: Triplet = (origin.network_of(@address), sender.lower_ascii(), mailbox.address)
+  network = origin.network_of(envelope.address)
+  triplet: Triplet = (network, envelope.sender.lower_ascii(), mailbox.address)
+  timing = policy.timing
   verdict = database.change(rules.no_caller(), (state, tx) => {
-    state.greylist.attempt(triplet, policy.timing, tx.now)
+    state.greylist.attempt(triplet, timing, tx.now)
   }) catch e {
     Log.line("can't save an attempt: {e}")
     fail Cause.not_saved
   }
 
   match verdict {
-    :admitted => "250 2.1.5 OK"
+    :admitted => mailbox
     :deferred(deferral) => fail Cause.greylisted(deferral)
   }
+}
+
+// Reads a message into the spool, and returns its ID. A message that's refused is still read to its
+// end, or the rest would be taken for commands.
+fn receive_message(edit connection: Connection, envelope: Envelope, policy: Policy) -> Uuid {
+  claim if succeeds { spool.save returned _ }
+
+  connection.send("354 End the message with a dot on a line of its own\r\n")
+  connection.flush()
+  var decoder = Decoder.new(), size = 0
+  spool.save(policy.spool, policy.hostname, envelope, add => {
+    while not decoder.has_ended() {
+      piece = read_piece(edit connection, edit decoder)
+      size += piece.size
+      if size > policy.max_message_size { fail Cause.too_large }
+      add(piece)
+    }
+  }) catch e {
+    cause: Cause = match e {
+      listener.EndReason(reason) => fail reason
+      Cause(refused) => refused
+      io.Error(failure) => {
+        Log.line("can't spool a message: {failure}")
+        :not_saved
+      }
+    }
+
+    while not decoder.has_ended() { _ = read_piece(edit connection, edit decoder) }
+    fail cause
+  }
+}
+
+fn read_piece(edit connection: Connection, edit decoder: Decoder) -> List<u8> {
+  if connection.buffered_size() == 0 { connection.fill_buffer() }
+  var piece = List<u8>()
+  used = decoder.feed(connection.buffered(), edit piece)
+  connection.skip(used)
+  piece
 }
 
 // The listener calls this whenever a connection ends, unless handle_connection returned normally.
