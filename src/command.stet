@@ -8,12 +8,13 @@ pub type HostName = Text where 1 <= it.size <= 255 and it.bytes.all(c => is_host
 pub type MailAddress = Text where it.size <= 254 and it.bytes.all(c => c is ' '..='~')
 
 pub type Command =
-  | hello(name: HostName)
-  | mail(sender: MailAddress)  // The sender of a bounce is empty.
+  | hello(name: HostName, is_extended: Bool)
+  | mail(sender: MailAddress, size: Int?)  // The sender of a bounce is empty.
   | recipient(address: MailAddress)
   | data
   | reset
   | noop
+  | verify
   | quit
 
 // This is looser than the standard, since many honest servers have an odd name.
@@ -25,30 +26,58 @@ pub fn parse(line: [u8]) -> Command {
   (verb, rest) = (line.utf8() else fail Cause.unknown_command).trim().cut(' ')
   argument = (rest else "").trim()
   match verb.upper_ascii() {
-    "HELO" | "EHLO" => :hello(HostName.of(argument) else fail Cause.bad_argument)
-    "MAIL" => :mail(parse_path(argument, "FROM:"))
+    "HELO" => :hello(parse_host_name(argument), false)
+    "EHLO" => :hello(parse_host_name(argument), true)
+    "MAIL" => {
+      (sender, parameters) = parse_path(argument, "FROM:")
+      :mail(parse_address(sender), declared_size(parameters))
+    }
     "RCPT" => {
-      address = parse_path(argument, "TO:")
-      if address.is_empty() { fail Cause.bad_argument }
-      :recipient(address)
+      (recipient, parameters) = parse_path(argument, "TO:")
+      if recipient.is_empty() { fail Cause.bad_argument }
+      if not parameters.is_empty() { fail Cause.unknown_parameter }
+      :recipient(parse_address(recipient))
     }
     "DATA" => :data
     "RSET" => :reset
     "NOOP" => :noop
+    "VRFY" => :verify
     "QUIT" => :quit
+    "AUTH" | "BDAT" | "ETRN" | "EXPN" | "HELP" | "STARTTLS" | "TURN" => fail Cause.not_offered
     else => fail Cause.unknown_command
   }
 }
 
-// Returns the address in an argument such as `TO:<ann@example.org>`.
-fn parse_path(argument: Str, keyword: Str) -> MailAddress {
+fn parse_host_name(argument: Str) -> HostName { HostName.of(argument) else fail Cause.bad_argument }
+
+// Splits an argument such as `FROM:<bo@far.test> SIZE=100` into its path and its parameters.
+fn parse_path(argument: Str, keyword: Str) -> (Text, Text) {
   if not argument.first_bytes(keyword.size).equals_no_case_ascii(keyword) {
     fail Cause.bad_argument
   }
 
   opened = argument[keyword.size..].trim_start().strip_prefix("<") else fail Cause.bad_argument
-  (path, parameters) = opened.cut('>')
-  if parameters != "" { fail Cause.bad_argument }
+  (path, rest) = opened.cut('>')
+  parameters = rest else fail Cause.bad_argument
+  if not parameters.is_empty() and not parameters.starts_with(" ") { fail Cause.bad_argument }
+  (path, parameters)
+}
+
+// Checks MAIL's parameters, and returns the message's size if they give it.
+fn declared_size(parameters: Str) -> Int? {
+  var size: Int? = none
+  for parameter in parameters.upper_ascii().words() {
+    match parameter.cut('=') {
+      ("SIZE", some(digits)) => size = digits.parse_digits(10) else fail Cause.bad_argument
+      ("BODY", some("7BIT" | "8BITMIME")) => {}
+      else => fail Cause.unknown_parameter
+    }
+  }
+
+  size
+}
+
+fn parse_address(path: Str) -> MailAddress {
   if path.is_empty() { return "" }
 
   // An old source route, as in <@relay.test:ann@example.org>, has to be accepted and ignored.

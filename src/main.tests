@@ -194,6 +194,27 @@ test "mail for an address that isn't ours is refused for good, however often it'
   })
 }
 
+test "a whole delivery can be pipelined" {
+  with_server("--max-size 100", () => {
+    introduce_bo()
+    _ = send("bo", "")
+    expect say("bo", "EHLO far.test").ends_with("250-ENHANCEDSTATUSCODES\r\n250 SIZE 100")
+    expect code(say("bo", "MAIL FROM:<bo@far.test> SIZE=101")) == "552"
+    replies = say("bo", "MAIL FROM:<bo@far.test> SIZE=100\r\nRCPT TO:<ann@example.org>\r\nDATA")
+    expect replies.lines().map(line => code(line)) == ["250", "250", "354"]
+    expect say("bo", "hello\r\n.\r\nQUIT").lines().map(line => code(line)) == ["250", "221"]
+  })
+}
+
+test "VRFY gives nothing away, and a line that's too long gets one refusal" {
+  with_server(() => {
+    _ = send("bo", "")
+    expect say("bo", "VRFY ann@example.org") == say("bo", "VRFY zed@example.org")
+    replies = say("bo", "NOOP {"x".repeat(5_000)}\r\nNOOP")
+    expect replies.lines().map(line => code(line)) == ["500", "250"]
+  })
+}
+
 // ## Starting
 
 test "a bad setting stops the gate from starting" {

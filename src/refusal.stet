@@ -6,7 +6,10 @@ pub type Cause =
   | no_such_mailbox
   | other_domain
   | unknown_command
+  | line_too_long
+  | not_offered
   | bad_argument
+  | unknown_parameter
   | no_hello
   | out_of_order
   | no_recipients
@@ -20,7 +23,10 @@ pub fn Cause.reply(self) -> Text {
     :no_such_mailbox => "550 5.1.1 No such mailbox"
     :other_domain => "550 5.7.1 Relaying denied"
     :unknown_command => "500 5.5.2 Command not recognized"
+    :line_too_long => "500 5.5.2 Line too long"
+    :not_offered => "502 5.5.1 Command not implemented"
     :bad_argument => "501 5.5.4 Bad address or argument"
+    :unknown_parameter => "555 5.5.4 Parameter not recognized"
     :no_hello => "503 5.5.1 Send HELO or EHLO first"
     :out_of_order => "503 5.5.1 Bad sequence of commands"
     :no_recipients => "554 5.5.1 No recipient was accepted"

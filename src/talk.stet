@@ -42,15 +42,16 @@ pub fn handle_connection(edit connection: Connection, policy: Policy) {
 
 // Reads a command and returns its reply, or fails with the cause of a refusal.
 fn Session.respond(edit self, edit connection: Connection, policy: Policy) -> Text {
-  match command.parse(connection.read_line(max_line_size)) {
-    :hello(name) => {
+  match read_command(edit connection) {
+    :hello(name, is_extended) => {
       @hello = name
       @envelope = none
-      "250 {policy.hostname}"
+      if is_extended { list_extensions(policy) } else { "250 {policy.hostname}" }
     }
-    :mail(sender) => {
+    :mail(sender, size) => {
       hello = @hello else fail Cause.no_hello
       if @envelope is not none { fail Cause.out_of_order }
+      if size is some(bytes) and bytes > policy.max_message_size { fail Cause.too_large }
       @envelope = Envelope { address: @address, hello, sender }
       "250 2.1.0 OK"
     }
@@ -70,8 +71,23 @@ fn Session.respond(edit self, edit connection: Connection, policy: Policy) -> Te
       "250 2.0.0 OK"
     }
     :noop => "250 2.0.0 OK"
+    :verify => "252 2.5.2 Send some mail and see"  // It mustn't give away who has a mailbox.
     :quit => "221 2.0.0 Goodbye"
   }
+}
+
+fn read_command(edit connection: Connection) -> Command {
+  line = connection.read_line(max_line_size) catch :too_long {
+    connection.skip_line()
+    fail Cause.line_too_long
+  }
+
+  command.parse(line)
+}
+
+fn list_extensions(policy: Policy) -> Text {
+  "250-{policy.hostname}\r\n250-PIPELINING\r\n250-8BITMIME\r\n250-ENHANCEDSTATUSCODES\r\n"
+    + "250 SIZE {policy.max_message_size}"
 }
 
 // Returns the recipient's mailbox, if this caller may send to it now.
