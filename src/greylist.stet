@@ -6,10 +6,13 @@ import ./origin { Network }
 // bounce is empty.
 pub type Triplet = (Network, Text, Text)
 
-// Both are measured from a stranger's first attempt.
+// A sender who is known to this many recipients, from one network, may write to any of them.
+const recipients_to_be_regular = 3
+
 pub data Timing {
-  delay: Duration,   // A retry gets through from this time on,
-  window: Duration,  // up to and including this time.
+  delay: Duration,   // A retry gets through from this long after the first attempt,
+  window: Duration,  // up to and including this long after it.
+  memory: Duration,  // A triplet stays known for this long after it last got through.
 }
 
 // Why an attempt has to wait. One that is too late starts a new wait.
@@ -19,20 +22,96 @@ pub data Deferral { reason: WaitReason, first_attempt: Moment, opens: Moment, cl
 pub type Verdict = admitted | deferred(Deferral)
 
 data Wait { since: Moment }
+data Acquaintance { last_admitted: Moment }
 
-pub type Greylist { waiting: store.Table<Triplet, Wait> = store.Table() }
+pub type Greylist {
+  waiting: store.Table<Triplet, Wait> = store.Table(),
+  known: store.Table<Triplet, Acquaintance> = store.Table(),
+}
+
 pub Greylist is store.Tables
 
 pub fn Greylist.new() -> Greylist { Greylist {} }
 
 // Judges one attempt to deliver, and remembers it.
 pub fn Greylist.attempt(edit self, triplet: Triplet, timing: Timing, now: Moment) -> Verdict {
+  spec was_familiar =
+    (old self).is_known(triplet, timing, now) or (old self).is_regular(triplet, timing, now)
+  spec is_in_window = (old self).waiting.row(triplet) is some(wait)
+    and wait.since <= now
+    and timing.delay <= now - wait.since <= timing.window
+
+  // **Getting through.** A retry inside the window does, and no other stranger.
+  claim (result is :admitted) == (was_familiar or is_in_window)
+
+  // **Early retries.** One never restarts the wait, and nor does anyone else's attempt.
+  claim if (old self).waiting.row(triplet) is some(wait)
+      and wait.since <= now
+      and now - wait.since < timing.delay
+      and result is :deferred(_) {
+    @waiting.row(triplet) == wait
+  }
+
+  claim every other: Triplet {
+    if other != triplet { @waiting.row(other) == (old self).waiting.row(other) }
+  }
+
+  // Whatever the clock has done, a stranger is never told to wait for longer than the delay, and
+  // the times that it's given are those of the wait that's on record.
+  claim if result is :deferred(deferral) {
+    deferral.opens <= now + timing.delay
+      and @waiting.row(triplet) is some(wait)
+      and deferral.opens == wait.since + timing.delay
+  }
+
+  // **Learning.** A triplet becomes known by getting through, and in no other way.
+  claim if result is :admitted { @known.row(triplet)?.last_admitted == now }
+  claim every other: Triplet {
+    if other != triplet or result is not :admitted {
+      @known.row(other) is none or @known.row(other) == (old self).known.row(other)
+    }
+  }
+
+  if @is_known(triplet, timing, now) or @is_regular(triplet, timing, now) {
+    return @admit(triplet, now)
+  }
+
   wait = @waiting.get(triplet) else return @start_wait(triplet, :first_attempt, timing, now)
 
   // If the clock was set back, the wait would otherwise last until the clock had caught up.
   if now < wait.since { return @start_wait(triplet, :first_attempt, timing, now) }
   if now - wait.since < timing.delay { return defer(:too_early, wait.since, timing) }
   if now - wait.since > timing.window { return @start_wait(triplet, :too_late, timing, now) }
+  @admit(triplet, now)
+}
+
+fn Acquaintance.is_remembered(self, timing: Timing, now: Moment) -> Bool {
+  now - @last_admitted <= timing.memory
+}
+
+fn Greylist.is_known(self, triplet: Triplet, timing: Timing, now: Moment) -> Bool {
+  claim result
+    == (@known.row(triplet) is some(known) and now - known.last_admitted <= timing.memory)
+
+  @known.get(triplet) is some(known) and known.is_remembered(timing, now)
+}
+
+fn Greylist.is_regular(self, triplet: Triplet, timing: Timing, now: Moment) -> Bool {
+  (network, sender, _) = triplet
+  if sender.is_empty() { return false }  // Every bounce has this sender, whoever it's from.
+
+  var count = 0
+  for row in @known.all().under((network, sender)) {
+    if row.value().is_remembered(timing, now) { count += 1 }
+    if count == recipients_to_be_regular { return true }
+  }
+
+  false
+}
+
+fn Greylist.admit(edit self, triplet: Triplet, now: Moment) -> Verdict {
+  @waiting.remove(triplet)
+  @known.put(triplet, Acquaintance { last_admitted: now })
   :admitted
 }
 

@@ -1,4 +1,4 @@
-const timing = Timing { delay: 5m, window: 48h }
+const timing = Timing { delay: 5m, window: 48h, memory: 840h }
 
 fn at(elapsed: Duration) -> Moment { Moment.from_seconds(1_800_000_000) + elapsed }
 
@@ -47,4 +47,33 @@ test "a wait that began while the clock was years ahead still takes only the del
   _ = list.outcome(to("ann"), 90_000h)
   expect list.outcome(to("ann"), 0s) == "first_attempt until 300s"
   expect list.outcome(to("ann"), 5m) == "admitted"
+}
+
+// Takes a triplet through its wait, which ends after 5 minutes.
+fn Greylist.introduce(edit self, triplet: Triplet) {
+  expect @outcome(triplet, 0s) == "first_attempt until 300s"
+  expect @outcome(triplet, 5m) == "admitted"
+}
+
+test "a known triplet comes straight in, for as long as it keeps calling" {
+  var list = Greylist.new()
+  list.introduce(to("ann"))
+  expect list.outcome(to("ann"), 5m + 840h) == "admitted"
+  expect list.outcome(to("ann"), 5m + 1_680h) == "admitted"
+  expect list.outcome(to("ann"), 5m + 2_520h + 1ms).starts_with("first_attempt")
+}
+
+test "a sender who is known to three recipients comes straight in for the rest" {
+  var list = Greylist.new()
+  for name in ["ann", "cy", "di"] { list.introduce(to(name)) }
+  (network, sender, _) = to("ed")
+  expect list.outcome((Network("192.0.3.0/24"), sender, "ed"), 1h) != "admitted"
+  expect list.outcome((network, "bo@far.tes", "ed"), 1h) != "admitted"
+  expect (copy list).outcome(to("ed"), 841h) != "admitted"
+  expect list.outcome(to("ed"), 1h) == "admitted"
+}
+
+test "bounces never become regular" {
+  var list = Greylist.new()
+  for name in ["ann", "cy", "di", "ed"] { list.introduce((Network("192.0.2.0/24"), "", name)) }
 }

@@ -26,7 +26,10 @@ data ServeOptions {
   max_size: MessageSize = 52_428_800,  // the largest message, in bytes
   delay: Duration = 5m,                // how long a stranger has to wait
   window: Duration = 48h,              // how long after its first attempt a stranger may retry
-} where 0s < delay < window, "--delay has to be above zero and shorter than --window"
+  remember: Duration = 840h,           // how long a caller stays known after its last mail
+}
+  where 0s < delay < window, "--delay has to be above zero and shorter than --window",
+    window <= remember, "--remember can't be shorter than --window"
 
 // An SMTP gate that judges callers by their manners and their retries.
 type Mode =
@@ -38,7 +41,7 @@ fn serve(options: ServeOptions) {
   policy = Policy {
     hostname: options.hostname,
     mailboxes: read_mailboxes(options.mailboxes.path()),
-    timing: Timing { delay: options.delay, window: options.window },
+    timing: Timing { delay: options.delay, window: options.window, memory: options.remember },
     spool: options.spool?.path() else "spool",
     max_message_size: options.max_size,
   }

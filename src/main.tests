@@ -58,6 +58,19 @@ test "a stranger gets through after the delay, despite an early retry and a powe
   })
 }
 
+test "a caller who got through is remembered for 35 days, across restarts" {
+  with_server(() => {
+    introduce_bo()
+    expect code(attempt("ann@example.org")) == "250"
+    power_loss()
+    start([])
+    move_clock(34 * 24h)
+    expect code(attempt("ann@example.org")) == "250"
+    move_clock(36 * 24h)
+    expect code(attempt("ann@example.org")) == "451"
+  })
+}
+
 // ## The spool
 
 fn spool_files(folder: Str) -> List<Text> {
