@@ -33,16 +33,18 @@ pub Greylist is store.Tables
 
 pub fn Greylist.new() -> Greylist { Greylist {} }
 
-// Judges one attempt to deliver, and remembers it.
-pub fn Greylist.attempt(edit self, triplet: Triplet, timing: Timing, now: Moment) -> Verdict {
-  spec was_familiar =
-    (old self).is_known(triplet, timing, now) or (old self).is_regular(triplet, timing, now)
-  spec is_in_window = (old self).waiting.row(triplet) is some(wait)
+pub spec fn Greylist.is_in_window(self, triplet: Triplet, timing: Timing, now: Moment) -> Bool {
+  @waiting.row(triplet) is some(wait)
     and wait.since <= now
     and timing.delay <= now - wait.since <= timing.window
+}
 
+// Judges one attempt to deliver, and remembers it.
+pub fn Greylist.attempt(edit self, triplet: Triplet, timing: Timing, now: Moment) -> Verdict {
   // **Getting through.** A retry inside the window does, and no other stranger.
-  claim (result is :admitted) == (was_familiar or is_in_window)
+  claim (result is :admitted)
+    == ((old self).is_in_window(triplet, timing, now)
+      or (old self).is_familiar(triplet, timing, now))
 
   // **Early retries.** One never restarts the wait, and nor does anyone else's attempt.
   claim if (old self).waiting.row(triplet) is some(wait)
@@ -72,10 +74,7 @@ pub fn Greylist.attempt(edit self, triplet: Triplet, timing: Timing, now: Moment
     }
   }
 
-  if @is_known(triplet, timing, now) or @is_regular(triplet, timing, now) {
-    return @admit(triplet, now)
-  }
-
+  if @is_familiar(triplet, timing, now) { return @admit(triplet, now) }
   wait = @waiting.get(triplet) else return @start_wait(triplet, :first_attempt, timing, now)
 
   // If the clock was set back, the wait would otherwise last until the clock had caught up.
@@ -87,6 +86,10 @@ pub fn Greylist.attempt(edit self, triplet: Triplet, timing: Timing, now: Moment
 
 fn Acquaintance.is_remembered(self, timing: Timing, now: Moment) -> Bool {
   now - @last_admitted <= timing.memory
+}
+
+pub fn Greylist.is_familiar(self, triplet: Triplet, timing: Timing, now: Moment) -> Bool {
+  @is_known(triplet, timing, now) or @is_regular(triplet, timing, now)
 }
 
 fn Greylist.is_known(self, triplet: Triplet, timing: Timing, now: Moment) -> Bool {

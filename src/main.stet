@@ -10,7 +10,8 @@ import server/saved_state
 import ./command { HostName }
 import ./greylist { Timing }
 import ./mailboxes { Mailboxes }
-import ./policy { Policy }
+import ./policy { Policy, ScoreLimit }
+import ./score { FadeTime }
 import ./spool
 import ./state { database }
 import ./talk
@@ -27,6 +28,8 @@ data ServeOptions {
   delay: Duration = 5m,                // how long a stranger has to wait
   window: Duration = 48h,              // how long after its first attempt a stranger may retry
   remember: Duration = 840h,           // how long a caller stays known after its last mail
+  score_limit: ScoreLimit = 100,       // the score at which a caller is shut out
+  fade: FadeTime = 24h,                // how long an offence takes to fade away
 }
   where 0s < delay < window, "--delay has to be above zero and shorter than --window",
     window <= remember, "--remember can't be shorter than --window"
@@ -42,6 +45,8 @@ fn serve(options: ServeOptions) {
     hostname: options.hostname,
     mailboxes: read_mailboxes(options.mailboxes.path()),
     timing: Timing { delay: options.delay, window: options.window, memory: options.remember },
+    score_limit: options.score_limit,
+    fade: options.fade,
     spool: options.spool?.path() else "spool",
     max_message_size: options.max_size,
   }

@@ -173,6 +173,19 @@ test "whatever fails, a message is spooled whole or not at all, and an accepted 
   })
 }
 
+// ## Conduct
+
+test "a caller gets only ten guesses, even on many connections at once" {
+  with_server(() => {
+    for i in 0..12 { begin_mail("eve-{i}") }
+    replies = simulate(only: [], () => {
+      tasks.map_index(12, i => code(say("eve-{i}", "RCPT TO:<guess{i}@example.org>")))
+    })
+
+    expect replies.sorted() == List<Text>.filled(2, "421") + List<Text>.filled(10, "550")
+  })
+}
+
 // ## The conversation
 
 test "commands have to come in order" {

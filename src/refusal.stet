@@ -1,8 +1,10 @@
 // The causes of a refusal, and what the caller is told for each.
 import ./greylist { Deferral }
+import ./score { Score }
 
 pub type Cause =
   | greylisted(Deferral)
+  | bad_conduct(score: Score, limit: Int)
   | no_such_mailbox
   | other_domain
   | unknown_command
@@ -20,6 +22,7 @@ pub type Cause =
 pub fn Cause.reply(self) -> Text {
   match self {
     :greylisted(deferral) => "451 4.7.1 Greylisted, please try again from {deferral.opens}"
+    :bad_conduct(_, _) => "421 4.7.0 Too much bad conduct, please try again later"
     :no_such_mailbox => "550 5.1.1 No such mailbox"
     :other_domain => "550 5.7.1 Relaying denied"
     :unknown_command => "500 5.5.2 Command not recognized"

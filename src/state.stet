@@ -1,9 +1,10 @@
 // All that the gate remembers across restarts.
 import server/saved_state
 import server/store
+import ./conduct { Conduct }
 import ./greylist { Greylist }
 
-pub type State { pub greylist: Greylist = Greylist.new() }
+pub type State { pub greylist: Greylist = Greylist.new(), pub conduct: Conduct = Conduct.new() }
 pub State is store.Tables
 
 pub const database = saved_state.Database<State>.new()

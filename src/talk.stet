@@ -6,10 +6,9 @@ import uuid { Uuid }
 import server/listener { Connection }
 import server/rules
 import ./command { Command, HostName, MailAddress }
-import ./greylist { Triplet }
+import ./gate
 import ./mailboxes { Mailbox }
 import ./message { Decoder }
-import ./origin
 import ./policy { Policy }
 import ./refusal { Cause }
 import ./spool { Envelope }
@@ -36,7 +35,7 @@ pub fn handle_connection(edit connection: Connection, policy: Policy) {
     reply = session.respond(edit connection, policy) catch Cause(cause) { cause.reply() }
     connection.send("{reply}\r\n")
     connection.flush()  // The next command may have to wait for the disk.
-    if reply.starts_with("221") { return }
+    if reply.starts_with("221") or reply.starts_with("421") { return }
   }
 }
 
@@ -92,25 +91,16 @@ fn list_extensions(policy: Policy) -> Text {
 
 // Returns the recipient's mailbox, if this caller may send to it now.
 fn admit(envelope: Envelope, recipient: MailAddress, policy: Policy) -> Mailbox {
-  mailbox = match policy.mailboxes.look_up(recipient) {
-    :found(found) => found
-    :no_such_mailbox => fail Cause.no_such_mailbox
-    :other_domain => fail Cause.other_domain
-  }
-
-  network = origin.network_of(envelope.address)
-  triplet: Triplet = (network, envelope.sender.lower_ascii(), mailbox.address)
-  timing = policy.timing
-  verdict = database.change(rules.no_caller(), (state, tx) => {
-    state.greylist.attempt(triplet, timing, tx.now)
+  ruling = database.change(rules.no_caller(), (state, tx) => {
+    gate.judge_recipient(edit state, policy, envelope.address, envelope.sender, recipient, tx.now)
   }) catch e {
     Log.line("can't save an attempt: {e}")
     fail Cause.not_saved
   }
 
-  match verdict {
-    :admitted => mailbox
-    :deferred(deferral) => fail Cause.greylisted(deferral)
+  match ruling {
+    :accepted(mailbox) => mailbox
+    :refused(cause) => fail cause
   }
 }
 
