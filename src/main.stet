@@ -17,6 +17,7 @@ import ./state { database }
 import ./talk
 
 type MessageSize = Size where it > 0
+type Pause = Duration where 0s < it < 5m  // A caller gives up on a greeting after five minutes.
 
 data ServeOptions {
   listen: net.Address,                 // where callers connect
@@ -28,6 +29,7 @@ data ServeOptions {
   delay: Duration = 5m,                // how long a stranger has to wait
   window: Duration = 48h,              // how long after its first attempt a stranger may retry
   remember: Duration = 840h,           // how long a caller stays known after its last mail
+  pause: Pause = 2s,                   // how long to listen for early talk before the greeting
   score_limit: ScoreLimit = 100,       // the score at which a caller is shut out
   fade: FadeTime = 24h,                // how long an offence takes to fade away
 }
@@ -45,6 +47,7 @@ fn serve(options: ServeOptions) {
     hostname: options.hostname,
     mailboxes: read_mailboxes(options.mailboxes.path()),
     timing: Timing { delay: options.delay, window: options.window, memory: options.remember },
+    greeting_pause: options.pause,
     score_limit: options.score_limit,
     fade: options.fade,
     spool: options.spool?.path() else "spool",

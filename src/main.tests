@@ -175,6 +175,52 @@ test "whatever fails, a message is spooled whole or not at all, and an accepted 
 
 // ## Conduct
 
+// Makes a call that doesn't wait for the greeting, and returns the first reply.
+fn barge_in() -> Text {
+  reply = say("eve", "EHLO far.test").lines()[0]
+  close("eve")
+  reply
+}
+
+test "talking before the greeting twice shuts a caller out, until its score has faded" {
+  with_server(() => {
+    expect code(barge_in()) == "220"
+    expect code(barge_in()) == "421"
+
+    power_loss()
+    start([])
+    turned_away = write_bytes("polite", "", 10s)
+    expect turned_away.bytes().starts_with("421 4.7.0") and turned_away.is_closed()
+    move_clock(5h)
+    expect code(attempt("ann@example.org")) == "451"
+  })
+}
+
+test "each lapse of manners costs its points" {
+  with_server("--score-limit 60", () => {
+    _ = send("eve", "")
+    (line, usual_code, allowed) =
+      each(("HELO MX.example.org", "250", 1), ("MAIL FROM:<>", "503", 2), ("BUY NOW", "500", 5))
+    for _ in 0..allowed { expect code(say("eve", line)) == usual_code }
+    expect code(say("eve", line)) == "421"
+  })
+}
+
+test "what a proper mail system does costs nothing" {
+  with_server("--score-limit 1", () => {
+    _ = write_bytes("health check", "", 100ms)
+    close("health check")
+    for _ in 0..3 { expect code(attempt("ann@example.org")) == "451" }
+
+    begin_mail("bo")
+    replies = say("bo", "RCPT TO:<ann@example.org>\r\nDATA\r\nSTARTTLS\r\nRSET\r\nDATA\r\nVRFY ann")
+    expect replies.lines().map(line => code(line)) == ["451", "554", "502", "250", "503", "252"]
+    close("bo")
+    move_clock(5m)
+    expect code(attempt("ann@example.org")) == "250"
+  })
+}
+
 test "a caller gets only ten guesses, even on many connections at once" {
   with_server(() => {
     for i in 0..12 { begin_mail("eve-{i}") }

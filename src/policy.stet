@@ -11,6 +11,7 @@ pub data Policy {
   hostname: HostName,
   mailboxes: Mailboxes,
   timing: Timing,
+  greeting_pause: Duration,
   score_limit: ScoreLimit,
   fade: FadeTime,
   spool: Path,

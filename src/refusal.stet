@@ -1,6 +1,6 @@
 // The causes of a refusal, and what the caller is told for each.
 import ./greylist { Deferral }
-import ./score { Score }
+import ./score { Offence, Score }
 
 pub type Cause =
   | greylisted(Deferral)
@@ -37,4 +37,17 @@ pub fn Cause.reply(self) -> Text {
     :too_large => "552 5.3.4 Message too large"
     :not_saved => "451 4.3.0 Local error, please try again later"
   }
+}
+
+// The offence to score when a command is refused for this cause.
+pub table Cause.offence(self) -> Offence? {
+  :unknown_command or :line_too_long => :garbled_command
+  :no_hello                          => :skipped_hello
+
+  // These were scored in the change that judged the recipient.
+  :no_such_mailbox or :other_domain  => none
+
+  // A proper mail system runs into these, as when it pipelines DATA after a refused recipient.
+  :greylisted(_) or :out_of_order or :no_recipients or :too_many_recipients or :too_large => none
+  :not_offered or :bad_argument or :unknown_parameter or :bad_conduct(_, _) or :not_saved => none
 }

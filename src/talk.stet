@@ -2,6 +2,7 @@
 import addr { Addr }
 import io
 import net
+import tasks
 import uuid { Uuid }
 import server/listener { Connection }
 import server/rules
@@ -11,6 +12,7 @@ import ./mailboxes { Mailbox }
 import ./message { Decoder }
 import ./policy { Policy }
 import ./refusal { Cause }
+import ./score { Offence }
 import ./spool { Envelope }
 import ./state { database }
 
@@ -25,17 +27,53 @@ pub const options: listener.Options = listener.Options {
   memory_per_connection: 256 << 10,
 }
 
+const never_woken = tasks.Notify.new()
+
 type Session { address: Addr, hello: HostName? = none, envelope: Envelope? = none }
 
 pub fn handle_connection(edit connection: Connection, policy: Policy) {
   var session = Session { address: connection.address() else return }
-  connection.send("220 {policy.hostname} ESMTP\r\n")
+  var reply = session.greet(edit connection, policy) catch Cause(cause) {
+    session.refuse(cause, policy)
+  }
+
   loop {
-    connection.mark_idle()  // A shutdown doesn't wait for a connection that is between commands.
-    reply = session.respond(edit connection, policy) catch Cause(cause) { cause.reply() }
     connection.send("{reply}\r\n")
     connection.flush()  // The next command may have to wait for the disk.
     if reply.starts_with("221") or reply.starts_with("421") { return }
+
+    connection.mark_idle()  // A shutdown doesn't wait for a connection that is between commands.
+    reply = session.respond(edit connection, policy) catch Cause(cause) {
+      session.refuse(cause, policy)
+    }
+  }
+}
+
+// Returns the greeting, after a pause that a proper mail system sits through in silence.
+fn Session.greet(self, edit connection: Connection, policy: Policy) -> Text {
+  if gate.check_conduct(database.state(), policy, @address, Clock.now()) is some(cause) {
+    fail cause
+  }
+
+  connection.mark_idle()
+  _ = connection.wait_for_input_or(never_woken, policy.greeting_pause, () => false)
+  if connection.buffered_size() > 0 and @charge(:talked_early, policy) is some(cause) { fail cause }
+  "220 {policy.hostname} ESMTP"
+}
+
+// Returns the reply for a refusal. Every refusal in a session comes through here.
+fn Session.refuse(self, cause: Cause, policy: Policy) -> Text {
+  shut_out = if cause.offence() is some(offence) { @charge(offence, policy) } else { none }
+  (shut_out else cause).reply()
+}
+
+// Scores an offence, and returns why the caller is now shut out, if it is.
+fn Session.charge(self, offence: Offence, policy: Policy) -> Cause? {
+  database.change(rules.no_caller(), (state, tx) => {
+    gate.charge(edit state, policy, @address, offence, tx.now)
+  }) catch e {
+    Log.line("can't save an offence by {@address}: {e}")
+    none
   }
 }
 
@@ -43,6 +81,8 @@ pub fn handle_connection(edit connection: Connection, policy: Policy) {
 fn Session.respond(edit self, edit connection: Connection, policy: Policy) -> Text {
   match read_command(edit connection) {
     :hello(name, is_extended) => {
+      is_our_name = name.equals_no_case_ascii(policy.hostname)
+      if is_our_name and @charge(:used_our_name, policy) is some(cause) { fail cause }
       @hello = name
       @envelope = none
       if is_extended { list_extensions(policy) } else { "250 {policy.hostname}" }
