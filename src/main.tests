@@ -1,8 +1,8 @@
 // These tests run the real main on a simulated network, disk and clock.
 import tasks
 import server/scenarios {
-  close, kill, main_host, move_clock, power_loss, read_file, run_command, set_disk_fault, start,
-  wait, write_bytes,
+  close, count_writes_containing, kill, main_host, move_clock, power_loss, read_file, run_command,
+  set_disk_fault, start, stored_rows, wait, write_bytes,
 }
 
 with scenarios
@@ -284,6 +284,30 @@ test "VRFY gives nothing away, and a line that's too long gets one refusal" {
     expect say("bo", "VRFY ann@example.org") == say("bo", "VRFY zed@example.org")
     replies = say("bo", "NOOP {"x".repeat(5_000)}\r\nNOOP")
     expect replies.lines().map(line => code(line)) == ["500", "250"]
+  })
+}
+
+// ## Refusals
+
+fn reference_in(reply: Str) -> Text {
+  (reply.cut_text("(ref ").1 else panic("no reference")).trim_suffix(")")
+}
+
+test "a refusal is saved before its reference is given, without the line that the caller sent" {
+  with_server(() => {
+    _ = send("eve", "")
+    reference = reference_in(say("eve", "Dear Ann, here is my secret"))
+    power_loss()
+    [row] = stored_rows("logbook.entries") else panic("not one entry")
+    expect row.key.contains(reference)
+    expect count_writes_containing("secret") == 0
+  })
+}
+
+test "with a full disk, a stranger is told to come back and isn't let in" {
+  with_server(() => {
+    set_disk_fault(:full)
+    expect attempt("ann@example.org") == "451 4.3.0 Local error, please try again later"
   })
 }
 

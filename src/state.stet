@@ -3,8 +3,14 @@ import server/saved_state
 import server/store
 import ./conduct { Conduct }
 import ./greylist { Greylist }
+import ./logbook { Logbook }
 
-pub type State { pub greylist: Greylist = Greylist.new(), pub conduct: Conduct = Conduct.new() }
+pub type State {
+  pub greylist: Greylist = Greylist.new(),
+  pub conduct: Conduct = Conduct.new(),
+  pub logbook: Logbook = Logbook.new(),
+}
+
 pub State is store.Tables
 
 pub const database = saved_state.Database<State>.new()

@@ -8,6 +8,7 @@ import server/listener { Connection }
 import server/rules
 import ./command { Command, HostName, MailAddress }
 import ./gate
+import ./logbook { Entry, Mail }
 import ./mailboxes { Mailbox }
 import ./message { Decoder }
 import ./policy { Policy }
@@ -34,7 +35,7 @@ type Session { address: Addr, hello: HostName? = none, envelope: Envelope? = non
 pub fn handle_connection(edit connection: Connection, policy: Policy) {
   var session = Session { address: connection.address() else return }
   var reply = session.greet(edit connection, policy) catch Cause(cause) {
-    session.refuse(cause, policy)
+    session.refuse(cause, Mail {}, policy)
   }
 
   loop {
@@ -43,9 +44,32 @@ pub fn handle_connection(edit connection: Connection, policy: Policy) {
     if reply.starts_with("221") or reply.starts_with("421") { return }
 
     connection.mark_idle()  // A shutdown doesn't wait for a connection that is between commands.
-    reply = session.respond(edit connection, policy) catch Cause(cause) {
-      session.refuse(cause, policy)
+    reply = session.answer_next_command(edit connection, policy)
+  }
+}
+
+fn Session.answer_next_command(edit self, edit connection: Connection, policy: Policy) -> Text {
+  request = read_command(edit connection) catch Cause(cause) {
+    return @refuse(cause, Mail {}, policy)
+  }
+
+  mail = @mail_at_stake(request)
+  @respond(edit connection, request, policy) catch Cause(cause) { @refuse(cause, mail, policy) }
+}
+
+// The mail that would be turned away if this command were refused.
+fn Session.mail_at_stake(self, request: Command) -> Mail {
+  match request {
+    :mail(sender, _) => Mail { sender }
+    :recipient(recipient) => Mail { sender: @envelope?.sender, recipients: [recipient] }
+    :data => {
+      envelope = @envelope else return Mail {}
+      Mail {
+        sender: envelope.sender,
+        recipients: envelope.recipients.map(mailbox => mailbox.address),
+      }
     }
+    :hello(_, _) | :reset | :noop | :verify | :quit => Mail {}
   }
 }
 
@@ -61,10 +85,21 @@ fn Session.greet(self, edit connection: Connection, policy: Policy) -> Text {
   "220 {policy.hostname} ESMTP"
 }
 
-// Returns the reply for a refusal. Every refusal in a session comes through here.
-fn Session.refuse(self, cause: Cause, policy: Policy) -> Text {
-  shut_out = if cause.offence() is some(offence) { @charge(offence, policy) } else { none }
-  (shut_out else cause).reply()
+// Puts a refusal in the logbook, and returns its reply. Every refusal in a session comes through
+// here.
+fn Session.refuse(self, first_cause: Cause, mail: Mail, policy: Policy) -> Text {
+  shut_out = if first_cause.offence() is some(offence) { @charge(offence, policy) } else { none }
+  cause = shut_out else first_cause
+  reference = database.change(rules.no_caller(), (state, tx) => {
+    id = tx.new_id()
+    state.logbook.add(id, Entry { at: tx.now, address: @address, hello: @hello, mail, cause })
+    id
+  }) catch e {
+    Log.line("can't save the refusal of {@address} with {cause.reply()}: {e}")
+    return cause.reply()
+  }
+
+  "{cause.reply()} (ref {reference})"
 }
 
 // Scores an offence, and returns why the caller is now shut out, if it is.
@@ -77,9 +112,14 @@ fn Session.charge(self, offence: Offence, policy: Policy) -> Cause? {
   }
 }
 
-// Reads a command and returns its reply, or fails with the cause of a refusal.
-fn Session.respond(edit self, edit connection: Connection, policy: Policy) -> Text {
-  match read_command(edit connection) {
+// Returns the reply, or fails with the cause of a refusal.
+fn Session.respond(
+  edit self,
+  edit connection: Connection,
+  request: Command,
+  policy: Policy,
+) -> Text {
+  match request {
     :hello(name, is_extended) => {
       is_our_name = name.equals_no_case_ascii(policy.hostname)
       if is_our_name and @charge(:used_our_name, policy) is some(cause) { fail cause }

@@ -1,0 +1,54 @@
+// Keeps each refusal with the facts that decided it, so that it can be explained later, whatever
+// has changed since. It never holds a line that the caller sent, which could be part of a message.
+import addr { Addr }
+import server/store
+import ./command { HostName, MailAddress }
+import ./origin
+import ./refusal { Cause }
+
+// As much as the caller had said of the mail that was refused.
+pub data Mail { sender: MailAddress? = none, recipients: List<Text> = [] }
+
+pub data Entry { at: Moment, address: Addr, hello: HostName?, mail: Mail, cause: Cause }
+
+// What to look for.
+pub type Subject = anything | network(Addr) | mail_address(Text)
+
+data EntryIndexes { network: store.Index<origin.Network>, mail_address: store.Index<Text> }
+
+EntryIndexes is store.Indexes<Text, Entry> {
+  fn add_keys(edit self, _reference: Text, entry: Entry) {
+    @network.add(origin.network_of(entry.address))
+    if entry.mail.sender is some(sender) { @mail_address.add(sender.lower_ascii()) }
+    for recipient in entry.mail.recipients { @mail_address.add(recipient.lower_ascii()) }
+  }
+}
+
+// The key is the reference that the caller was given. Later references sort after earlier ones.
+pub type Logbook { entries: store.Table<Text, Entry, store.InMemory, EntryIndexes> = store.Table() }
+pub Logbook is store.Tables
+
+pub fn Logbook.new() -> Logbook { Logbook {} }
+
+pub fn Logbook.add(edit self, reference: Str, take entry: Entry) {
+  @entries.insert(reference, entry)
+}
+
+pub fn Logbook.get(self, reference: Str) -> Entry? { @entries.get(reference) }
+
+// Returns the latest entries and their references, newest first.
+pub fn Logbook.latest(self, subject: Subject, count: Int) -> List<(Text, Entry)> {
+  match subject {
+    :anything => @entries.all().reversed().limit(count).to_list()
+    :network(address) => @entries
+      .all_with_key(it => it.network, origin.network_of(address))
+      .reversed()
+      .limit(count)
+      .to_list()
+    :mail_address(address) => @entries
+      .all_with_key(it => it.mail_address, address.lower_ascii())
+      .reversed()
+      .limit(count)
+      .to_list()
+  }
+}
