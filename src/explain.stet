@@ -1,0 +1,94 @@
+// Answers the operator's questions in plain words.
+import addr { Addr }
+import time
+import ./gate
+import ./greylist { Deferral }
+import ./logbook { Entry, Subject }
+import ./origin
+import ./policy { Policy }
+import ./refusal { Cause }
+import ./score { Score }
+import ./state { State }
+
+// A question is a reference, an IP address, a mail address, or empty to ask for the latest
+// refusals. Returns none if it's a reference that isn't in the logbook.
+pub fn answer(state: State, policy: Policy, question: Str, count: Int, now: Moment) -> Text? {
+  if question.is_empty() { return list_refusals(state, :anything, count) }
+  if question.contains("@") { return list_refusals(state, :mail_address(question), count) }
+  if addr.parse(question) is some(address) {
+    return describe_caller(state, policy, address, now)
+      + "\n\nFrom its network, {origin.network_of(address)}:\n\n"
+      + list_refusals(state, :network(address), count)
+  }
+
+  describe_refusal(question, try state.logbook.get(question))
+}
+
+fn describe_caller(state: State, policy: Policy, address: Addr, now: Moment) -> Text {
+  caller = origin.caller_at(address)
+  is_shut_out = gate.check_conduct(state, policy, address, now) is not none
+  "{caller} is {if is_shut_out { "shut out" } else { "not shut out" }} now. "
+    + "The limit is {policy.score_limit}.\n"
+    + itemize(state.conduct.score(caller, policy.fade, now))
+}
+
+fn list_refusals(state: State, subject: Subject, count: Int) -> Text {
+  entries = state.logbook.latest(subject, count)
+  if entries.is_empty() { return "No refusals are on record." }
+  entries.map(((reference, entry)) => describe_refusal(reference, entry)).join("\n\n")
+}
+
+fn describe_refusal(reference: Str, entry: Entry) -> Text {
+  var text = "Refusal {reference} at {entry.at}\n  Caller:    {entry.address.unmapped()}"
+  if entry.hello is some(name) { text.add(", calling itself {name}") }
+  if entry.mail.sender is some(sender) { text.add("\n  Sender:    <{sender}>") }
+  for recipient in entry.mail.recipients { text.add("\n  Recipient: <{recipient}>") }
+  text.add("\n  Reply:     {entry.cause.reply()}")
+  text.add("\n  Why:       {why(entry).replace("\n", "\n             ")}")
+  text
+}
+
+fn why(entry: Entry) -> Text {
+  match entry.cause {
+    :greylisted(deferral) => describe_wait(deferral, entry)
+    :bad_conduct(score, limit) => "Its score had reached the limit of {limit}.\n{itemize(score)}"
+    :no_such_mailbox => "The recipient wasn't in the list of mailboxes."
+    :other_domain =>
+      "No mailbox in the list had the recipient's domain, and the gate doesn't relay."
+    :unknown_command => "It sent a line that isn't an SMTP command."
+    :line_too_long => "It sent a line that's too long to be an SMTP command."
+    :not_offered => "It used a command that the gate doesn't offer, such as STARTTLS or AUTH."
+    :bad_argument => "Its command had a malformed name, address or size."
+    :unknown_parameter => "Its MAIL or RCPT had a parameter that the gate doesn't offer."
+    :no_hello => "It sent MAIL before HELO or EHLO."
+    :out_of_order => "It sent RCPT or DATA before MAIL, or a second MAIL within one message."
+    :no_recipients => "It sent DATA, but none of its recipients had been accepted."
+    :too_many_recipients =>
+      "The message had all the recipients it may. The rest can follow in another."
+    :too_large => "The message was larger than --max-size, or was announced to be."
+    :not_saved => "The gate couldn't save its records or the message. Its log has the error."
+  }
+}
+
+fn describe_wait(deferral: Deferral, entry: Entry) -> Text {
+  network = origin.network_of(entry.address)
+  reason: Text = match deferral.reason {
+    :first_attempt => "This sender and recipient weren't known from {network}, so a wait began."
+    :too_early => "It retried {time.format_duration(deferral.opens - entry.at)} too early. "
+      + "The wait still counts from {deferral.first_attempt}."
+    :too_late => "It retried after its window had closed, so a new wait began."
+  }
+
+  "{reason}\nA retry from {network} gets through from {deferral.opens} to {deferral.closes}."
+}
+
+// Lays out the reasons for a score as a sum.
+fn itemize(score: Score) -> Text {
+  var text = ""
+  for reason in score.reasons {
+    times = reason.count.with_noun("time", "times")
+    text.add("{"{reason.points}".pad_start(4)}  {reason.offence.description} ({times})\n")
+  }
+
+  text + "{"{score.total}".pad_start(4)}  in all"
+}

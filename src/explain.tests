@@ -1,0 +1,37 @@
+import ./logbook { Mail }
+import ./score { Incident, Offence }
+
+fn at(elapsed: Duration) -> Moment { Moment.from_seconds(1_800_000_000) + elapsed }
+
+fn describe(cause: Cause) -> Text {
+  mail = Mail { sender: "bo@far.test", recipients: ["ann@example.org"] }
+  describe_refusal("7f", Entry {
+    at: at(1m),
+    address: :v4(0xc000_0207),
+    hello: "far.test",
+    mail,
+    cause,
+  })
+}
+
+test "an early retry is explained with its window" {
+  deferral = Deferral { reason: :too_early, first_attempt: at(0s), opens: at(5m), closes: at(48h) }
+  expect describe(:greylisted(deferral)) == """
+    Refusal 7f at 2027-01-15T08:01:00.000Z
+      Caller:    192.0.2.7, calling itself far.test
+      Sender:    <bo@far.test>
+      Recipient: <ann@example.org>
+      Reply:     451 4.7.1 Greylisted, please try again from 2027-01-15T08:05:00.000Z
+      Why:       It retried 4m0s too early. The wait still counts from 2027-01-15T08:00:00.000Z.
+                 A retry from 192.0.2.0/24 gets through from 2027-01-15T08:05:00.000Z to 2027-01-17T08:00:00.000Z.
+    """
+}
+
+test "the printed reasons add up to the printed score" (offences: List<(Offence, u16)>) {
+  incidents = offences.map(((offence, age)) => Incident { offence, at: at(0s) - 2s * Int(age) })
+  total = score.of(incidents, 24h, at(0s))
+  var numbers =
+    itemize(total).lines().map(line => line.words().first()?.to_int() else panic("no number"))
+  expect numbers.pop() == total.total
+  expect numbers.sum() == total.total
+}
