@@ -2,6 +2,7 @@ stet 55 sha384:26ddffcae810c9e652173bd82c143449b901fbec22662ef3d37be99e9c436ea6b
 
 // All that this program may access.
 limits src/main.stet
-  may listen on $--listen
-  may read $--mailboxes, $BACKUP_SENT
+  may listen on $--listen, $--socket, ./frontdoor.sock
+  may read $--mailboxes, $BACKUP_SENT, $--socket
   may edit $--data, data, $--spool, spool
+  may connect to $--socket, ./frontdoor.sock

@@ -10,6 +10,7 @@ import server/saved_state
 import ./command { HostName }
 import ./greylist { Timing }
 import ./mailboxes { Mailboxes }
+import ./operator
 import ./policy { Policy, ScoreLimit }
 import ./score { FadeTime }
 import ./spool
@@ -25,6 +26,7 @@ data ServeOptions {
   mailboxes: cli.File,                 // the addresses to take mail for, one on each line
   data: cli.File?,                     // the folder for what the gate remembers (data by default)
   spool: cli.File?,                    // the folder for accepted mail (spool by default)
+  socket: cli.File?,                   // where the operator connects (frontdoor.sock by default)
   max_size: MessageSize = 52_428_800,  // the largest message, in bytes
   delay: Duration = 5m,                // how long a stranger has to wait
   window: Duration = 48h,              // how long after its first attempt a stranger may retry
@@ -36,9 +38,16 @@ data ServeOptions {
   where 0s < delay < window, "--delay has to be above zero and shorter than --window",
     window <= remember, "--remember can't be shorter than --window"
 
+data ExplainOptions {
+  socket: cli.File?,          // the running gate's socket (frontdoor.sock by default)
+  last: operator.Count = 10,  // how many refusals to list
+}
+
 // An SMTP gate that judges callers by their manners and their retries.
 type Mode =
   | serve(ServeOptions)  // take mail
+  // explain refusals, by reference, IP address or mail address
+  | explain(what: operator.Question?, ExplainOptions)
 
 Mode is cli.Cli
 
@@ -55,9 +64,15 @@ fn serve(options: ServeOptions) {
   }
 
   data: Path = options.data?.path() else "data"
+  socket: Path = options.socket?.path() else "frontdoor.sock"
   with saved_state.Store = database.open_in(data) {
     spool.prepare(policy.spool)  // The store is locked by now, so this gate is the only one.
-    database.upkeep().run(() => listen_for_mail(options.listen, policy))
+    database.upkeep().run(() => {
+      _ = tasks.all(
+        () => listen_for_operator(socket, policy),
+        () => listen_for_mail(options.listen, policy),
+      )
+    })
   }
 }
 
@@ -69,6 +84,18 @@ fn read_mailboxes(file: Path) -> Mailboxes {
       :empty => settings.invalid("--mailboxes", "it lists no address")
     }
   }
+}
+
+fn listen_for_operator(socket: Path, policy: Policy) {
+  has_listened = listener.serve(
+    net.socket_at(socket),
+    0,
+    operator.options,
+    _ => {},
+    connection => operator.handle_connection(edit connection, policy),
+    operator.send_goodbye,
+  )
+  if not has_listened { tasks.quit(1) }
 }
 
 fn listen_for_mail(address: net.Address, policy: Policy) {
@@ -89,5 +116,9 @@ fn main() {
   system.private_file_modes()  // so that this machine's other users can't read what it saves
   match cli.read<Mode>("frontdoor") {
     :serve(options) => serve(options)
+    :explain(what, options) => {
+      socket: Path = options.socket?.path() else "frontdoor.sock"
+      Console.print(operator.ask(socket, what else "", options.last))
+    }
   }
 }

@@ -1,0 +1,45 @@
+// Both ends of the operator's socket. It's a Unix socket that only the gate's own user can open.
+//
+// A request is one line: how many refusals to list, a space and the question. The reply is the line
+// `missing`, or else a line with the answer's size in bytes and then the answer.
+import error
+import net
+import server/listener { Connection }
+import ./explain
+import ./policy { Policy }
+import ./state { database }
+
+pub type Count = Int where 1 <= it <= 10_000
+pub type Question = Text where it.size <= 254 and not it.has_controls()
+
+const max_line_size = 300
+
+pub const options: listener.Options = listener.Options { max_connections: 16, shutdown_timeout: 4s }
+
+pub fn handle_connection(edit connection: Connection, policy: Policy) {
+  connection.mark_idle()
+  line = connection.read_line(max_line_size).utf8_lossy()
+  (digits, question) = line.cut(' ')
+  count = Count.of(digits.to_int() else return) else return
+  match explain.answer(database.state(), policy, question else return, count, Clock.now()) {
+    some(answer) => connection.send("{answer.size}\n{answer}")
+    none => connection.send("missing\n")
+  }
+}
+
+pub fn send_goodbye(_socket: net.Conn, _reason: listener.EndReason) {}
+
+// Asks the running gate, and returns its answer.
+pub fn ask(path: Path, question: Question, count: Count) -> Text {
+  socket = net.connect_at(path) catch e { fail error.other("can't reach a running gate: {e}") }
+
+  var connection = listener.wrap_outgoing(socket.id(), 30s)
+  connection.send("{count} {question}\n")
+  header = connection.read_line(max_line_size)
+  if header == "missing" {
+    fail error.other("no refusal with that reference is on record")
+  }
+
+  size = header.parse_digits(10) else fail error.other("the gate's reply is malformed")
+  connection.read_exact(size).utf8_lossy()
+}
