@@ -3,9 +3,21 @@ import server/store
 import ./origin { Caller }
 import ./score { FadeTime, Incident, Score }
 
+// The oldest incident comes first.
 data History { incidents: List<Incident> }
 
-pub type Conduct { histories: store.Table<Caller, History> = store.Table() }
+data HistoryIndexes { latest: store.Index<Moment> }
+
+HistoryIndexes is store.Indexes<Caller, History> {
+  fn add_keys(edit self, _caller: Caller, history: History) {
+    if history.incidents.last() is some(incident) { @latest.add(incident.at) }
+  }
+}
+
+pub type Conduct {
+  histories: store.Table<Caller, History, store.InMemory, HistoryIndexes> = store.Table(),
+}
+
 pub Conduct is store.Tables
 
 pub fn Conduct.new() -> Conduct { Conduct {} }
@@ -25,6 +37,11 @@ pub fn Conduct.record(edit self, caller: Caller, take incident: Incident, fade: 
 
   incidents.push(incident)
   @histories.put(caller, History { incidents })
+}
+
+// Removes up to `limit` callers whose scores have faded away, and returns how many it removed.
+pub fn Conduct.forget_expired(edit self, fade: FadeTime, now: Moment, limit: Size) -> Int {
+  @histories.remove_range_by(it => it.latest, :before(now - fade), limit).size
 }
 
 fn Conduct.incidents(self, caller: Caller) -> List<Incident> {

@@ -24,9 +24,23 @@ pub type Verdict = admitted | deferred(Deferral)
 data Wait { since: Moment }
 data Acquaintance { last_admitted: Moment }
 
+data WaitIndexes { since: store.Index<Moment> }
+
+WaitIndexes is store.Indexes<Triplet, Wait> {
+  fn add_keys(edit self, _triplet: Triplet, wait: Wait) { @since.add(wait.since) }
+}
+
+data KnownIndexes { last_admitted: store.Index<Moment> }
+
+KnownIndexes is store.Indexes<Triplet, Acquaintance> {
+  fn add_keys(edit self, _triplet: Triplet, known: Acquaintance) {
+    @last_admitted.add(known.last_admitted)
+  }
+}
+
 pub type Greylist {
-  waiting: store.Table<Triplet, Wait> = store.Table(),
-  known: store.Table<Triplet, Acquaintance> = store.Table(),
+  waiting: store.Table<Triplet, Wait, store.InMemory, WaitIndexes> = store.Table(),
+  known: store.Table<Triplet, Acquaintance, store.InMemory, KnownIndexes> = store.Table(),
 }
 
 pub Greylist is store.Tables
@@ -136,4 +150,28 @@ fn defer(reason: WaitReason, since: Moment, timing: Timing) -> Verdict {
     opens: since + timing.delay,
     closes: since + timing.window,
   })
+}
+
+// Removes up to `limit` rows of each table that no longer count, and returns how many it removed.
+pub fn Greylist.forget_expired(edit self, timing: Timing, now: Moment, limit: Size) -> Int {
+  // Tidying up never costs anyone a wait that's still open, or their place among the known.
+  claim every triplet: Triplet {
+    if (old self).waiting.row(triplet) is some(wait) and now - wait.since <= timing.window {
+      @waiting.row(triplet) == wait
+    }
+  }
+
+  claim every triplet: Triplet {
+    if (old self).known.row(triplet) is some(known) and now - known.last_admitted <= timing.memory {
+      @known.row(triplet) == known
+    }
+  }
+
+  closed = @waiting.all_by(it => it.since).before(now - timing.window).limit(limit).keys()
+  for triplet in closed { @waiting.remove(triplet) }
+
+  forgotten = @known.all_by(it => it.last_admitted).before(now - timing.memory).limit(limit).keys()
+  for triplet in forgotten { @known.remove(triplet) }
+
+  closed.size + forgotten.size
 }

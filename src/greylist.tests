@@ -77,3 +77,11 @@ test "bounces never become regular" {
   var list = Greylist.new()
   for name in ["ann", "cy", "di", "ed"] { list.introduce((Network("192.0.2.0/24"), "", name)) }
 }
+
+test "only what has expired is forgotten" {
+  var list = Greylist.new()
+  list.introduce(to("ann"))
+  _ = list.outcome(to("cy"), 0s)
+  times: List<Duration> = [48h, 48h + 1ms, 5m + 840h, 5m + 840h + 1ms]
+  expect times.map(time => list.forget_expired(timing, at(time), 9)) == [0, 1, 0, 1]
+}

@@ -6,6 +6,8 @@ import ./command { HostName, MailAddress }
 import ./origin
 import ./refusal { Cause }
 
+const retention = 30 * 24h
+
 // As much as the caller had said of the mail that was refused.
 pub data Mail { sender: MailAddress? = none, recipients: List<Text> = [] }
 
@@ -14,10 +16,15 @@ pub data Entry { at: Moment, address: Addr, hello: HostName?, mail: Mail, cause:
 // What to look for.
 pub type Subject = anything | network(Addr) | mail_address(Text)
 
-data EntryIndexes { network: store.Index<origin.Network>, mail_address: store.Index<Text> }
+data EntryIndexes {
+  at: store.Index<Moment>,
+  network: store.Index<origin.Network>,
+  mail_address: store.Index<Text>,
+}
 
 EntryIndexes is store.Indexes<Text, Entry> {
   fn add_keys(edit self, _reference: Text, entry: Entry) {
+    @at.add(entry.at)
     @network.add(origin.network_of(entry.address))
     if entry.mail.sender is some(sender) { @mail_address.add(sender.lower_ascii()) }
     for recipient in entry.mail.recipients { @mail_address.add(recipient.lower_ascii()) }
@@ -51,4 +58,9 @@ pub fn Logbook.latest(self, subject: Subject, count: Int) -> List<(Text, Entry)>
       .limit(count)
       .to_list()
   }
+}
+
+// Removes up to `limit` old entries, and returns how many it removed.
+pub fn Logbook.forget_expired(edit self, now: Moment, limit: Size) -> Int {
+  @entries.remove_range_by(it => it.at, :before(now - retention), limit).size
 }

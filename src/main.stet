@@ -15,6 +15,7 @@ import ./policy { Policy, ScoreLimit }
 import ./score { FadeTime }
 import ./spool
 import ./state { database }
+import ./sweeper
 import ./talk
 
 type MessageSize = Size where it > 0
@@ -106,6 +107,7 @@ fn listen_for_mail(address: net.Address, policy: Policy) {
     port => Console.line("listening on {address.line_with_port(port)}"),
     connection => talk.handle_connection(edit connection, policy),
     talk.send_goodbye,
+    background: () => sweeper.run(policy),
   )
   if not has_listened { tasks.quit(1) }
 }

@@ -366,6 +366,29 @@ test "a refusal for conduct is explained by the score at the time, after a resta
   })
 }
 
+// ## Expiry
+
+// Lets this much time pass, and returns how many waits, acquaintances, scores and refusals are
+// left.
+fn rows_after(time: Duration) -> List<Int> {
+  move_clock(time)
+  wait(61s)
+  tables = ["greylist.waiting", "greylist.known", "conduct.histories", "logbook.entries"]
+  tables.map(name => stored_rows(name).size)
+}
+
+test "each kind of record is removed once it has expired" {
+  with_server(() => {
+    introduce_bo()
+    for name in ["ann", "cy", "zed"] { _ = attempt("{name}@example.org") }
+    expect rows_after(23h) == [1, 1, 1, 3]
+    expect rows_after(24h) == [1, 1, 0, 3]
+    expect rows_after(27 * 24h) == [0, 1, 0, 3]
+    expect rows_after(5 * 24h) == [0, 1, 0, 0]
+    expect rows_after(2 * 24h) == [0, 0, 0, 0]
+  })
+}
+
 // ## Starting
 
 test "a bad setting stops the gate from starting" {

@@ -1,0 +1,13 @@
+fn at(elapsed: Duration) -> Moment { Moment.from_seconds(1_800_000_000) + elapsed }
+
+fn Conduct.barge_in(edit self, caller: Str, elapsed: Duration) {
+  @record(Caller(caller), Incident { offence: :talked_early, at: at(elapsed) }, 24h)
+}
+
+test "a caller is forgotten once its latest incident has faded" {
+  var conduct = Conduct.new()
+  conduct.barge_in("eve", 0s)
+  conduct.barge_in("eve", 12h)
+  expect conduct.forget_expired(24h, at(35h), 9) == 0
+  expect conduct.forget_expired(24h, at(37h), 9) == 1
+}

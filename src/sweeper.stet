@@ -1,0 +1,26 @@
+// Removes the records that have expired. No decision depends on when this runs.
+import tasks
+import server/rules
+import ./policy { Policy }
+import ./state { database }
+
+const interval = 1m
+const batch_size = 1_000  // Callers wait for a change, so each is kept short.
+
+pub fn run(policy: Policy) {
+  while tasks.sleep(interval) is :woke {
+    while sweep_batch(policy) > 0 {}
+  }
+}
+
+// Returns how many rows it removed.
+fn sweep_batch(policy: Policy) -> Int {
+  database.change(rules.no_caller(), (state, tx) => {
+    state.greylist.forget_expired(policy.timing, tx.now, batch_size)
+      + state.conduct.forget_expired(policy.fade, tx.now, batch_size)
+      + state.logbook.forget_expired(tx.now, batch_size)
+  }) catch e {
+    if not tasks.is_canceled() { Log.line("can't remove expired records: {e}") }
+    0
+  }
+}
