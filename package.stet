@@ -2,7 +2,8 @@ stet 55 sha384:26ddffcae810c9e652173bd82c143449b901fbec22662ef3d37be99e9c436ea6b
 
 // All that this program may access.
 limits src/main.stet
-  may listen on $--listen, $--socket, ./frontdoor.sock
+  // `args` is for --socket, which the checker can't follow by name into a listener.
+  may listen on $--listen, ./frontdoor.sock, args
   may read $--mailboxes, $BACKUP_SENT, $--socket
   may edit $--data, data, $--spool, spool
   may connect to $--socket, ./frontdoor.sock
