@@ -3,6 +3,8 @@ import server/store
 import ./origin { Caller }
 import ./score { FadeTime, Incident, Score }
 
+const max_callers = 500_000
+
 // The oldest incident comes first.
 data History { incidents: List<Incident> }
 
@@ -26,13 +28,24 @@ pub fn Conduct.score(self, caller: Caller, fade: FadeTime, now: Moment) -> Score
   score.of(@incidents(caller), fade, now)
 }
 
-pub fn Conduct.record(edit self, caller: Caller, take incident: Incident, fade: FadeTime) {
+pub fn Conduct.record(
+  edit self,
+  caller: Caller,
+  take incident: Incident,
+  fade: FadeTime,
+  room: Int = max_callers,
+) {
   var incidents = @incidents(caller).filter(earlier => earlier.points(fade, incident.at) > 0)
 
   // A mailing list that keeps writing to someone who has left isn't guessing.
   if incident.address is not none
       and incidents.any(earlier => earlier.address == incident.address) {
     return
+  }
+
+  // In a flood, the caller who has behaved for longest is forgiven early.
+  if @histories.size() >= room and not @histories.has(caller) {
+    _ = @histories.remove_range_by(it => it.latest, :all, limit: 1)
   }
 
   incidents.push(incident)

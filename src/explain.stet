@@ -51,6 +51,8 @@ fn describe_refusal(reference: Str, entry: Entry) -> Text {
 fn why(entry: Entry) -> Text {
   match entry.cause {
     :greylisted(deferral) => describe_wait(deferral, entry)
+    :too_many_waiting =>
+      "Its network, or the whole gate, had no room for another wait, so none began."
     :bad_conduct(score, limit) => "Its score had reached the limit of {limit}.\n{itemize(score)}"
     :no_such_mailbox => "The recipient wasn't in the list of mailboxes."
     :other_domain =>

@@ -65,6 +65,7 @@ pub fn judge_recipient(
       return match state.greylist.attempt(key, policy.timing, now) {
         :admitted => :accepted(mailbox)
         :deferred(deferral) => :refused(:greylisted(deferral))
+        :no_room => :refused(:too_many_waiting)
       }
     }
     :no_such_mailbox => (:guessed_address, :no_such_mailbox)

@@ -1,6 +1,7 @@
 // Greylisting: who has to wait, and for how long.
 import server/store
 import ./origin { Network }
+import ./quota { Quota }
 
 // The network, the sender and the recipient. The addresses are in lower case, and the sender of a
 // bounce is empty.
@@ -8,6 +9,13 @@ pub type Triplet = (Network, Text, Text)
 
 // A sender who is known to this many recipients, from one network, may write to any of them.
 const recipients_to_be_regular = 3
+
+// A wait is a promise, so a new stranger is refused when there's no room for one. Forgetting who
+// is known only costs them another wait, so there the oldest makes way.
+pub data Quotas {
+  waiting: Quota = Quota { per_network: 2_000, in_all: 500_000 },
+  known: Quota = Quota { per_network: 20_000, in_all: 500_000 },
+}
 
 pub data Timing {
   delay: Duration,   // A retry gets through from this long after the first attempt,
@@ -19,7 +27,7 @@ pub data Timing {
 pub type WaitReason = first_attempt | too_early | too_late
 
 pub data Deferral { reason: WaitReason, first_attempt: Moment, opens: Moment, closes: Moment }
-pub type Verdict = admitted | deferred(Deferral)
+pub type Verdict = admitted | deferred(Deferral) | no_room
 
 data Wait { since: Moment }
 data Acquaintance { last_admitted: Moment }
@@ -30,10 +38,11 @@ WaitIndexes is store.Indexes<Triplet, Wait> {
   fn add_keys(edit self, _triplet: Triplet, wait: Wait) { @since.add(wait.since) }
 }
 
-data KnownIndexes { last_admitted: store.Index<Moment> }
+data KnownIndexes { last_admitted: store.Index<Moment>, by_network: store.Index<(Network, Moment)> }
 
 KnownIndexes is store.Indexes<Triplet, Acquaintance> {
-  fn add_keys(edit self, _triplet: Triplet, known: Acquaintance) {
+  fn add_keys(edit self, triplet: Triplet, known: Acquaintance) {
+    @by_network.add((triplet.0, known.last_admitted))
     @last_admitted.add(known.last_admitted)
   }
 }
@@ -54,7 +63,13 @@ pub spec fn Greylist.is_in_window(self, triplet: Triplet, timing: Timing, now: M
 }
 
 // Judges one attempt to deliver, and remembers it.
-pub fn Greylist.attempt(edit self, triplet: Triplet, timing: Timing, now: Moment) -> Verdict {
+pub fn Greylist.attempt(
+  edit self,
+  triplet: Triplet,
+  timing: Timing,
+  now: Moment,
+  quotas: Quotas = Quotas {},
+) -> Verdict {
   // **Getting through.** A retry inside the window does, and no other stranger.
   claim (result is :admitted)
     == ((old self).is_in_window(triplet, timing, now)
@@ -64,7 +79,7 @@ pub fn Greylist.attempt(edit self, triplet: Triplet, timing: Timing, now: Moment
   claim if (old self).waiting.row(triplet) is some(wait)
       and wait.since <= now
       and now - wait.since < timing.delay
-      and result is :deferred(_) {
+      and result is not :admitted {
     @waiting.row(triplet) == wait
   }
 
@@ -80,6 +95,13 @@ pub fn Greylist.attempt(edit self, triplet: Triplet, timing: Timing, now: Moment
       and deferral.opens == wait.since + timing.delay
   }
 
+  // A stranger goes without a wait only if the quota is used up.
+  claim if result is :no_room {
+    (old self).waiting.row(triplet) is none
+      and ((old self).waiting.size() >= quotas.waiting.in_all
+        or (old self).waiting.count_under(triplet.0) >= quotas.waiting.per_network)
+  }
+
   // **Learning.** A triplet becomes known by getting through, and in no other way.
   claim if result is :admitted { @known.row(triplet)?.last_admitted == now }
   claim every other: Triplet {
@@ -88,14 +110,18 @@ pub fn Greylist.attempt(edit self, triplet: Triplet, timing: Timing, now: Moment
     }
   }
 
-  if @is_familiar(triplet, timing, now) { return @admit(triplet, now) }
-  wait = @waiting.get(triplet) else return @start_wait(triplet, :first_attempt, timing, now)
+  if @is_familiar(triplet, timing, now) { return @admit(triplet, now, quotas.known) }
+  wait = @waiting.get(triplet) else {
+    has_room = @waiting.size() < quotas.waiting.in_all
+      and @waiting.count_under(triplet.0) < quotas.waiting.per_network
+    return if has_room { @start_wait(triplet, :first_attempt, timing, now) } else { :no_room }
+  }
 
   // If the clock was set back, the wait would otherwise last until the clock had caught up.
   if now < wait.since { return @start_wait(triplet, :first_attempt, timing, now) }
   if now - wait.since < timing.delay { return defer(:too_early, wait.since, timing) }
   if now - wait.since > timing.window { return @start_wait(triplet, :too_late, timing, now) }
-  @admit(triplet, now)
+  @admit(triplet, now, quotas.known)
 }
 
 fn Acquaintance.is_remembered(self, timing: Timing, now: Moment) -> Bool {
@@ -126,7 +152,15 @@ fn Greylist.is_regular(self, triplet: Triplet, timing: Timing, now: Moment) -> B
   false
 }
 
-fn Greylist.admit(edit self, triplet: Triplet, now: Moment) -> Verdict {
+fn Greylist.admit(edit self, triplet: Triplet, now: Moment, quota: Quota) -> Verdict {
+  if not @known.has(triplet) {
+    if @known.count_under(triplet.0) >= quota.per_network {
+      _ = @known.remove_range_by(it => it.by_network, :under(triplet.0), limit: 1)
+    } else if @known.size() >= quota.in_all {
+      _ = @known.remove_range_by(it => it.last_admitted, :all, limit: 1)
+    }
+  }
+
   @waiting.remove(triplet)
   @known.put(triplet, Acquaintance { last_admitted: now })
   :admitted

@@ -8,6 +8,7 @@ fn to(recipient: Str) -> Triplet { (Network("192.0.2.0/24"), "bo@far.test", reci
 fn Greylist.outcome(edit self, triplet: Triplet, elapsed: Duration) -> Text {
   match @attempt(triplet, timing, at(elapsed)) {
     :admitted => "admitted"
+    :no_room => "no room"
     :deferred(deferral) => "{deferral.reason.name} until {deferral.opens - at(0s)}"
   }
 }
@@ -84,4 +85,34 @@ test "only what has expired is forgotten" {
   _ = list.outcome(to("cy"), 0s)
   times: List<Duration> = [48h, 48h + 1ms, 5m + 840h, 5m + 840h + 1ms]
   expect times.map(time => list.forget_expired(timing, at(time), 9)) == [0, 1, 0, 1]
+}
+
+const small = Quota { per_network: 2, in_all: 3 }
+
+fn Greylist.try_from(edit self, network: Str, recipient: Str, elapsed: Duration) -> Verdict {
+  triplet: Triplet = (Network(network), "", recipient)
+  @attempt(triplet, timing, at(elapsed), Quotas { waiting: small, known: small })
+}
+
+test "a flood of strangers is turned away, and those who are waiting keep their place" {
+  var list = Greylist.new()
+  for name in ["ann", "cy"] { expect list.try_from("a", name, 0s) is :deferred(_) }
+  expect list.try_from("a", "di", 0s) is :no_room
+  expect list.try_from("b", "ann", 0s) is :deferred(_)
+  expect list.try_from("c", "ann", 0s) is :no_room
+  expect list.try_from("a", "ann", 5m) is :admitted
+  expect list.try_from("a", "di", 5m) is :deferred(_)
+}
+
+test "when too many are known, a full network forgets its own oldest before anyone else's" {
+  var list = Greylist.new()
+  for hour, (network, name) in [("b", "ann"), ("a", "di"), ("a", "cy"), ("a", "ann")] {
+    _ = list.try_from(network, name, 1h * hour)
+    expect list.try_from(network, name, 1h * hour + 5m) is :admitted
+  }
+
+  expect list.known.all().keys().map(key => "{key.0} {key.2}") == ["a ann", "a cy", "b ann"]
+  _ = list.try_from("c", "ann", 5h)
+  expect list.try_from("c", "ann", 6h) is :admitted
+  expect list.known.all().keys().map(key => "{key.0} {key.2}") == ["a ann", "a cy", "c ann"]
 }

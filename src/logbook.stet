@@ -4,9 +4,11 @@ import addr { Addr }
 import server/store
 import ./command { HostName, MailAddress }
 import ./origin
+import ./quota { Quota }
 import ./refusal { Cause }
 
 const retention = 30 * 24h
+const usual_quota = Quota { per_network: 10_000, in_all: 500_000 }
 
 // As much as the caller had said of the mail that was refused.
 pub data Mail { sender: MailAddress? = none, recipients: List<Text> = [] }
@@ -37,7 +39,15 @@ pub Logbook is store.Tables
 
 pub fn Logbook.new() -> Logbook { Logbook {} }
 
-pub fn Logbook.add(edit self, reference: Str, take entry: Entry) {
+// If the quota is used up, the oldest entry makes way.
+pub fn Logbook.add(edit self, reference: Str, take entry: Entry, quota: Quota = usual_quota) {
+  network = origin.network_of(entry.address)
+  if @entries.count_by(it => it.network, network) >= quota.per_network {
+    _ = @entries.remove_range_by(it => it.network, :exactly(network), limit: 1)
+  } else if @entries.size() >= quota.in_all {
+    _ = @entries.remove_range(:all, limit: 1)
+  }
+
   @entries.insert(reference, entry)
 }
 

@@ -23,3 +23,16 @@ test "refusals are found by network, sender or recipient, newest first" {
   expect book.references(:mail_address("BO@far.test")) == "ca"
   expect book.references(:mail_address("zed@example.org")) == "ba"
 }
+
+test "a network's flood pushes out only its own refusals" {
+  var book = Logbook.new()
+  small = Quota { per_network: 2, in_all: 3 }
+  book.add("a", entry("192.0.3.1", "", "zed"), small)
+  for reference in ["b", "c", "d", "e"] {
+    book.add(reference, entry("192.0.2.1", "", "zed"), small)
+  }
+
+  expect book.references(:anything) == "eda"
+  book.add("f", entry("192.0.4.1", "", "zed"), small)
+  expect book.references(:anything) == "fed"
+}

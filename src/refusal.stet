@@ -4,6 +4,7 @@ import ./score { Offence, Score }
 
 pub type Cause =
   | greylisted(Deferral)
+  | too_many_waiting
   | bad_conduct(score: Score, limit: Int)
   | no_such_mailbox
   | other_domain
@@ -22,6 +23,7 @@ pub type Cause =
 pub fn Cause.reply(self) -> Text {
   match self {
     :greylisted(deferral) => "451 4.7.1 Greylisted, please try again from {deferral.opens}"
+    :too_many_waiting => "451 4.7.1 Too many strangers are waiting, please try again later"
     :bad_conduct(_, _) => "421 4.7.0 Too much bad conduct, please try again later"
     :no_such_mailbox => "550 5.1.1 No such mailbox"
     :other_domain => "550 5.7.1 Relaying denied"
@@ -49,5 +51,6 @@ pub table Cause.offence(self) -> Offence? {
 
   // A proper mail system runs into these, as when it pipelines DATA after a refused recipient.
   :greylisted(_) or :out_of_order or :no_recipients or :too_many_recipients or :too_large => none
+  :too_many_waiting                  => none
   :not_offered or :bad_argument or :unknown_parameter or :bad_conduct(_, _) or :not_saved => none
 }
