@@ -1,8 +1,9 @@
 // These tests run the real main on a simulated network, disk and clock.
+import sockets { Sockets }
 import tasks
 import server/scenarios {
   close, count_writes_containing, kill, main_host, move_clock, power_loss, read_file, run_command,
-  set_disk_fault, start, stored_rows, wait, write_bytes,
+  send_sigterm, set_disk_fault, start, stored_rows, wait, write_bytes,
 }
 
 with scenarios
@@ -55,6 +56,18 @@ test "a stranger gets through after the delay, despite an early retry and a powe
     move_clock(1m)
     expect attempt("Ann@Example.org", "BO@far.test") == "250 2.1.5 OK"
     expect code(attempt("ann@example.org", "eve@far.test")) == "451"
+  })
+}
+
+test "whatever fails, a stranger who was told to wait gets through afterward" {
+  with_server(() => {
+    begin_mail("first")
+    reply = simulate(() => say("first", "RCPT TO:<ann@example.org>"))
+    expect code(reply) != "250"
+    power_loss()
+    start([])
+    move_clock(5m)
+    if reply.contains("Greylisted") { expect code(attempt("ann@example.org")) == "250" }
   })
 }
 
@@ -366,6 +379,17 @@ test "a refusal for conduct is explained by the score at the time, after a resta
   })
 }
 
+test "another user of this machine gets no answer" {
+  with_server(() => {
+    _ = attempt("ann@example.org")
+    stranger = sockets.Credentials { process: 7, user: 4_321, group: 4_321 }
+    Sockets.peer_credentials.answer_next(each(:known(stranger), :unknown))
+    outcome = run_command("explain")
+    expect outcome.exit_code == 1 and outcome.stdout.is_empty()
+    expect outcome.stderr.contains("only the gate's own user")
+  })
+}
+
 // ## Expiry
 
 // Lets this much time pass, and returns how many waits, acquaintances, scores and refusals are
@@ -398,5 +422,32 @@ test "a bad setting stops the gate from starting" {
 
     no_window = run_command("{serve_command} --delay 2h --window 1h")
     expect no_window.exit_code == 2 and no_window.stderr.contains("shorter than --window")
+  })
+}
+
+// ## Stopping
+
+test "a silent caller is told that it has timed out" {
+  with_server(() => {
+    _ = send("bo", "")
+    wait(5m)
+    expect send("bo", "").starts_with("421 4.4.2")
+  })
+}
+
+test "a shutdown lets a message finish, and asks an idle caller to come back" {
+  with_server(() => {
+    introduce_bo()
+    begin_mail("idle")
+    begin_message("busy")
+    (_, reply) = tasks.all(
+      () => send_sigterm(),
+      () => {
+        wait(500ms)
+        say("busy", "hello\r\n.")
+      },
+    )
+    expect code(reply) == "250" and spool_files("new").size == 1
+    expect send("idle", "").starts_with("421 4.3.2")
   })
 }

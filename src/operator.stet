@@ -1,9 +1,12 @@
-// Both ends of the operator's socket. It's a Unix socket that only the gate's own user can open.
+// Both ends of the operator's socket. It's a Unix socket that answers only the gate's own user and
+// root.
 //
 // A request is one line: how many refusals to list, a space and the question. The reply is the line
-// `missing`, or else a line with the answer's size in bytes and then the answer.
+// `denied` or `missing`, or else a line with the answer's size in bytes and then the answer.
 import error
 import net
+import sockets { Sockets }
+import unix { Process }
 import server/listener { Connection }
 import ./explain
 import ./policy { Policy }
@@ -17,6 +20,7 @@ const max_line_size = 300
 pub const options: listener.Options = listener.Options { max_connections: 16, shutdown_timeout: 4s }
 
 pub fn handle_connection(edit connection: Connection, policy: Policy) {
+  if not is_operator(connection.socket) { return connection.send("denied\n") }
   connection.mark_idle()
   line = connection.read_line(max_line_size).utf8_lossy()
   (digits, question) = line.cut(' ')
@@ -25,6 +29,12 @@ pub fn handle_connection(edit connection: Connection, policy: Policy) {
     some(answer) => connection.send("{answer.size}\n{answer}")
     none => connection.send("missing\n")
   }
+}
+
+// The socket's mode comes from the umask, so that can't be relied on to keep other users out.
+fn is_operator(socket: net.Conn) -> Bool {
+  Sockets.peer_credentials(socket) is :known(peer)
+    and (peer.user == Process.user() or peer.user == 0)
 }
 
 pub fn send_goodbye(_socket: net.Conn, _reason: listener.EndReason) {}
@@ -36,6 +46,10 @@ pub fn ask(path: Path, question: Question, count: Count) -> Text {
   var connection = listener.wrap_outgoing(socket.id(), 30s)
   connection.send("{count} {question}\n")
   header = connection.read_line(max_line_size)
+  if header == "denied" {
+    fail error.other("only the gate's own user and root may ask")
+  }
+
   if header == "missing" {
     fail error.other("no refusal with that reference is on record")
   }
