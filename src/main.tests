@@ -1,4 +1,5 @@
 // These tests run the real main on a simulated network, disk and clock.
+import io
 import sockets { Sockets }
 import tasks
 import server/scenarios {
@@ -152,6 +153,16 @@ test "a message that's too large, or has no room, is refused and isn't run as co
 
     begin_message("fits")
     expect code(say("fits", "NOOP\r\nNOOP\r\n.")) == "250"
+  })
+}
+
+test "a message that can't be moved to new/ is refused, and its draft is removed" {
+  with_server(() => {
+    introduce_bo()
+    begin_message("bo")
+    main_host().run_function(() => io.remove("spool/new") catch _ { panic("it's still there") })
+    expect code(say("bo", "hello\r\n.")) == "451"
+    expect spool_files("tmp").is_empty()
   })
 }
 

@@ -41,7 +41,13 @@ pub fn save<E>(
     fill(add)
   })
 
-  io.rename_new(draft, finished)
+  io.rename_new(draft, finished) catch e {
+    // The sender will retry, and each try would leave another draft. If this fails too, `prepare`
+    // removes it at the next start.
+    io.remove(draft) catch _ {}
+    fail e
+  }
+
   id
 }
 
