@@ -9,6 +9,11 @@ SPEC.md is a brief, so these were decided here. The owner may want other answers
   share that address or /64.
 - **What does a bad score do?** At the limit, the caller is turned away with a temporary 421 until
   the score has faded. It is never a permanent refusal, and a score below the limit has no effect.
+- **Does "any refusal" cover every one?** It covers each refusal of a greeting or a command. The 421
+  for a timeout, a shutdown or too many connections says its own reason and isn't recorded. A refusal
+  that can't be saved has no reference, and goes to the log.
+- **Should a known sender be excused wrong addresses?** It isn't. A mailing list with ten stale
+  addresses looks like a guesser, and its mail is delayed for a few hours.
 
 ## Rules that must always hold
 1. A well-behaved stranger who retries inside the allowed window gets through, even from another
@@ -19,3 +24,27 @@ SPEC.md is a brief, so these were decided here. The owner may want other answers
 5. A score only fades while its caller behaves, and in the end it is gone.
 6. Mail that was accepted is in the spool, whole and unchanged, even after a power failure.
 7. The operator can find out why a caller was refused.
+
+## Other rules
+- Addresses are compared without regard to case. `ann+tag@` is another address than `ann@`.
+- `postmaster`, alone or in a listed domain, is always a mailbox, and is greylisted like the rest.
+- An address that isn't ASCII, or has `%` or `!` in it, gets 501. That goes for senders too.
+- Both ends of the window are inside it. A retry after the window starts a new wait.
+- New values of `--delay`, `--window`, `--remember` and `--fade` apply to what's already on record.
+- If the clock is set back to before a wait began, the wait begins again, which ends it sooner than
+  the clock would. An offence that's dated in the future counts for nothing.
+- Bounces, which have no sender, are greylisted for each recipient, and never earn every mailbox.
+- The same wrong recipient is scored once, until that offence has faded.
+- A caller who is shut out gains no more points, and its attempts start no wait. It can still finish
+  a message for the recipients who were already accepted.
+- Each offence's points are rounded up as it fades.
+- A message takes 100 recipients, and a command 2,048 bytes. A caller may be silent for five minutes,
+  and take an hour over a message.
+- Only CR LF, a dot and CR LF end a message. A command may end with a bare LF.
+- VRFY gives the same answer for every address.
+- 2,000 strangers may wait from one network, and 500,000 in all. Beyond that a new one gets 451 and
+  no wait begins.
+- 20,000 combinations are known for one network, and 500,000 in all, and 500,000 callers have
+  scores. Beyond that the oldest is forgotten.
+- A refusal is kept for 30 days, or until 10,000 later ones from its network, or 500,000 in all, push
+  it out. Its record has the HELO name and the addresses, and nothing else that the caller sent.
