@@ -18,7 +18,7 @@ import ./state { database }
 import ./sweeper
 import ./talk
 
-type MessageSize = Size where it > 0
+type MessageSize = Int where it > 0
 type Pause = Duration where 0s < it < 5m  // A caller gives up on a greeting after five minutes.
 
 data ServeOptions {

@@ -15,5 +15,5 @@ pub data Policy {
   score_limit: ScoreLimit,
   fade: FadeTime,
   spool: Path,
-  max_message_size: Size,
+  max_message_size: Int,
 }
