@@ -17,7 +17,7 @@ In another terminal, in the same folder, call as a stranger and then ask what ha
     tmp/frontdoor explain bo@far.test
 
     Refusal 0657f7a3c1e2409b52d6e0a4c7f1835d at 2027-01-06T06:12:04.512Z
-      Caller:    127.0.0.1, calling itself far.test
+      Caller:    127.0.0.1, calling itself [127.0.0.1]
       Sender:    <bo@far.test>
       Recipient: <ann@example.org>
       Reply:     451 4.7.1 Greylisted, please try again from 2027-01-06T06:17:04.512Z
@@ -82,11 +82,12 @@ the reader's job.
 
 - A recipient is accepted exactly when the caller's score is under the limit, the mailbox is in the
   list, and either the network, sender and recipient are familiar or this is a retry inside their
-  window. Which network an address is in, and which senders count as known to three recipients, is
-  only tested.
-- An early retry never restarts or moves a wait, and nor does an attempt for anything else. Tidying
-  up never removes a wait that's still open. Nobody is told to wait for longer than the delay.
-- A network, sender and recipient become known only by getting through.
+  window. Reading the list, finding an address's network and deciding who is familiar are only
+  tested.
+- An early retry never restarts or moves a wait, and nor does an attempt for anything else, unless
+  the clock was set back to before it began. Tidying up never removes a wait that's still open.
+  No wait ends more than the delay from now.
+- An attempt makes a network, sender and recipient known only if it gets through.
 - An attempt for a real mailbox never changes anyone's score.
 - The reasons in any score add up to it exactly. Printing them is only tested.
 - As time goes on, the same offences never score more, and they score nothing once the fade time
