@@ -12,6 +12,10 @@ SPEC.md is a brief, so these were decided here. The owner may want other answers
 - **Does "any refusal" cover every one?** It covers each refusal of a greeting or a command. The 421
   for a timeout, a shutdown or too many connections says its own reason and isn't recorded. A refusal
   that can't be saved has no reference, and goes to the log.
+- **How large a flood must rule 1 survive?** Memory is finite, and a wait that was promised is never
+  dropped. No flood from inside a /24 can keep a neighbour from beginning a wait. One from 300 of a
+  /48's /64s can, and one from 10,000 addresses in a few hundred networks can keep out every new
+  stranger, until its waits expire.
 - **Should a known sender be excused wrong addresses?** It isn't. A mailing list with ten stale
   addresses looks like a guesser, and its mail is delayed for a few hours.
 
@@ -42,8 +46,9 @@ SPEC.md is a brief, so these were decided here. The owner may want other answers
   and take an hour over a message.
 - Only CR LF, a dot and CR LF end a message. A command may end with a bare LF.
 - VRFY gives the same answer for every address.
-- 2,000 strangers may wait from one network, and 500,000 in all. Beyond that a new one gets 451 and
-  no wait begins.
+- 2,000 strangers may wait from one network, and 500,000 in all. Beyond that only a caller who holds
+  fewer than 10 waits may begin one, up to 5,000 from the network and 600,000 in all. The others get
+  451, and no wait begins. A wait is held by the caller who first began it.
 - 20,000 combinations are known for one network, and 500,000 in all, and 500,000 callers have
   scores. Beyond that the oldest is forgotten.
 - A refusal is kept for 30 days, or until 10,000 later ones from its network, or 500,000 in all, push

@@ -62,7 +62,7 @@ pub fn judge_recipient(
   (offence, cause): (Offence, Cause) = match policy.mailboxes.look_up(recipient) {
     :found(mailbox) => {
       key: Triplet = (origin.network_of(address), sender.lower_ascii(), mailbox.address)
-      return match state.greylist.attempt(key, policy.timing, now) {
+      return match state.greylist.attempt(key, origin.caller_at(address), policy.timing, now) {
         :admitted => :accepted(mailbox)
         :deferred(deferral) => :refused(:greylisted(deferral))
         :no_room => :refused(:too_many_waiting)

@@ -65,3 +65,22 @@ test "the same wrong address counts once, until it has faded" {
 
   expect state.total("192.0.2.1") == 35
 }
+
+// Makes first attempts with different senders, and returns how many of them began a wait.
+fn State.flood(edit self, from: Str, attempts: Int) -> Int {
+  var begun = 0
+  for n in 0..attempts {
+    ruling = judge_recipient(edit self, usual, ip(from), "{n}@{from}", "ann@example.org", at(0s))
+    if ruling is :refused(:greylisted(_)) { begun += 1 }
+  }
+
+  begun
+}
+
+test "a polite stranger gets through, though every other address in its network floods the gate" {
+  var state = State {}
+  expect state.flood("192.0.2.0", 2_001) == 2_000
+  for host in 1..255 { expect state.flood("192.0.2.{host}", 11) == 10 }
+  expect state.call("192.0.2.255", 0s) == "451"
+  expect state.call("192.0.2.255", 5m) == "250"
+}

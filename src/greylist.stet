@@ -1,6 +1,6 @@
 // Greylisting: who has to wait, and for how long.
 import server/store
-import ./origin { Network }
+import ./origin { Caller, Network }
 import ./quota { Quota }
 
 // The network, the sender and the recipient. The addresses are in lower case, and the sender of a
@@ -15,7 +15,12 @@ const recipients_to_be_regular = 3
 pub data Quotas {
   waiting: Quota = Quota { per_network: 2_000, in_all: 500_000 },
   known: Quota = Quota { per_network: 20_000, in_all: 500_000 },
-}
+
+  // One flood can use up `waiting`, so a caller who holds fewer than `share` waits may go beyond
+  // it, as far as `ceiling`. That leaves room for the shares of all 256 addresses in a /24.
+  share: Int = 10,
+  ceiling: Quota = Quota { per_network: 5_000, in_all: 600_000 },
+} where waiting.per_network <= ceiling.per_network, waiting.in_all <= ceiling.in_all
 
 pub data Timing {
   delay: Duration,   // A retry gets through from this long after the first attempt,
@@ -29,13 +34,17 @@ pub type WaitReason = first_attempt | too_early | too_late
 pub data Deferral { reason: WaitReason, first_attempt: Moment, opens: Moment, closes: Moment }
 pub type Verdict = admitted | deferred(Deferral) | no_room
 
-data Wait { since: Moment }
+// `holder` is the caller whose share the wait counts toward. Older releases didn't save it.
+data Wait { since: Moment, holder: Caller? = none }
 data Acquaintance { last_admitted: Moment }
 
-data WaitIndexes { since: store.Index<Moment> }
+data WaitIndexes { since: store.Index<Moment>, holder: store.Index<Caller> }
 
 WaitIndexes is store.Indexes<Triplet, Wait> {
-  fn add_keys(edit self, _triplet: Triplet, wait: Wait) { @since.add(wait.since) }
+  fn add_keys(edit self, _triplet: Triplet, wait: Wait) {
+    @since.add(wait.since)
+    if wait.holder is some(holder) { @holder.add(holder) }
+  }
 }
 
 data KnownIndexes { last_admitted: store.Index<Moment>, by_network: store.Index<(Network, Moment)> }
@@ -66,6 +75,7 @@ pub spec fn Greylist.is_in_window(self, triplet: Triplet, timing: Timing, now: M
 pub fn Greylist.attempt(
   edit self,
   triplet: Triplet,
+  caller: Caller,
   timing: Timing,
   now: Moment,
   quotas: Quotas = Quotas {},
@@ -112,16 +122,27 @@ pub fn Greylist.attempt(
 
   if @is_familiar(triplet, timing, now) { return @admit(triplet, now, quotas.known) }
   wait = @waiting.get(triplet) else {
-    has_room = @waiting.size() < quotas.waiting.in_all
-      and @waiting.count_under(triplet.0) < quotas.waiting.per_network
-    return if has_room { @start_wait(triplet, :first_attempt, timing, now) } else { :no_room }
+    if not @has_room(triplet.0, caller, quotas) { return :no_room }
+    return @start_wait(triplet, caller, :first_attempt, timing, now)
   }
 
   // If the clock was set back, the wait would otherwise last until the clock had caught up.
-  if now < wait.since { return @start_wait(triplet, :first_attempt, timing, now) }
+  if now < wait.since {
+    return @start_wait(triplet, wait.holder, :first_attempt, timing, now)
+  }
+
   if now - wait.since < timing.delay { return defer(:too_early, wait.since, timing) }
-  if now - wait.since > timing.window { return @start_wait(triplet, :too_late, timing, now) }
+  if now - wait.since > timing.window {
+    return @start_wait(triplet, wait.holder, :too_late, timing, now)
+  }
+
   @admit(triplet, now, quotas.known)
+}
+
+fn Greylist.has_room(self, network: Network, caller: Caller, quotas: Quotas) -> Bool {
+  is_within_share = @waiting.count_by(it => it.holder, caller) < quotas.share
+  quota = if is_within_share { quotas.ceiling } else { quotas.waiting }
+  @waiting.size() < quota.in_all and @waiting.count_under(network) < quota.per_network
 }
 
 fn Acquaintance.is_remembered(self, timing: Timing, now: Moment) -> Bool {
@@ -166,14 +187,17 @@ fn Greylist.admit(edit self, triplet: Triplet, now: Moment, quota: Quota) -> Ver
   :admitted
 }
 
+// A wait that begins again keeps its holder, or callers could pass waits to each other to get more
+// than their shares.
 fn Greylist.start_wait(
   edit self,
   triplet: Triplet,
+  holder: Caller?,
   reason: WaitReason,
   timing: Timing,
   now: Moment,
 ) -> Verdict {
-  @waiting.put(triplet, Wait { since: now })
+  @waiting.put(triplet, Wait { since: now, holder })
   defer(reason, now, timing)
 }
 

@@ -6,7 +6,7 @@ fn to(recipient: Str) -> Triplet { (Network("192.0.2.0/24"), "bo@far.test", reci
 
 // Describes the verdict on an attempt, with the time at which a retry will get through.
 fn Greylist.outcome(edit self, triplet: Triplet, elapsed: Duration) -> Text {
-  match @attempt(triplet, timing, at(elapsed)) {
+  match @attempt(triplet, Caller("192.0.2.1/32"), timing, at(elapsed)) {
     :admitted => "admitted"
     :no_room => "no room"
     :deferred(deferral) => "{deferral.reason.name} until {deferral.opens - at(0s)}"
@@ -91,7 +91,8 @@ const small = Quota { per_network: 2, in_all: 3 }
 
 fn Greylist.try_from(edit self, network: Str, recipient: Str, elapsed: Duration) -> Verdict {
   triplet: Triplet = (Network(network), "", recipient)
-  @attempt(triplet, timing, at(elapsed), Quotas { waiting: small, known: small })
+  quotas = Quotas { waiting: small, known: small, share: 0 }
+  @attempt(triplet, Caller(network), timing, at(elapsed), quotas)
 }
 
 test "a flood of strangers is turned away, and those who are waiting keep their place" {
@@ -102,6 +103,32 @@ test "a flood of strangers is turned away, and those who are waiting keep their 
   expect list.try_from("c", "ann", 0s) is :no_room
   expect list.try_from("a", "ann", 5m) is :admitted
   expect list.try_from("a", "di", 5m) is :deferred(_)
+}
+
+// Makes four first attempts, and returns how many of them began a wait. A caller's network is the
+// first letter of its name.
+fn Greylist.flood(edit self, caller: Str) -> Int {
+  quotas = Quotas { waiting: small, share: 1, ceiling: Quota { per_network: 4, in_all: 6 } }
+  var begun = 0
+  for n in 0..4 {
+    triplet: Triplet = (Network(caller.first_bytes(1)), caller, "user{n}")
+    if @attempt(triplet, Caller(caller), timing, at(0s), quotas) is :deferred(_) { begun += 1 }
+  }
+
+  begun
+}
+
+test "once a quota is used up, each caller still gets its share, as far as the ceiling" {
+  var list = Greylist.new()
+  expect ["a1", "a2", "a3", "a4"].map(caller => list.flood(caller)) == [2, 1, 1, 0]
+  expect ["b1", "c1", "d1"].map(caller => list.flood(caller)) == [1, 1, 0]
+}
+
+test "a wait that begins again stays in the share of the caller who first began it" {
+  var list = Greylist.new()
+  _ = list.attempt(to("ann"), Caller("first"), timing, at(0s))
+  _ = list.attempt(to("ann"), Caller("second"), timing, at(each(-1h, 49h)))
+  expect list.waiting.get(to("ann"))?.holder == Caller("first")
 }
 
 test "when too many are known, a full network forgets its own oldest before anyone else's" {

@@ -92,6 +92,10 @@ def check_flood():
     listing = explain("127.0.4.1", "--last", "10000")
     assert listing.count("Refusal ") == 2001 and "no room for another wait" in listing
 
+    assert attempt("127.0.4.2") == 451
+    time.sleep(DELAY)
+    assert attempt("127.0.4.2") == 250
+
 
 pathlib.Path("mailboxes").write_text("\n".join(MAILBOXES))
 gate = subprocess.Popen(
