@@ -16,6 +16,8 @@ SPEC.md is a brief, so these were decided here. The owner may want other answers
   dropped. No flood from inside a /24 can keep a neighbour from beginning a wait. One from 300 of a
   /48's /64s can, and one from 10,000 addresses in a few hundred networks can keep out every new
   stranger, until its waits expire.
+- **Should a flood of harmless commands cost points?** It doesn't. Proper mail systems try STARTTLS
+  and the like, and each caller has a share of the logbook that a neighbour's flood can't take.
 - **Should a known sender be excused wrong addresses?** It isn't. A mailing list with ten stale
   addresses looks like a guesser, and its mail is delayed for a few hours.
 
@@ -51,5 +53,7 @@ SPEC.md is a brief, so these were decided here. The owner may want other answers
   451, and no wait begins. A wait is held by the caller who first began it.
 - 20,000 combinations are known for one network, and 500,000 in all, and 500,000 callers have
   scores. Beyond that the oldest is forgotten.
-- A refusal is kept for 30 days, or until 10,000 later ones from its network, or 500,000 in all, push
-  it out. Its record has the HELO name and the addresses, and nothing else that the caller sent.
+- A refusal is kept for 30 days, if there's room. Once a network has 10,000, a caller who has 20 or
+  more loses its own oldest for each new one. The network's oldest goes only at 16,000, which a /24
+  can't reach, and the oldest of all at 500,000.
+- A refusal's record has the HELO name and the addresses, and nothing else that the caller sent.

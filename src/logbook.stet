@@ -8,7 +8,14 @@ import ./quota { Quota }
 import ./refusal { Cause }
 
 const retention = 30 * 24h
-const usual_quota = Quota { per_network: 10_000, in_all: 500_000 }
+
+// One flood can use up its network's quota, so a caller with fewer than `share` entries may go
+// beyond it, as far as `ceiling`. That leaves room for the shares of all 256 addresses in a /24.
+pub data Room {
+  quota: Quota = Quota { per_network: 10_000, in_all: 500_000 },
+  share: Int = 20,
+  ceiling: Int = 16_000,
+} where share > 0, quota.per_network <= ceiling
 
 // As much as the caller had said of the mail that was refused.
 pub data Mail { sender: MailAddress? = none, recipients: List<Text> = [] }
@@ -21,6 +28,7 @@ pub type Subject = anything | network(Addr) | mail_address(Text)
 data EntryIndexes {
   at: store.Index<Moment>,
   network: store.Index<origin.Network>,
+  caller: store.Index<origin.Caller>,
   mail_address: store.Index<Text>,
 }
 
@@ -28,6 +36,7 @@ EntryIndexes is store.Indexes<Text, Entry> {
   fn add_keys(edit self, _reference: Text, entry: Entry) {
     @at.add(entry.at)
     @network.add(origin.network_of(entry.address))
+    @caller.add(origin.caller_at(entry.address))
     if entry.mail.sender is some(sender) { @mail_address.add(sender.lower_ascii()) }
     for recipient in entry.mail.recipients { @mail_address.add(recipient.lower_ascii()) }
   }
@@ -39,16 +48,28 @@ pub Logbook is store.Tables
 
 pub fn Logbook.new() -> Logbook { Logbook {} }
 
-// If the quota is used up, the oldest entry makes way.
-pub fn Logbook.add(edit self, reference: Str, take entry: Entry, quota: Quota = usual_quota) {
-  network = origin.network_of(entry.address)
-  if @entries.count_by(it => it.network, network) >= quota.per_network {
-    _ = @entries.remove_range_by(it => it.network, :exactly(network), limit: 1)
-  } else if @entries.size() >= quota.in_all {
-    _ = @entries.remove_range(:all, limit: 1)
+pub fn Logbook.add(edit self, reference: Str, take entry: Entry, room: Room = Room {}) {
+  if @entry_to_make_way(entry.address, room) is some(oldest) { @entries.remove(oldest) }
+  @entries.insert(reference, entry)
+}
+
+// Returns the reference of the entry that has to go before this address can have another.
+fn Logbook.entry_to_make_way(self, address: Addr, room: Room) -> Text? {
+  caller = origin.caller_at(address)
+  network = origin.network_of(address)
+  in_network = @entries.count_by(it => it.network, network)
+  oldest = if in_network >= room.quota.per_network
+      and @entries.count_by(it => it.caller, caller) >= room.share {
+    @entries.all_with_key(it => it.caller, caller).limit(1).keys()
+  } else if in_network >= room.ceiling {
+    @entries.all_with_key(it => it.network, network).limit(1).keys()
+  } else if @entries.size() >= room.quota.in_all {
+    @entries.all().limit(1).keys()
+  } else {
+    return none
   }
 
-  @entries.insert(reference, entry)
+  oldest.first()
 }
 
 pub fn Logbook.get(self, reference: Str) -> Entry? { @entries.get(reference) }

@@ -26,7 +26,7 @@ test "refusals are found by network, sender or recipient, newest first" {
 
 test "a network's flood pushes out only its own refusals" {
   var book = Logbook.new()
-  small = Quota { per_network: 2, in_all: 3 }
+  small = Room { quota: Quota { per_network: 2, in_all: 3 }, share: 1 }
   book.add("a", entry("192.0.3.1", "", "zed"), small)
   for reference in ["b", "c", "d", "e"] {
     book.add(reference, entry("192.0.2.1", "", "zed"), small)
@@ -35,4 +35,36 @@ test "a network's flood pushes out only its own refusals" {
   expect book.references(:anything) == "eda"
   book.add("f", entry("192.0.4.1", "", "zed"), small)
   expect book.references(:anything) == "fed"
+}
+
+test "a caller's flood pushes out only its own refusals, until its network reaches the ceiling" {
+  var book = Logbook.new()
+  small = Room { quota: Quota { per_network: 3, in_all: 9 }, share: 2, ceiling: 6 }
+  for (reference, host, kept) in [
+    ("a", 1, "a"),
+    ("b", 2, "ba"),
+    ("c", 2, "cba"),
+    ("d", 2, "dca"),  // The quota is used up, and host 2 has had its share.
+    ("e", 3, "edca"),
+    ("f", 3, "fedca"),
+    ("g", 3, "gfdca"),
+    ("h", 4, "hgfdca"),
+    ("i", 2, "ihgfda"),
+    ("j", 5, "jihgfd"),  // Only at the ceiling does a neighbour's refusal make way.
+  ] {
+    book.add(reference, entry("192.0.2.{host}", "", "zed"), small)
+    expect book.references(:anything) == kept
+  }
+}
+
+test "a refusal is kept, though every other address in its network floods the logbook" {
+  var book = Logbook.new()
+  book.add("0", entry("192.0.2.255", "", "zed"))
+  for host in 0..255 {
+    flood = entry("192.0.2.{host}", "", "zed")
+    for n in 0..if host == 0 { 10_001 } else { 21 } { book.add("{host} {n}", flood) }
+  }
+
+  expect book.get("0") is not none
+  expect book.entries.size() == 10_000 + 254 * 20
 }

@@ -97,6 +97,19 @@ def check_flood():
     assert attempt("127.0.4.2") == 250
 
 
+def check_flood_of_refusals():
+    with call("127.0.5.2") as neighbour:
+        reference = neighbour.rcpt(MAILBOXES[0])[1].decode().split()[-1].rstrip(")")
+
+    def pester(_):
+        with call("127.0.5.1") as client:
+            assert {client.docmd("HELP")[0] for _ in range(201)} == {502}
+
+    with concurrent.futures.ThreadPoolExecutor(50) as pool:
+        list(pool.map(pester, range(50)))
+    assert "so a wait began" in explain(reference)
+
+
 pathlib.Path("mailboxes").write_text("\n".join(MAILBOXES))
 gate = subprocess.Popen(
     [PROGRAM, "serve", "--listen", f"127.0.0.1:{PORT}", "--hostname", "mx.example.org",
@@ -108,6 +121,7 @@ try:
     check_largest_message()
     check_many_callers()
     check_flood()
+    check_flood_of_refusals()
     gate.terminate()
     assert gate.wait(20) == 0
 finally:
