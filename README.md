@@ -67,7 +67,7 @@ Each offence fades in a straight line to nothing. Retrying early costs no points
 |-|-|
 | the reference that ends a refusal, as in `(ref 0657…)` | that refusal, with the facts as they were then |
 | a mail address | the latest refusals with that sender or recipient |
-| an IP address | its score now, reason by reason, and its network's latest refusals |
+| an IP address | its score now, reason by reason, its own latest refusals, and those of the rest of its network |
 | nothing | the latest refusals |
 
 ## The spool

@@ -16,9 +16,12 @@ pub fn answer(state: State, policy: Policy, question: Str, count: Int, now: Mome
   if question.is_empty() { return list_refusals(state, :anything, count) }
   if question.contains("@") { return list_refusals(state, :mail_address(question), count) }
   if addr.parse(question) is some(address) {
+    // Its own are listed apart, or a neighbour's flood would bury them.
     return describe_caller(state, policy, address, now)
-      + "\n\nFrom its network, {origin.network_of(address)}:\n\n"
-      + list_refusals(state, :network(address), count)
+      + "\n\nIts own refusals:\n\n"
+      + list_refusals(state, :caller(address), count)
+      + "\n\nFrom the rest of its network, {origin.network_of(address)}:\n\n"
+      + list_refusals(state, :neighbours(address), count)
   }
 
   describe_refusal(question, try state.logbook.get(question))

@@ -23,7 +23,7 @@ pub data Mail { sender: MailAddress? = none, recipients: List<Text> = [] }
 pub data Entry { at: Moment, address: Addr, hello: HostName?, mail: Mail, cause: Cause }
 
 // What to look for.
-pub type Subject = anything | network(Addr) | mail_address(Text)
+pub type Subject = anything | caller(Addr) | neighbours(Addr) | mail_address(Text)
 
 data EntryIndexes {
   at: store.Index<Moment>,
@@ -78,17 +78,29 @@ pub fn Logbook.get(self, reference: Str) -> Entry? { @entries.get(reference) }
 pub fn Logbook.latest(self, subject: Subject, count: Int) -> List<(Text, Entry)> {
   match subject {
     :anything => @entries.all().reversed().limit(count).to_list()
-    :network(address) => @entries
-      .all_with_key(it => it.network, origin.network_of(address))
+    :caller(address) => @entries
+      .all_with_key(it => it.caller, origin.caller_at(address))
       .reversed()
       .limit(count)
       .to_list()
+    :neighbours(address) => @latest_of_neighbours(address, count)
     :mail_address(address) => @entries
       .all_with_key(it => it.mail_address, address.lower_ascii())
       .reversed()
       .limit(count)
       .to_list()
   }
+}
+
+fn Logbook.latest_of_neighbours(self, address: Addr, count: Int) -> List<(Text, Entry)> {
+  caller = origin.caller_at(address)
+  var found = List<(Text, Entry)>()
+  for row in @entries.all_with_key(it => it.network, origin.network_of(address)).reversed() {
+    if found.size >= count { break }
+    if origin.caller_at(row.value().address) != caller { found.push((row.key(), row.value())) }
+  }
+
+  found
 }
 
 // Removes up to `limit` old entries, and returns how many it removed.

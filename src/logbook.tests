@@ -12,14 +12,17 @@ fn Logbook.references(self, subject: Subject, count: Int = 9) -> Text {
   @latest(subject, count).map(((reference, _)) => reference).join("")
 }
 
-test "refusals are found by network, sender or recipient, newest first" {
+test "refusals are found by caller, network, sender or recipient, newest first" {
   var book = Logbook.new()
   book.add("a", entry("192.0.2.1", "Bo@far.test", "zed@example.org"))
   book.add("b", entry("192.0.3.1", "zed@example.org", "ZED@example.org"))
   book.add("c", entry("192.0.2.2", "", "bo@far.test"))
   expect book.references(:anything) == "cba"
   expect book.references(:anything, 2) == "cb"
-  expect book.references(:network(:v4(0xc000_0209))) == "ca"
+  expect book.references(:neighbours(:v4(0xc000_0209))) == "ca"
+  expect book.references(:neighbours(:v4(0xc000_0209)), 1) == "c"
+  expect book.references(:neighbours(:v4(0xc000_0202)), 1) == "a"
+  expect book.references(:caller(:v4(0xc000_0201)), 1) == "a"
   expect book.references(:mail_address("BO@far.test")) == "ca"
   expect book.references(:mail_address("zed@example.org")) == "ba"
 }

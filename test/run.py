@@ -108,6 +108,8 @@ def check_flood_of_refusals():
     with concurrent.futures.ThreadPoolExecutor(50) as pool:
         list(pool.map(pester, range(50)))
     assert "so a wait began" in explain(reference)
+    own, neighbours = explain("127.0.5.2").split("From the rest of its network")
+    assert reference in own and neighbours.count("Caller:    127.0.5.1,") == 10
 
 
 pathlib.Path("mailboxes").write_text("\n".join(MAILBOXES))
