@@ -47,6 +47,8 @@ SPEC.md is a brief, so these were decided here. The owner may want other answers
 - A message takes 100 recipients, and a command 2,048 bytes. A caller may be silent for five minutes,
   and take an hour over a message.
 - Only CR LF, a dot and CR LF end a message. A command may end with a bare LF.
+- A caller who opens with an HTTP request, a control byte (as TLS does) or a line that's too long gets
+  421 and is cut off, for the points of something that isn't a command. Any other bad line gets 500.
 - VRFY gives the same answer for every address.
 - 2,000 strangers may wait from one network, and 500,000 in all. Beyond that only a caller who holds
   fewer than 10 waits may begin one, up to 5,000 from the network and 600,000 in all. The others get

@@ -22,6 +22,13 @@ fn is_host_byte(c: u8) -> Bool {
   c is 'a'..='z' | 'A'..='Z' | '0'..='9' | '.' | '-' | '_' | ':' | '[' | ']'
 }
 
+// TLS and STUN begin with a control byte, and may never send the end of a line.
+pub fn begins_binary_protocol(byte: u8) -> Bool { byte < ' ' and not byte.is_space() }
+
+pub fn is_http_request(line: [u8]) -> Bool {
+  line.words().list() is [_, _, version] and version.starts_with("HTTP/")
+}
+
 pub fn parse(line: [u8]) -> Command {
   (verb, rest) = (line.utf8() else fail Cause.unknown_command).trim().cut(' ')
   argument = (rest else "").trim()

@@ -72,6 +72,7 @@ fn why(entry: Entry) -> Text {
       "The message had all the recipients it may. The rest can follow in another."
     :too_large => "The message was larger than --max-size, or was announced to be."
     :not_saved => "The gate couldn't save its records or the message. Its log has the error."
+    :other_protocol => "It began with another protocol, such as HTTP or TLS, and was cut off."
   }
 }
 

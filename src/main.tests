@@ -390,6 +390,27 @@ test "a refusal for conduct is explained by the score at the time, after a resta
   })
 }
 
+const other_protocols: List<List<u8>> = [
+  concat(["GET / HTTP/1.1\r\n"]),
+  concat(["POST /", "x".repeat(5_000), " HTTP/1.1\r\n"]),
+  [0x16, 3, 1, 2, 0, 1],                 // TLS
+  [0, 1, 0, 0, 0x21, 0x12, 0xa4, 0x42],  // STUN
+]
+
+test "a caller who speaks another protocol is refused, scored and recorded, and nothing of it is run" {
+  with_server(() => {
+    is_early = each(false, true)
+    if not is_early { _ = send("eve", "") }
+    commands = each("", "\r\nHELO far.test\r\nMAIL FROM:<>\r\nRCPT TO:<ann@example.org>\r\n")
+    reply = write_bytes("eve", concat([other_protocols[each(0..4)], commands]), 10s)
+    lines = reply.bytes().utf8_lossy().lines().list()
+    expect lines.map(line => code(line)) == if is_early { ["220", "421"] } else { ["421"] }
+    expect reply.is_closed() and stored_rows("greylist.waiting").is_empty()
+    expect explain(reference_in(lines[lines.size - 1])).contains("another protocol")
+    expect explain("127.0.0.1").contains("  10  sent something that isn't a command (1 time)")
+  })
+}
+
 test "another user of this machine gets no answer" {
   with_server(() => {
     _ = attempt("ann@example.org")

@@ -19,6 +19,7 @@ pub type Cause =
   | too_many_recipients
   | too_large
   | not_saved
+  | other_protocol
 
 pub fn Cause.reply(self) -> Text {
   match self {
@@ -38,12 +39,14 @@ pub fn Cause.reply(self) -> Text {
     :too_many_recipients => "452 4.5.3 Too many recipients"
     :too_large => "552 5.3.4 Message too large"
     :not_saved => "451 4.3.0 Local error, please try again later"
+    :other_protocol => "421 4.5.0 Only SMTP is spoken here"
   }
 }
 
 // The offence to score when a command is refused for this cause.
 pub table Cause.offence(self) -> Offence? {
   :unknown_command or :line_too_long => :garbled_command
+  :other_protocol                    => :garbled_command
   :no_hello                          => :skipped_hello
 
   // These were scored in the change that judged the recipient.

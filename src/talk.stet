@@ -26,11 +26,18 @@ pub const options: listener.Options = listener.Options {
   shutdown_timeout: 4s,
   files_per_connection: 2,
   memory_per_connection: 256 << 10,
+  // The listener would cut such a caller off in silence, so read_first_command does it.
+  http: true,
 }
 
 const never_woken = tasks.Notify.new()
 
-type Session { address: Addr, hello: HostName? = none, envelope: Envelope? = none }
+type Session {
+  address: Addr,
+  has_spoken: Bool = false,
+  hello: HostName? = none,
+  envelope: Envelope? = none,
+}
 
 pub fn handle_connection(edit connection: Connection, policy: Policy) {
   var session = Session { address: connection.address() else return }
@@ -49,7 +56,7 @@ pub fn handle_connection(edit connection: Connection, policy: Policy) {
 }
 
 fn Session.answer_next_command(edit self, edit connection: Connection, policy: Policy) -> Text {
-  request = read_command(edit connection) catch Cause(cause) {
+  request = @read_command(edit connection) catch Cause(cause) {
     return @refuse(cause, Mail {}, policy)
   }
 
@@ -155,7 +162,23 @@ fn Session.respond(
   }
 }
 
-fn read_command(edit connection: Connection) -> Command {
+// A web page can have its visitor's browser call any port, with commands of the page's choice after
+// the browser's own opening. So nothing more is read from a caller who opens as a browser might.
+fn read_first_command(edit connection: Connection) -> Command {
+  if command.begins_binary_protocol(connection.peek(1)[0]) { fail Cause.other_protocol }
+
+  // A long URL would hide the end of a request line.
+  line = connection.read_line(max_line_size) catch :too_long { fail Cause.other_protocol }
+  if command.is_http_request(line) { fail Cause.other_protocol }
+  command.parse(line)
+}
+
+fn Session.read_command(edit self, edit connection: Connection) -> Command {
+  if not @has_spoken {
+    @has_spoken = true
+    return read_first_command(edit connection)
+  }
+
   line = connection.read_line(max_line_size) catch :too_long {
     connection.skip_line()
     fail Cause.line_too_long
