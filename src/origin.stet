@@ -22,3 +22,55 @@ pub fn network_of(address: Addr) -> Network {
 fn prefix(address: Addr, bits: Int) -> Text {
   "{addr.Net.new(address, bits) else panic("the prefix fits the address")}"
 }
+
+// The IPv4 address that this is, or that it spells in IPv6 as ::ffff:192.0.2.7.
+spec fn ipv4_number(address: Addr) -> Int? {
+  match address {
+    :v4(number) => Int(number)
+    :v6(high, low) => if high == 0 and low / (1 << 32) == 0xffff { low % (1 << 32) } else { none }
+  }
+}
+
+// Whether two addresses agree in all but the last byte of IPv4, or in the first 48 bits of IPv6.
+pub spec fn are_neighbours(a: Addr, b: Addr) -> Bool {
+  match (ipv4_number(a), ipv4_number(b)) {
+    (some(x), some(y)) => x / 256 == y / 256
+    (none, none) => a is :v6(x, _) and b is :v6(y, _) and x / (1 << 16) == y / (1 << 16)
+    else => false
+  }
+}
+
+// Whether two addresses are the same in IPv4, or agree in the first 64 bits of IPv6.
+pub spec fn are_one_caller(a: Addr, b: Addr) -> Bool {
+  match (ipv4_number(a), ipv4_number(b)) {
+    (some(x), some(y)) => x == y
+    (none, none) => a is :v6(x, _) and b is :v6(y, _) and x == y
+    else => false
+  }
+}
+
+// The text of a prefix gives away its first address.
+proof fn text_tells_apart(a: addr.Net, b: addr.Net) {
+  claim if "{a}" == "{b}" { a.first == b.first }
+
+  addr.text_round_trip(a.first)
+  addr.text_round_trip(b.first)
+  prove "{a}".bytes == addr.text_of(a.first) + "/{a.prefix_length}".bytes
+  prove "{b}".bytes == addr.text_of(b.first) + "/{b.prefix_length}".bytes
+}
+
+pub proof fn neighbours_share_a_network(a: Addr, b: Addr) {
+  claim (network_of(a) == network_of(b)) == are_neighbours(a, b)
+
+  x = addr.Net.new(a.unmapped(), if a.unmapped() is :v4(_) { 24 } else { 48 }) else return
+  y = addr.Net.new(b.unmapped(), if b.unmapped() is :v4(_) { 24 } else { 48 }) else return
+  text_tells_apart(x, y)
+}
+
+pub proof fn callers_are_told_apart(a: Addr, b: Addr) {
+  claim (caller_at(a) == caller_at(b)) == are_one_caller(a, b)
+
+  x = addr.Net.new(a.unmapped(), if a.unmapped() is :v4(_) { 32 } else { 64 }) else return
+  y = addr.Net.new(b.unmapped(), if b.unmapped() is :v4(_) { 32 } else { 64 }) else return
+  text_tells_apart(x, y)
+}
