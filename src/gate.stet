@@ -48,7 +48,7 @@ pub fn judge_recipient(
   ).total < policy.score_limit
   spec is_ours = policy.mailboxes.look_up(recipient) is :found(_)
   spec has_waited = (old state).greylist.is_in_window(triplet, policy.timing, now)
-  spec is_familiar = (old state).greylist.is_familiar(triplet, policy.timing, now)
+  spec is_familiar = (old state).greylist.has_earned_entry(triplet, policy.timing, now)
 
   // **Who gets in.** It's the network's wait that counts, whichever address began it.
   claim (result is :accepted(_)) == (is_well_behaved and is_ours and (has_waited or is_familiar))

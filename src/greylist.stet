@@ -65,10 +65,43 @@ pub Greylist is store.Tables
 
 pub fn Greylist.new() -> Greylist { Greylist {} }
 
+// The terms that claims use. They share nothing with the code below, which they judge.
+
+pub spec fn Greylist.last_admitted(self, triplet: Triplet) -> Moment? {
+  @known.row(triplet)?.last_admitted
+}
+
 pub spec fn Greylist.is_in_window(self, triplet: Triplet, timing: Timing, now: Moment) -> Bool {
   @waiting.row(triplet) is some(wait)
     and wait.since <= now
     and timing.delay <= now - wait.since <= timing.window
+}
+
+spec fn Greylist.remembers(self, triplet: Triplet, timing: Timing, now: Moment) -> Bool {
+  @last_admitted(triplet) is some(last) and now - last <= timing.memory
+}
+
+spec fn Greylist.remembers_three(
+  self,
+  network: Network,
+  sender: Text,
+  timing: Timing,
+  now: Moment,
+) -> Bool {
+  any a: Text, b: Text, c: Text {
+    a != b
+      and a != c
+      and b != c
+      and @remembers((network, sender, a), timing, now)
+      and @remembers((network, sender, b), timing, now)
+      and @remembers((network, sender, c), timing, now)
+  }
+}
+
+// The triplet got through lately, or its network and sender did to three different recipients.
+pub spec fn Greylist.has_earned_entry(self, triplet: Triplet, timing: Timing, now: Moment) -> Bool {
+  @remembers(triplet, timing, now)
+    or (triplet.1 != "" and @remembers_three(triplet.0, triplet.1, timing, now))
 }
 
 // Judges one attempt to deliver, and remembers it.
@@ -83,7 +116,7 @@ pub fn Greylist.attempt(
   // **Getting through.** A retry inside the window does, and no other stranger.
   claim (result is :admitted)
     == ((old self).is_in_window(triplet, timing, now)
-      or (old self).is_familiar(triplet, timing, now))
+      or (old self).has_earned_entry(triplet, timing, now))
 
   // **Early retries.** One never restarts the wait, and nor does anyone else's attempt.
   claim if (old self).waiting.row(triplet) is some(wait)
@@ -149,24 +182,45 @@ fn Acquaintance.is_remembered(self, timing: Timing, now: Moment) -> Bool {
   now - @last_admitted <= timing.memory
 }
 
-pub fn Greylist.is_familiar(self, triplet: Triplet, timing: Timing, now: Moment) -> Bool {
+fn Greylist.is_familiar(self, triplet: Triplet, timing: Timing, now: Moment) -> Bool {
+  claim result == @has_earned_entry(triplet, timing, now)
+
   @is_known(triplet, timing, now) or @is_regular(triplet, timing, now)
 }
 
 fn Greylist.is_known(self, triplet: Triplet, timing: Timing, now: Moment) -> Bool {
-  claim result
-    == (@known.row(triplet) is some(known) and now - known.last_admitted <= timing.memory)
+  claim result == @remembers(triplet, timing, now)
 
   @known.get(triplet) is some(known) and known.is_remembered(timing, now)
 }
 
 fn Greylist.is_regular(self, triplet: Triplet, timing: Timing, now: Moment) -> Bool {
+  claim result == (triplet.1 != "" and @remembers_three(triplet.0, triplet.1, timing, now))
+
   (network, sender, _) = triplet
   if sender.is_empty() { return false }  // Every bounce has this sender, whoever it's from.
 
   var count = 0
+  spec var first = sender, second = sender  // the recipients that have been counted
   for row in @known.all().under((network, sender)) {
-    if row.value().is_remembered(timing, now) { count += 1 }
+    invariant 0 <= count < 3 and (count < 2 or first != second)
+    invariant every recipient: Text {
+      ((count > 0 and recipient == first) or (count > 1 and recipient == second))
+        == (@remembers((network, sender, recipient), timing, now)
+          and _rest.rows_left().get((network, sender, recipient)) is none)
+    }
+
+    if row.value().is_remembered(timing, now) {
+      prove @remembers((network, sender, row.key().2), timing, now)
+      prove count < 1
+        or (first != row.key().2 and @remembers((network, sender, first), timing, now))
+      prove count < 2
+        or (second != row.key().2 and @remembers((network, sender, second), timing, now))
+      spec first = if count == 0 { row.key().2 } else { first }
+      spec second = if count == 1 { row.key().2 } else { second }
+      count += 1
+    }
+
     if count == recipients_to_be_regular { return true }
   }
 
