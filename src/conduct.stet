@@ -3,10 +3,13 @@ import server/store
 import ./origin { Caller }
 import ./score { FadeTime, Incident, Score }
 
-const max_callers = 500_000
+pub const max_callers = 500_000
 
-// The oldest incident comes first.
-data History { incidents: List<Incident> }
+// The last incident is the latest, so a history is spent once that one has faded.
+type History { incidents: List<Incident> }
+  claim every incident in @incidents { incident.at <= @incidents[@incidents.size - 1].at }
+
+pub History is store.Row
 
 data HistoryIndexes { latest: store.Index<Moment> }
 
@@ -24,17 +27,67 @@ pub Conduct is store.Tables
 
 pub fn Conduct.new() -> Conduct { Conduct {} }
 
+// The terms that claims use.
+
+pub spec fn Conduct.on_record(self, caller: Caller) -> List<Incident> {
+  @histories.row(caller)?.incidents else []
+}
+
+pub spec fn Conduct.points(self, caller: Caller, fade: FadeTime, now: Moment) -> Int {
+  @on_record(caller).sum(incident => incident.points(fade, now))
+}
+
+// Whether the caller has already been scored for this wrong address, and that still counts.
+pub spec fn Conduct.has_tried(
+  self,
+  caller: Caller,
+  address: Text,
+  fade: FadeTime,
+  now: Moment,
+) -> Bool {
+  any earlier in @on_record(caller) { earlier.address == address and earlier.counts_at(fade, now) }
+}
+
+// Whether every other caller's record is as it was, or else was dropped because the table was full.
+pub spec fn Conduct.spares_all_but(self, was: Conduct, caller: Caller, room: Int) -> Bool {
+  every other: Caller {
+    other == caller
+      or @on_record(other) == was.on_record(other)
+      or (@on_record(other).is_empty() and was.histories.count_in(:all) >= room)
+  }
+}
+
 pub fn Conduct.score(self, caller: Caller, fade: FadeTime, now: Moment) -> Score {
+  claim result.total == @points(caller, fade, now)
+
   score.of(@incidents(caller), fade, now)
 }
 
 pub fn Conduct.record(
   edit self,
   caller: Caller,
-  take incident: Incident,
+  incident: Incident,
   fade: FadeTime,
   room: Int = max_callers,
 ) {
+  spec is_repeat =
+    incident.address is some(address) and (old self).has_tried(caller, address, fade, incident.at)
+
+  // **Recording.** An offence adds its full points to its own caller's score, and to nobody else's.
+  claim @points(caller, fade, incident.at)
+    == (old self).points(caller, fade, incident.at)
+      + if is_repeat { 0 } else { incident.offence.full_points }
+  claim @spares_all_but(old self, caller, room)
+
+  // It's kept as it was given, and so is each earlier one that still counts.
+  claim if is_repeat {
+    identical(self, old self)
+  } else {
+    @on_record(caller)
+      == (old self).on_record(caller).filter(earlier => earlier.counts_at(fade, incident.at))
+        + [incident]
+  }
+
   var incidents = @incidents(caller).filter(earlier => earlier.points(fade, incident.at) > 0)
 
   // A mailing list that keeps writing to someone who has left isn't guessing.
@@ -54,7 +107,16 @@ pub fn Conduct.record(
 
 // Removes up to `limit` callers whose scores have faded away, and returns how many it removed.
 pub fn Conduct.forget_expired(edit self, fade: FadeTime, now: Moment, limit: Size) -> Int {
-  @histories.remove_range_by(it => it.latest, :before(now - fade), limit).size
+  // Tidying up forgives nothing that hasn't faded.
+  claim every caller: Caller {
+    @on_record(caller) == (old self).on_record(caller)
+      or (@on_record(caller).is_empty()
+        and every incident in (old self).on_record(caller) { now - incident.at >= fade })
+  }
+
+  faded = @histories.all_by(it => it.latest).before(now - fade).limit(limit).keys()
+  for caller in faded { @histories.remove(caller) }
+  faded.size
 }
 
 fn Conduct.incidents(self, caller: Caller) -> List<Incident> {

@@ -28,15 +28,26 @@ pub type Score { pub readonly total: Int, pub readonly reasons: List<Reason> }
 
 pub Score is store.Row
 
+pub spec fn Incident.counts_at(self, fade: FadeTime, now: Moment) -> Bool {
+  @at <= now and now - @at < fade
+}
+
 // What the incident counts for now, rounded up. One that's dated in the future counts for nothing,
 // or a clock that was once wrong could shut a caller out for years.
 pub fn Incident.points(self, fade: FadeTime, now: Moment) -> Int {
   claim 0 <= result <= @offence.full_points
   claim if now == @at { result == @offence.full_points }
-  claim if now - @at >= fade { result == 0 }
+  claim (result > 0) == @counts_at(fade, now)
+
+  // It's the same part of its full points as the time that's left is of the fade time.
+  spec scaled = @offence.full_points * (fade.micros() - (now - @at).micros())
+  claim if result > 0 {
+    (result - 1) * fade.micros() < scaled <= result * fade.micros()
+  }
 
   if now < @at or now - @at >= fade { return 0 }
-  (@offence.full_points * (fade.ms() - (now - @at).ms())).ceil_div(fade.ms())
+  left = fade - (now - @at)
+  @offence.full_points.mul_div(left.micros(), fade.micros(), :up) else never
 }
 
 // Rounding happens once for each incident, before anything is added up, so no point can go missing

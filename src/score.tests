@@ -20,3 +20,9 @@ test "incidents of one kind share a reason, and faded ones aren't listed" {
     Reason { offence: :talked_early, count: 1, points: 30 },
   ]
 }
+
+test "an offence counts to the last microsecond of any fade time" {
+  incident = Incident { offence: :talked_early, at: at(0s) }
+  expect incident.points(1s + 1us, at(1s)) == 1
+  expect incident.points(forever, at(1s)) == 60
+}
