@@ -37,24 +37,29 @@ pub spec fn Conduct.points(self, caller: Caller, fade: FadeTime, now: Moment) ->
   @on_record(caller).sum(incident => incident.points(fade, now))
 }
 
-// Whether the caller has already been scored for this wrong address, and that still counts.
-pub spec fn Conduct.has_tried(
+// **Recording.** An offence adds its full points to its own caller's score, unless it repeats a
+// wrong address that still counts. Anyone else's record is as it was, or was dropped for `room`.
+pub spec fn Conduct.has_added(
   self,
+  was: Conduct,
   caller: Caller,
-  address: Text,
+  incident: Incident,
   fade: FadeTime,
-  now: Moment,
+  room: Int,
 ) -> Bool {
-  any earlier in @on_record(caller) { earlier.address == address and earlier.counts_at(fade, now) }
-}
-
-// Whether every other caller's record is as it was, or else was dropped because the table was full.
-pub spec fn Conduct.spares_all_but(self, was: Conduct, caller: Caller, room: Int) -> Bool {
-  every other: Caller {
-    other == caller
-      or @on_record(other) == was.on_record(other)
-      or (@on_record(other).is_empty() and was.histories.count_in(:all) >= room)
+  now = incident.at
+  counting = was.on_record(caller).filter(earlier => earlier.counts_at(fade, now))
+  if incident.address is not none and counting.any(earlier => earlier.address == incident.address) {
+    return identical(self, was)
   }
+
+  @on_record(caller) == counting + [incident]
+    and @points(caller, fade, now) == was.points(caller, fade, now) + incident.offence.full_points
+    and every other: Caller {
+      other == caller
+        or @on_record(other) == was.on_record(other)
+        or (@on_record(other).is_empty() and was.histories.count_in(:all) >= room)
+    }
 }
 
 pub fn Conduct.score(self, caller: Caller, fade: FadeTime, now: Moment) -> Score {
@@ -70,23 +75,7 @@ pub fn Conduct.record(
   fade: FadeTime,
   room: Int = max_callers,
 ) {
-  spec is_repeat =
-    incident.address is some(address) and (old self).has_tried(caller, address, fade, incident.at)
-
-  // **Recording.** An offence adds its full points to its own caller's score, and to nobody else's.
-  claim @points(caller, fade, incident.at)
-    == (old self).points(caller, fade, incident.at)
-      + if is_repeat { 0 } else { incident.offence.full_points }
-  claim @spares_all_but(old self, caller, room)
-
-  // It's kept as it was given, and so is each earlier one that still counts.
-  claim if is_repeat {
-    identical(self, old self)
-  } else {
-    @on_record(caller)
-      == (old self).on_record(caller).filter(earlier => earlier.counts_at(fade, incident.at))
-        + [incident]
-  }
+  claim @has_added(old self, caller, incident, fade, room)
 
   var incidents = @incidents(caller).filter(earlier => earlier.points(fade, incident.at) > 0)
 

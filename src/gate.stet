@@ -1,7 +1,8 @@
 // Decides who is let in, from their conduct, the list of mailboxes and the greylist. Nothing here
 // waits, so each decision is one change to the store, and callers can't get round it by racing.
 import addr { Addr }
-import ./greylist { Triplet }
+import ./conduct
+import ./greylist { Quotas, Triplet }
 import ./mailboxes { Mailbox }
 import ./origin
 import ./policy { Policy }
@@ -12,8 +13,23 @@ import ./state { State }
 // A refusal is a result and not a failure, since the change that leads to it has to be saved.
 pub type Ruling = accepted(Mailbox) | refused(Cause)
 
+pub spec fn triplet_of(address: Addr, sender: Str, recipient: Str) -> Triplet {
+  (origin.network_of(address), sender.lower_ascii(), recipient.lower_ascii())
+}
+
+pub spec fn is_shut_out(state: State, policy: Policy, address: Addr, now: Moment) -> Bool {
+  state.conduct.points(origin.caller_at(address), policy.fade, now) >= policy.score_limit
+}
+
 // Returns why the caller is shut out, if it is.
 pub fn check_conduct(state: State, policy: Policy, address: Addr, now: Moment) -> Cause? {
+  claim (result is not none) == is_shut_out(state, policy, address, now)
+  claim if result is some(cause) {
+    cause is :bad_conduct(score, limit)
+      and limit == policy.score_limit
+      and score.total == state.conduct.points(origin.caller_at(address), policy.fade, now)
+  }
+
   score = state.conduct.score(origin.caller_at(address), policy.fade, now)
   if score.total >= policy.score_limit { :bad_conduct(score, policy.score_limit) } else { none }
 }
@@ -27,6 +43,21 @@ pub fn charge(
   offence: Offence,
   now: Moment,
 ) -> Cause? {
+  claim if is_shut_out(old state, policy, address, now) {
+    identical(state.conduct, (old state).conduct)
+  } else {
+    state.conduct.has_added(
+      (old state).conduct,
+      origin.caller_at(address),
+      Incident { offence, at: now },
+      policy.fade,
+      conduct.max_callers,
+    )
+  }
+
+  claim (result is not none) == is_shut_out(state, policy, address, now)
+  claim identical(state, State { ..old state, conduct: state.conduct })
+
   if check_conduct(state, policy, address, now) is some(cause) { return cause }
   state.conduct.record(origin.caller_at(address), Incident { offence, at: now }, policy.fade)
   check_conduct(state, policy, address, now)
@@ -40,21 +71,57 @@ pub fn judge_recipient(
   recipient: Str,
   now: Moment,
 ) -> Ruling {
-  spec triplet = (origin.network_of(address), sender.lower_ascii(), recipient.lower_ascii())
-  spec is_well_behaved = (old state).conduct.score(
-    origin.caller_at(address),
-    policy.fade,
-    now,
-  ).total < policy.score_limit
+  spec triplet = triplet_of(address, sender, recipient)
+  spec caller = origin.caller_at(address)
+  spec was = old state
+  spec is_well_behaved = not is_shut_out(was, policy, address, now)
   spec is_ours = policy.mailboxes.look_up(recipient) is :found(_)
-  spec has_waited = (old state).greylist.is_in_window(triplet, policy.timing, now)
-  spec is_familiar = (old state).greylist.has_earned_entry(triplet, policy.timing, now)
+  spec has_waited = was.greylist.is_in_window(triplet, policy.timing, now)
+  spec is_familiar = was.greylist.has_earned_entry(triplet, policy.timing, now)
 
   // **Who gets in.** It's the network's wait that counts, whichever address began it.
   claim (result is :accepted(_)) == (is_well_behaved and is_ours and (has_waited or is_familiar))
+  claim if result is :accepted(mailbox) { mailbox.address == recipient.lower_ascii() }
+
+  // **Who waits.** Any other polite caller is given the times of a wait that's now on record,
+  // unless there's no room for one.
+  claim if is_well_behaved and is_ours {
+    state.greylist.follows_from(was.greylist, triplet, result is :accepted(_), policy.timing, now)
+      and match result {
+        :accepted(_) => true
+        :refused(:greylisted(deferral)) =>
+          state.greylist.backs_up(deferral, triplet, policy.timing, now)
+        :refused(:too_many_waiting) => was.greylist.waiting_since(triplet) is none
+          and was.greylist.is_full_for(triplet.0, caller, Quotas {})
+        else => false
+      }
+  } else {
+    identical(state.greylist, was.greylist) and result is not :refused(:greylisted(_))
+  }
 
   // A wait costs nobody any points, however often they retry.
-  claim if is_ours { identical(state.conduct, (old state).conduct) }
+  claim if is_ours { identical(state.conduct, was.conduct) }
+
+  // A caller who is shut out is told only that, whoever the recipient is, and gains no points.
+  claim (result is :refused(:bad_conduct(_, _))) == not is_well_behaved
+  claim if not is_well_behaved { identical(state, was) }
+
+  // A wrong address costs its points, once.
+  spec wrong_address = Incident {
+    offence: if policy.mailboxes.look_up(recipient) is :other_domain {
+      :tried_to_relay
+    } else {
+      :guessed_address
+    },
+    at: now,
+    address: recipient.lower_ascii(),
+  }
+
+  claim if is_well_behaved and not is_ours {
+    state.conduct.has_added(was.conduct, caller, wrong_address, policy.fade, conduct.max_callers)
+  }
+
+  claim identical(state.logbook, was.logbook)
 
   // This comes first, so a caller who is shut out can't learn which mailboxes exist.
   if check_conduct(state, policy, address, now) is some(cause) { return :refused(cause) }

@@ -26,7 +26,7 @@ pub data Timing {
   delay: Duration,   // A retry gets through from this long after the first attempt,
   window: Duration,  // up to and including this long after it.
   memory: Duration,  // A triplet stays known for this long after it last got through.
-}
+} where 0s < delay < window
 
 // Why an attempt has to wait. One that is too late starts a new wait.
 pub type WaitReason = first_attempt | too_early | too_late
@@ -67,14 +67,23 @@ pub fn Greylist.new() -> Greylist { Greylist {} }
 
 // The terms that claims use. They share nothing with the code below, which they judge.
 
+pub spec fn Greylist.waiting_since(self, triplet: Triplet) -> Moment? {
+  @waiting.row(triplet)?.since
+}
+
 pub spec fn Greylist.last_admitted(self, triplet: Triplet) -> Moment? {
   @known.row(triplet)?.last_admitted
 }
 
+// The triplet's wait has begun, and its window hasn't closed.
+pub spec fn Greylist.is_open(self, triplet: Triplet, timing: Timing, now: Moment) -> Bool {
+  @waiting_since(triplet) is some(since) and since <= now and now - since <= timing.window
+}
+
 pub spec fn Greylist.is_in_window(self, triplet: Triplet, timing: Timing, now: Moment) -> Bool {
-  @waiting.row(triplet) is some(wait)
-    and wait.since <= now
-    and timing.delay <= now - wait.since <= timing.window
+  @is_open(triplet, timing, now)
+    and @waiting_since(triplet) is some(since)
+    and now - since >= timing.delay
 }
 
 spec fn Greylist.remembers(self, triplet: Triplet, timing: Timing, now: Moment) -> Bool {
@@ -104,6 +113,65 @@ pub spec fn Greylist.has_earned_entry(self, triplet: Triplet, timing: Timing, no
     or (triplet.1 != "" and @remembers_three(triplet.0, triplet.1, timing, now))
 }
 
+// All that an attempt for `triplet` may do to the greylist.
+pub spec fn Greylist.follows_from(
+  self,
+  was: Greylist,
+  triplet: Triplet,
+  is_admitted: Bool,
+  timing: Timing,
+  now: Moment,
+) -> Bool {
+  own_wait_is_right = if is_admitted {
+    @waiting_since(triplet) is none
+  } else if was.is_open(triplet, timing, now) {
+    @waiting_since(triplet) == was.waiting_since(triplet)  // An early retry never restarts it.
+  } else {
+    @waiting_since(triplet) is none or @waiting_since(triplet) == now  // A new one counts from now.
+  }
+
+  other_waits_stay = every other: Triplet {
+    other == triplet or @waiting.row(other) == was.waiting.row(other)
+  }
+
+  // A triplet becomes known by getting through, and in no other way.
+  learning_is_right = if is_admitted {
+    @last_admitted(triplet) == now and every other: Triplet {
+      other == triplet
+        or @last_admitted(other) is none
+        or @last_admitted(other) == was.last_admitted(other)
+    }
+  } else {
+    identical(@known, was.known)
+  }
+
+  own_wait_is_right and other_waits_stay and learning_is_right
+}
+
+// The times that a stranger is given are those of the wait that's on record.
+pub spec fn Greylist.backs_up(
+  self,
+  deferral: Deferral,
+  triplet: Triplet,
+  timing: Timing,
+  now: Moment,
+) -> Bool {
+  @waiting_since(triplet) == deferral.first_attempt
+    and deferral.first_attempt <= now
+    and deferral.opens == deferral.first_attempt + timing.delay
+    and deferral.closes == deferral.first_attempt + timing.window
+}
+
+pub spec fn Greylist.is_full_for(self, network: Network, caller: Caller, quotas: Quotas) -> Bool {
+  in_all = @waiting.count_in(:all)
+  in_network = @waiting.count_in(:under(network))
+  held = min(@waiting.rows_with(it => it.holder, caller).size(), 1 << 50)
+  in_all >= quotas.ceiling.in_all
+    or in_network >= quotas.ceiling.per_network
+    or (held >= quotas.share
+      and (in_all >= quotas.waiting.in_all or in_network >= quotas.waiting.per_network))
+}
+
 // Judges one attempt to deliver, and remembers it.
 pub fn Greylist.attempt(
   edit self,
@@ -118,39 +186,19 @@ pub fn Greylist.attempt(
     == ((old self).is_in_window(triplet, timing, now)
       or (old self).has_earned_entry(triplet, timing, now))
 
-  // **Early retries.** One never restarts the wait, and nor does anyone else's attempt.
-  claim if (old self).waiting.row(triplet) is some(wait)
-      and wait.since <= now
-      and now - wait.since < timing.delay
-      and result is not :admitted {
-    @waiting.row(triplet) == wait
-  }
+  claim @follows_from(old self, triplet, result is :admitted, timing, now)
+  claim if result is :deferred(deferral) { @backs_up(deferral, triplet, timing, now) }
 
-  claim every other: Triplet {
-    if other != triplet { @waiting.row(other) == (old self).waiting.row(other) }
-  }
+  // A stranger goes without a wait exactly when there's no room for one.
+  claim (result is :no_room)
+    == (result is not :admitted
+      and (old self).waiting_since(triplet) is none
+      and (old self).is_full_for(triplet.0, caller, quotas))
 
-  // Whatever the clock has done, a stranger is never told to wait for longer than the delay, and
-  // the times that it's given are those of the wait that's on record.
-  claim if result is :deferred(deferral) {
-    deferral.opens <= now + timing.delay
-      and @waiting.row(triplet) is some(wait)
-      and deferral.opens == wait.since + timing.delay
-  }
-
-  // A stranger goes without a wait only if the quota is used up.
-  claim if result is :no_room {
-    (old self).waiting.row(triplet) is none
-      and ((old self).waiting.size() >= quotas.waiting.in_all
-        or (old self).waiting.count_under(triplet.0) >= quotas.waiting.per_network)
-  }
-
-  // **Learning.** A triplet becomes known by getting through, and in no other way.
-  claim if result is :admitted { @known.row(triplet)?.last_admitted == now }
-  claim every other: Triplet {
-    if other != triplet or result is not :admitted {
-      @known.row(other) is none or @known.row(other) == (old self).known.row(other)
-    }
+  // A new wait counts toward the share of the caller who began it, and never anyone else's.
+  claim if @waiting.row(triplet) is some(wait) {
+    wait.holder
+      == if (old self).waiting.row(triplet) is some(earlier) { earlier.holder } else { caller }
   }
 
   if @is_familiar(triplet, timing, now) { return @admit(triplet, now, quotas.known) }
@@ -264,20 +312,23 @@ fn defer(reason: WaitReason, since: Moment, timing: Timing) -> Verdict {
   })
 }
 
+// Tidying up only removes rows, and never costs anyone a wait that's still open, or their place
+// among the known.
+pub spec fn Greylist.is_tidied_from(self, was: Greylist, timing: Timing, now: Moment) -> Bool {
+  every triplet: Triplet {
+    wait_is_right = @waiting.row(triplet) == was.waiting.row(triplet)
+      or (@waiting_since(triplet) is none
+        and was.waiting_since(triplet) is some(since)
+        and now - since > timing.window)
+    known_is_right = @last_admitted(triplet) == was.last_admitted(triplet)
+      or (@last_admitted(triplet) is none and not was.remembers(triplet, timing, now))
+    wait_is_right and known_is_right
+  }
+}
+
 // Removes up to `limit` rows of each table that no longer count, and returns how many it removed.
 pub fn Greylist.forget_expired(edit self, timing: Timing, now: Moment, limit: Size) -> Int {
-  // Tidying up never costs anyone a wait that's still open, or their place among the known.
-  claim every triplet: Triplet {
-    if (old self).waiting.row(triplet) is some(wait) and now - wait.since <= timing.window {
-      @waiting.row(triplet) == wait
-    }
-  }
-
-  claim every triplet: Triplet {
-    if (old self).known.row(triplet) is some(known) and now - known.last_admitted <= timing.memory {
-      @known.row(triplet) == known
-    }
-  }
+  claim @is_tidied_from(old self, timing, now)
 
   closed = @waiting.all_by(it => it.since).before(now - timing.window).limit(limit).keys()
   for triplet in closed { @waiting.remove(triplet) }
