@@ -34,6 +34,14 @@ data EntryIndexes {
 
 EntryIndexes is store.Indexes<Text, Entry> {
   fn add_keys(edit self, _reference: Text, entry: Entry) {
+    claim every key: origin.Caller {
+      @caller.has(key) == ((old @caller).has(key) or key == origin.caller_at(entry.address))
+    }
+
+    claim every key: origin.Network {
+      @network.has(key) == ((old @network).has(key) or key == origin.network_of(entry.address))
+    }
+
     @at.add(entry.at)
     @network.add(origin.network_of(entry.address))
     @caller.add(origin.caller_at(entry.address))
@@ -48,7 +56,26 @@ pub Logbook is store.Tables
 
 pub fn Logbook.new() -> Logbook { Logbook {} }
 
+// Whether a new refusal of this address may push out an entry. Another caller's goes only if the
+// whole logbook is full, or their shared network has reached the ceiling.
+spec fn Logbook.may_push_out(self, entry: Entry, address: Addr, room: Room) -> Bool {
+  network = origin.network_of(address)
+  in_network = min(@entries.rows_with(it => it.network, network).size(), 1 << 50)
+  (origin.caller_at(entry.address) == origin.caller_at(address)
+      and in_network >= room.quota.per_network)
+    or (origin.network_of(entry.address) == network and in_network >= room.ceiling)
+    or @entries.count_in(:all) >= room.quota.in_all
+}
+
 pub fn Logbook.add(edit self, reference: Str, take entry: Entry, room: Room = Room {}) {
+  claim identical(@entries.row(reference), some(old entry))
+  claim every other: Text {
+    if other != reference and (old self).entries.row(other) is some(earlier) {
+      identical(@entries.row(other), some(earlier))
+        or (old self).may_push_out(earlier, (old entry).address, room)
+    }
+  }
+
   if @entry_to_make_way(entry.address, room) is some(oldest) { @entries.remove(oldest) }
   @entries.insert(reference, entry)
 }
@@ -105,5 +132,20 @@ fn Logbook.latest_of_neighbours(self, address: Addr, count: Int) -> List<(Text, 
 
 // Removes up to `limit` old entries, and returns how many it removed.
 pub fn Logbook.forget_expired(edit self, now: Moment, limit: Size) -> Int {
-  @entries.remove_range_by(it => it.at, :before(now - retention), limit).size
+  // Tidying up keeps each refusal for 30 days.
+  claim every reference: Text {
+    if (old self).entries.row(reference) is some(entry) and now - entry.at <= 720h {
+      identical(@entries.row(reference), some(entry))
+    }
+  }
+
+  var removed = 0
+  for reference in @entries.all_by(it => it.at).limit(limit).keys() {
+    entry = @entries.get(reference) else panic("the index lists each entry once")
+    if now - entry.at <= retention { break }
+    @entries.remove(reference)
+    removed += 1
+  }
+
+  removed
 }
