@@ -1,8 +1,12 @@
 // Decides who is let in, from their conduct, the list of mailboxes and the greylist. Nothing here
 // waits, so each decision is one change to the store, and callers can't get round it by racing.
+//
+// Every change to the store is one of the four functions here that edit a State. promises.stet
+// proves what holds however they're interleaved.
 import addr { Addr }
 import ./conduct
 import ./greylist { Quotas, Triplet }
+import ./logbook { Entry }
 import ./mailboxes { Mailbox }
 import ./origin
 import ./policy { Policy }
@@ -142,4 +146,19 @@ pub fn judge_recipient(
   incident = Incident { offence, at: now, address: recipient.lower_ascii() }
   state.conduct.record(origin.caller_at(address), incident, policy.fade)
   :refused(cause)
+}
+
+pub fn record_refusal(edit state: State, reference: Str, take entry: Entry) {
+  claim identical(state, State { ..old state, logbook: state.logbook })
+
+  state.logbook.add(reference, entry)
+}
+
+// Removes up to `limit` expired rows of each table, and returns how many it removed.
+pub fn forget_expired(edit state: State, policy: Policy, now: Moment, limit: Size) -> Int {
+  claim state.greylist.is_tidied_from((old state).greylist, policy.timing, now)
+
+  state.greylist.forget_expired(policy.timing, now, limit)
+    + state.conduct.forget_expired(policy.fade, now, limit)
+    + state.logbook.forget_expired(now, limit)
 }

@@ -86,7 +86,7 @@ pub spec fn Greylist.is_in_window(self, triplet: Triplet, timing: Timing, now: M
     and now - since >= timing.delay
 }
 
-spec fn Greylist.remembers(self, triplet: Triplet, timing: Timing, now: Moment) -> Bool {
+pub spec fn Greylist.remembers(self, triplet: Triplet, timing: Timing, now: Moment) -> Bool {
   @last_admitted(triplet) is some(last) and now - last <= timing.memory
 }
 

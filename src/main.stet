@@ -18,6 +18,14 @@ import ./state { database }
 import ./sweeper
 import ./talk
 
+// promises.stet reasons about every kind of change to the store, so a new one belongs there too.
+claim never uses saved_state.Database.change except [
+  talk.admit,
+  talk.Session.charge,
+  talk.Session.refuse,
+  sweeper.sweep_batch,
+]
+
 type MessageSize = Int where it > 0
 type Pause = Duration where 0s < it < 5m  // A caller gives up on a greeting after five minutes.
 

@@ -1,6 +1,7 @@
 // Removes the records that have expired. No decision depends on when this runs.
 import tasks
 import server/rules
+import ./gate
 import ./policy { Policy }
 import ./state { database }
 
@@ -16,9 +17,7 @@ pub fn run(policy: Policy) {
 // Returns how many rows it removed.
 fn sweep_batch(policy: Policy) -> Int {
   database.change(rules.no_caller(), (state, tx) => {
-    state.greylist.forget_expired(policy.timing, tx.now, batch_size)
-      + state.conduct.forget_expired(policy.fade, tx.now, batch_size)
-      + state.logbook.forget_expired(tx.now, batch_size)
+    gate.forget_expired(edit state, policy, tx.now, batch_size)
   }) catch e {
     if not tasks.is_canceled() { Log.line("can't remove expired records: {e}") }
     0

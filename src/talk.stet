@@ -99,7 +99,8 @@ fn Session.refuse(self, first_cause: Cause, mail: Mail, policy: Policy) -> Text 
   cause = shut_out else first_cause
   reference = database.change(rules.no_caller(), (state, tx) => {
     id = tx.new_id()
-    state.logbook.add(id, Entry { at: tx.now, address: @address, hello: @hello, mail, cause })
+    entry = Entry { at: tx.now, address: @address, hello: @hello, mail, cause }
+    gate.record_refusal(edit state, id, entry)
     id
   }) catch e {
     Log.line("can't save the refusal of {@address} with {cause.reply()}: {e}")

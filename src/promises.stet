@@ -1,0 +1,185 @@
+// The rules that span many calls, proved for any history of them. Each function here plays a
+// history through the gate's real decisions, and its claim says how that has to end. The server
+// never runs them.
+import addr { Addr }
+import ./gate { Ruling, triplet_of }
+import ./greylist { Deferral, Triplet }
+import ./logbook { Entry }
+import ./origin { are_neighbours, are_one_caller }
+import ./policy { Policy }
+import ./refusal { Cause }
+import ./score { Offence }
+import ./state { State }
+
+pub data Attempt { address: Addr, sender: Text, recipient: Text }
+
+// Each change that the server can make. main.stet claims that it makes no others.
+pub type Action = attempt(Attempt) | offence(Addr, Offence) | refusal(Text, Entry) | sweep(Size)
+
+pub data Event { at: Moment, action: Action }
+
+fn judge(edit state: State, policy: Policy, attempt: Attempt, now: Moment) -> Ruling {
+  gate.judge_recipient(edit state, policy, attempt.address, attempt.sender, attempt.recipient, now)
+}
+
+// Returns the event's attempt, if it was one that got through.
+fn play(edit state: State, policy: Policy, event: Event) -> Attempt? {
+  match event.action {
+    :attempt(attempt) => if judge(edit state, policy, attempt, event.at) is :accepted(_) {
+      return attempt
+    }
+    :offence(address, offence) => _ = gate.charge(edit state, policy, address, offence, event.at)
+    :refusal(reference, entry) => gate.record_refusal(edit state, reference, entry)
+    :sweep(limit) => _ = gate.forget_expired(edit state, policy, event.at, limit)
+  }
+
+  none
+}
+
+spec fn Attempt.has_same_source(self, other: Attempt) -> Bool {
+  are_neighbours(@address, other.address) and @sender.lower_ascii() == other.sender.lower_ascii()
+}
+
+spec fn Attempt.is_retry_of(self, first: Attempt) -> Bool {
+  @has_same_source(first) and @recipient.lower_ascii() == first.recipient.lower_ascii()
+}
+
+pub data Story { deferral: Deferral, admitted_meanwhile: List<Attempt>, retry: Ruling }
+
+// **Rules 1 and 2.** A stranger is told to wait, and then anything else happens, including its own
+// early retries. A retry from its network, inside the window that it was given, is accepted unless
+// that caller is shut out, or an earlier retry has already got through. Returns none if the first
+// attempt wasn't told to wait.
+pub fn wait_and_retry(
+  edit state: State,
+  policy: Policy,
+  first: Attempt,
+  first_at: Moment,
+  meanwhile: [Event],
+  retry: Attempt,
+  retry_at: Moment,
+) -> Story? {
+  spec is_in_order = first_at <= retry_at
+    and every event in meanwhile { first_at <= event.at <= retry_at }
+  claim if result is some(story)
+      and is_in_order
+      and retry.is_retry_of(first)
+      and policy.timing.delay <= retry_at - story.deferral.first_attempt <= policy.timing.window {
+    story.retry is :accepted(_) | :refused(:bad_conduct(_, _))
+      or any admitted in story.admitted_meanwhile { admitted.is_retry_of(first) }
+  }
+
+  :refused(:greylisted(deferral)) = judge(edit state, policy, first, first_at) else return none
+  spec triplet = triplet_of(first.address, first.sender, first.recipient)
+  var admitted_meanwhile = List<Attempt>()
+  for event in meanwhile {
+    invariant if is_in_order and retry_at - deferral.first_attempt <= policy.timing.window {
+      state.greylist.waiting_since(triplet) == deferral.first_attempt
+        or any admitted in admitted_meanwhile { admitted.is_retry_of(first) }
+    }
+
+    if play(edit state, policy, event) is some(attempt) {
+      proof origin.neighbours_share_a_network(attempt.address, first.address)
+      admitted_meanwhile.push(attempt)
+    }
+  }
+
+  proof origin.neighbours_share_a_network(retry.address, first.address)
+  prove if retry.is_retry_of(first) {
+    triplet_of(retry.address, retry.sender, retry.recipient) == triplet
+  }
+
+  prove if retry.is_retry_of(first) { policy.mailboxes.look_up(retry.recipient) is :found(_) }
+  Story { deferral, admitted_meanwhile, retry: judge(edit state, policy, retry, retry_at) }
+}
+
+// As of `start`, this network and sender are known to no recipient, and have no earlier wait open.
+spec fn is_new_since(state: State, policy: Policy, stranger: Attempt, start: Moment) -> Bool {
+  every recipient: Text {
+    triplet: Triplet =
+      (origin.network_of(stranger.address), stranger.sender.lower_ascii(), recipient)
+    not state.greylist.remembers(triplet, policy.timing, start)
+      and if state.greylist.waiting_since(triplet) is some(since) {
+        since >= start or start - since > policy.timing.window
+      }
+  }
+}
+
+// **Rule 3.** Whatever a stranger and everyone else do, nothing from its network and sender gets
+// through to any recipient until the delay has passed. Returns the attempts that got through.
+pub fn try_to_skip_the_wait(
+  edit state: State,
+  policy: Policy,
+  stranger: Attempt,
+  start: Moment,
+  events: [Event],
+) -> List<Attempt> {
+  spec is_too_soon = is_new_since(old state, policy, stranger, start)
+    and every event in events { start <= event.at and event.at - start < policy.timing.delay }
+  claim if is_too_soon {
+    every attempt in result { not attempt.has_same_source(stranger) }
+  }
+
+  var admitted = List<Attempt>()
+  for event in events {
+    invariant if is_too_soon { is_new_since(state, policy, stranger, start) }
+    invariant if is_too_soon {
+      every attempt in admitted { not attempt.has_same_source(stranger) }
+    }
+
+    if event.action is :attempt(attempt) {
+      proof origin.neighbours_share_a_network(attempt.address, stranger.address)
+    }
+
+    if play(edit state, policy, event) is some(attempt) { admitted.push(attempt) }
+  }
+
+  admitted
+}
+
+// Whether the event is an offence by this address, or by one that shares its score.
+spec fn Event.is_offence_by(self, address: Addr, policy: Policy) -> Bool {
+  match @action {
+    :attempt(attempt) => are_one_caller(attempt.address, address)
+      and policy.mailboxes.look_up(attempt.recipient) is not :found(_)
+    :offence(offender, _) => are_one_caller(offender, address)
+    :refusal(_, _) | :sweep(_) => false
+  }
+}
+
+// **Rules 1 and 5.** While a caller behaves, nothing is added to its record, whatever its
+// neighbours do. So one that had no record is never shut out. Returns why it's shut out at the end.
+pub fn behave(
+  edit state: State,
+  policy: Policy,
+  address: Addr,
+  events: [Event],
+  now: Moment,
+) -> Cause? {
+  spec caller = origin.caller_at(address)
+  spec record = (old state).conduct.on_record(caller)
+  spec behaves = every event in events { not event.is_offence_by(address, policy) }
+  claim if behaves {
+    state.conduct.on_record(caller) == record or state.conduct.on_record(caller).is_empty()
+  }
+
+  claim if behaves and record.is_empty() { result is none }
+
+  for event in events {
+    invariant if behaves {
+      state.conduct.on_record(caller) == record or state.conduct.on_record(caller).is_empty()
+    }
+
+    if event.action is :attempt(attempt) {
+      proof origin.callers_are_told_apart(attempt.address, address)
+    }
+
+    if event.action is :offence(offender, _) {
+      proof origin.callers_are_told_apart(offender, address)
+    }
+
+    _ = play(edit state, policy, event)
+  }
+
+  gate.check_conduct(state, policy, address, now)
+}
