@@ -7,15 +7,19 @@ import addr { Addr }
 import ./conduct
 import ./greylist { Quotas, Triplet }
 import ./logbook { Entry }
-import ./mailboxes { Mailbox }
 import ./origin
 import ./policy { Policy }
 import ./refusal { Cause }
 import ./score { Incident, Offence }
 import ./state { State }
 
+// Only `judge_recipient` makes one of these, and the spool takes no other recipient, so no path
+// through the conversation can skip the greylist.
+pub type Admission { pub readonly address: Text }
+pub Admission is Equal
+
 // A refusal is a result and not a failure, since the change that leads to it has to be saved.
-pub type Ruling = accepted(Mailbox) | refused(Cause)
+pub type Ruling = accepted(Admission) | refused(Cause)
 
 pub spec fn triplet_of(address: Addr, sender: Str, recipient: Str) -> Triplet {
   (origin.network_of(address), sender.lower_ascii(), recipient.lower_ascii())
@@ -85,7 +89,7 @@ pub fn judge_recipient(
 
   // **Who gets in.** It's the network's wait that counts, whichever address began it.
   claim (result is :accepted(_)) == (is_well_behaved and is_ours and (has_waited or is_familiar))
-  claim if result is :accepted(mailbox) { mailbox.address == recipient.lower_ascii() }
+  claim if result is :accepted(admission) { admission.address == recipient.lower_ascii() }
 
   // **Who waits.** Any other polite caller is given the times of a wait that's now on record,
   // unless there's no room for one.
@@ -134,7 +138,7 @@ pub fn judge_recipient(
     :found(mailbox) => {
       key: Triplet = (origin.network_of(address), sender.lower_ascii(), mailbox.address)
       return match state.greylist.attempt(key, origin.caller_at(address), policy.timing, now) {
-        :admitted => :accepted(mailbox)
+        :admitted => :accepted(Admission { address: mailbox.address })
         :deferred(deferral) => :refused(:greylisted(deferral))
         :no_room => :refused(:too_many_waiting)
       }

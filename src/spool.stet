@@ -5,13 +5,13 @@ import io
 import time
 import uuid { Uuid }
 import ./command { HostName, MailAddress }
-import ./mailboxes { Mailbox }
+import ./gate { Admission }
 
 pub data Envelope {
   address: Addr,
   hello: HostName,
   sender: MailAddress,
-  recipients: List<Mailbox> = [],
+  recipients: List<Admission> = [],
 }
 
 // Makes the folders, and removes the unfinished messages that a crash left.
@@ -54,7 +54,7 @@ pub fn save<E>(
 // Received comes last, so whatever is above the first Received is the gate's and can't be forged.
 fn headers(envelope: Envelope, hostname: HostName, id: Uuid, now: Moment) -> Text {
   var text = "Return-Path: <{envelope.sender}>\r\n"
-  for mailbox in envelope.recipients { text.add("Envelope-To: <{mailbox.address}>\r\n") }
+  for recipient in envelope.recipients { text.add("Envelope-To: <{recipient.address}>\r\n") }
 
   address = envelope.address.unmapped()
   tag = if address is :v4(_) { "" } else { "IPv6:" }

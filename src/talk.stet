@@ -7,9 +7,8 @@ import uuid { Uuid }
 import server/listener { Connection }
 import server/rules
 import ./command { Command, HostName, MailAddress }
-import ./gate
+import ./gate { Admission }
 import ./logbook { Entry, Mail }
-import ./mailboxes { Mailbox }
 import ./message { Decoder }
 import ./policy { Policy }
 import ./refusal { Cause }
@@ -73,7 +72,7 @@ fn Session.mail_at_stake(self, request: Command) -> Mail {
       envelope = @envelope else return Mail {}
       Mail {
         sender: envelope.sender,
-        recipients: envelope.recipients.map(mailbox => mailbox.address),
+        recipients: envelope.recipients.map(recipient => recipient.address),
       }
     }
     :hello(_, _) | :reset | :noop | :verify | :quit => Mail {}
@@ -193,8 +192,8 @@ fn list_extensions(policy: Policy) -> Text {
     + "250 SIZE {policy.max_message_size}"
 }
 
-// Returns the recipient's mailbox, if this caller may send to it now.
-fn admit(envelope: Envelope, recipient: MailAddress, policy: Policy) -> Mailbox {
+// Fails with the cause of a refusal, unless this caller may send to the recipient now.
+fn admit(envelope: Envelope, recipient: MailAddress, policy: Policy) -> Admission {
   ruling = database.change(rules.no_caller(), (state, tx) => {
     gate.judge_recipient(edit state, policy, envelope.address, envelope.sender, recipient, tx.now)
   }) catch e {
@@ -203,7 +202,7 @@ fn admit(envelope: Envelope, recipient: MailAddress, policy: Policy) -> Mailbox 
   }
 
   match ruling {
-    :accepted(mailbox) => mailbox
+    :accepted(admission) => admission
     :refused(cause) => fail cause
   }
 }
