@@ -85,6 +85,101 @@ test "a caller who got through is remembered for 35 days, across restarts" {
   })
 }
 
+// The claims hold for whatever times and addresses they're given. This checks that the server gives
+// them its options, its clock and its caller's own words, and saves what they decide.
+
+type Sender = bo | eve
+type Name = ann | cy | di | ed
+type Step = call(Sender, Name) | call_everyone(Sender) | pass(Gap) | restart
+type Steps = List<Step> where it.size <= 12
+
+table Gap   | minutes: Int {
+  early     | 20
+  in_time   | 40
+  late      | 140
+  forgotten | 280
+}
+
+// What README.md says, for --delay 30m --window 130m --remember 270m. Every gap is a multiple of
+// 20 minutes, so the seconds that a call takes never decide anything.
+data Model {
+  now: Int = 0,
+  waiting: Map<(Sender, Name), Int> = Map(),
+  known: Map<(Sender, Name), Int> = Map(),
+}
+
+fn Model.call(edit self, sender: Sender, name: Name) -> Text {
+  remembered = Name.all.filter(to => @known.get((sender, to)) is some(last) and @now - last <= 270)
+  waited = @now - (@waiting.get((sender, name)) else -999)
+  if remembered.has(name) or remembered.size >= 3 or 30 <= waited <= 130 {
+    @waiting.swap_remove((sender, name))
+    @known[(sender, name)] = @now
+    return "250"
+  }
+
+  if waited > 130 { @waiting[(sender, name)] = @now }
+  "451"
+}
+
+fn compare_with_model(steps: [Step]) {
+  scenarios.run(
+    main,
+    settings: "{serve_command} --delay 30m --window 130m --remember 270m".words().list(),
+    files: [("list", Name.all.map(name => "{name}@example.org").join("\n"))],
+    () => {
+      var model = Model {}
+      for step in steps {
+        match step {
+          :call(sender, name) => model.compare(sender, [name])
+          :call_everyone(sender) => model.compare(sender, Name.all)
+          :pass(gap) => {
+            move_clock(1m * gap.minutes)
+            model.now += gap.minutes
+          }
+          :restart => {
+            power_loss()
+            start([])
+          }
+        }
+      }
+    },
+  )
+}
+
+fn Model.compare(edit self, sender: Sender, names: [Name]) {
+  begin_mail("caller", "{sender}@far.test")
+  for name in names {
+    expect code(say("caller", "RCPT TO:<{name}@example.org>")) == @call(sender, name)
+  }
+
+  close("caller")
+}
+
+test "the server agrees with a plain model of the greylist" (steps: Steps) {
+  compare_with_model(steps)
+}
+
+test "the server agrees with the model about a regular sender, and about each option's limit" {
+  first_calls: List<Step> = [:call(:bo, :ann), :call(:bo, :cy), :call(:bo, :di)]
+  later: List<Step> = [:restart, :pass(each(Gap.all)), :call(:bo, :ed), :call_everyone(:eve)]
+  compare_with_model(first_calls + [:pass(each(Gap.all))] + first_calls + later)
+}
+
+test "callers who race share one wait" {
+  with_server(() => {
+    for i in 0..3 { begin_mail("bo-{i}") }
+    first = simulate(only: [], () => {
+      tasks.map_index(3, i => say("bo-{i}", "RCPT TO:<ann@example.org>"))
+    })
+
+    (promise, _) = first[0].cut_text(" (ref ")
+    expect promise.contains("Greylisted") and first.all(reply => reply.starts_with(promise))
+    move_clock(5m)
+    expect tasks.map_index(3, i => code(say("bo-{i}", "RCPT TO:<ann@example.org>")))
+      == ["250", "250", "250"]
+  })
+}
+
 // ## The spool
 
 fn spool_files(folder: Str) -> List<Text> {
@@ -217,6 +312,16 @@ test "talking before the greeting twice shuts a caller out, until its score has 
     expect turned_away.bytes().starts_with("421 4.7.0") and turned_away.is_closed()
     move_clock(5h)
     expect code(attempt("ann@example.org")) == "451"
+  })
+}
+
+test "--fade sets how long a caller stays shut out" {
+  with_server("--fade 1h --score-limit 30", () => {
+    expect code(barge_in()) == "421"
+    move_clock(29m)
+    expect code(send("too soon", "")) == "421"
+    move_clock(3m)
+    expect code(send("later", "")) == "220"
   })
 }
 
@@ -367,6 +472,14 @@ test "the operator can explain each kind of refusal" {
     expect explain("").count("Refusal ") == 10
     expect explain("nobody@far.test") == "No refusals are on record.\n"
     expect run_command("explain 0123").exit_code == 1
+  })
+}
+
+test "a retry after the window is explained" {
+  with_server(() => {
+    _ = attempt("ann@example.org")
+    move_clock(49h)
+    expect explain(reference_in(attempt("ann@example.org"))).contains("its window had closed")
   })
 }
 
