@@ -201,6 +201,14 @@ pub fn Greylist.attempt(
       == if (old self).waiting.row(triplet) is some(earlier) { earlier.holder } else { caller }
   }
 
+  // Nobody is forgotten while there's room for all who are known.
+  claim if (old self).known.count_in(:all) < quotas.known.in_all
+      and (old self).known.count_in(:under(triplet.0)) < quotas.known.per_network {
+    every other: Triplet {
+      other == triplet or @last_admitted(other) == (old self).last_admitted(other)
+    }
+  }
+
   if @is_familiar(triplet, timing, now) { return @admit(triplet, now, quotas.known) }
   wait = @waiting.get(triplet) else {
     if not @has_room(triplet.0, caller, quotas) { return :no_room }

@@ -1,4 +1,4 @@
-// Removes the records that have expired. No decision depends on when this runs.
+// Removes the records that have expired. They already count for nothing, but still take up room.
 import tasks
 import server/rules
 import ./gate
