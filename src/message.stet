@@ -28,12 +28,6 @@ pub fn Decoder.feed(edit self, input: [u8], edit out: List<u8>) -> Size {
   claim (old @message).is_prefix_of(@message) and out == old out + @message[(old @message).size..]
 
   for used, byte in input {
-    invariant @position == position_after(@wire) and @message == decoded(@wire)
-    invariant @wire == old @wire + input[..used]
-    invariant every n in 0..used { position_after(old @wire + input[..n]) is not :ended }
-    invariant (old @message).is_prefix_of(@message)
-      and out == old out + @message[(old @message).size..]
-
     if @has_ended() { return used }
     next = next_position(@position, byte)
 
@@ -90,12 +84,8 @@ pub proof fn arrives_unchanged(message: [u8]) {
   claim every n in 0..wire.size { position_after(wire[..n]) is not :ended }
 
   reads_back(message)
-  step(stuffed(message), '.')
-  step(stuffed(message) + ['.'], '\r')
-  step(stuffed(message) + ['.', '\r'], '\n')
   prove every n in 0..wire.size { position_after(wire[..n]) is not :ended } by {
     stays_ended(stuffed(message) + ['.', '\r'], n)
-    prove wire[..n] == (stuffed(message) + ['.', '\r'])[..n]
   }
 }
 

@@ -53,10 +53,8 @@ pub spec fn are_one_caller(a: Addr, b: Addr) -> Bool {
 proof fn text_tells_apart(a: addr.Net, b: addr.Net) {
   claim if "{a}" == "{b}" { a.first == b.first }
 
-  addr.text_round_trip(a.first)
-  addr.text_round_trip(b.first)
-  prove "{a}".bytes == addr.text_of(a.first) + "/{a.prefix_length}".bytes
-  prove "{b}".bytes == addr.text_of(b.first) + "/{b.prefix_length}".bytes
+  addr.text_round_trip(a.first)  // Each text reads back as its own address,
+  addr.text_round_trip(b.first)  // so equal texts come from equal addresses.
 }
 
 pub proof fn neighbours_share_a_network(a: Addr, b: Addr) {

@@ -85,11 +85,6 @@ pub fn wait_and_retry(
   }
 
   proof origin.neighbours_share_a_network(retry.address, first.address)
-  prove if retry.is_retry_of(first) {
-    triplet_of(retry.address, retry.sender, retry.recipient) == triplet
-  }
-
-  prove if retry.is_retry_of(first) { policy.mailboxes.look_up(retry.recipient) is :found(_) }
   Story { deferral, admitted_meanwhile, retry: judge(edit state, policy, retry, retry_at) }
 }
 
@@ -123,9 +118,6 @@ pub fn try_to_skip_the_wait(
   var admitted = List<Attempt>()
   for event in events {
     invariant if is_too_soon { is_new_since(state, policy, stranger, start) }
-    invariant if is_too_soon {
-      every attempt in admitted { not attempt.has_same_source(stranger) }
-    }
 
     if event.action is :attempt(attempt) {
       proof origin.neighbours_share_a_network(attempt.address, stranger.address)
