@@ -80,22 +80,61 @@ the reader's job.
 
 ## What's proved
 
+The proofs are about the gate's decisions, for any state, options, addresses and times. They take
+the store's word for its tables, and they don't cover the conversation that calls them.
+
+**Over any history** of attempts, offences, refusals and tidying up (src/promises.stet), under one
+set of options:
+
+- Once a stranger has been told to wait, a retry inside the window gets through from any address in
+  its network, whatever happened in between, early retries included. The exceptions are a caller who
+  is shut out, and a clock that strayed before the first attempt or past the retry. A wait is also
+  used up by the first retry that gets through, and after that it's being known that counts.
+- A network and sender who are known to nobody, and have no wait open, get nothing through until
+  the delay has passed, whatever they or anyone else try.
+- While a caller behaves, nothing is added to its record, and one with no record is never shut out.
+
+**In each decision:**
+
 - A recipient is accepted exactly when the caller's score is under the limit, the mailbox is in the
-  list, and either the network, sender and recipient are familiar or this is a retry inside their
-  window. Reading the list, finding an address's network and deciding who is familiar are only
-  tested.
-- An early retry never restarts or moves a wait, and nor does an attempt for anything else, unless
-  the clock was set back to before it began. Tidying up never removes a wait that's still open.
-  No wait ends more than the delay from now.
-- An attempt makes a network, sender and recipient known only if it gets through.
-- An attempt for a real mailbox never changes anyone's score.
+  list, and either this is a retry inside the window, or the network, sender and recipient are
+  known, or the network and sender are known to three recipients and it isn't a bounce. The spool
+  takes no other recipient. Reading the list is only tested.
+- Any other caller who is under the limit, with a real mailbox, is given the opening and closing
+  times of a wait that's on record, unless there's no room for one. A new wait counts from now, and
+  an open one is never moved.
+- A caller within its share of waits has room until its network or the gate reaches the ceiling.
+  The sizes of the quotas, and that a /24 can't reach its ceiling, aren't proved (see below).
+- Two addresses share a network exactly when they're in one IPv4 /24 or IPv6 /48, and a score exactly
+  when they're one IPv4 address or in one /64.
+- Only getting through makes anyone known, and an attempt makes nobody forgotten while there's room.
+- An offence adds its full points to its own caller's score and nobody else's, unless it repeats a
+  wrong address that still counts, or the caller is shut out. An attempt for a real mailbox changes
+  no score. Noticing the offences, other than a wrong address, is only tested.
+- A caller who is shut out is refused for its conduct, whoever the recipient is.
 - The reasons in any score add up to it exactly. Printing them is only tested.
-- As time goes on, the same offences never score more, and they score nothing once the fade time
-  has passed. Recording offences is only tested.
+- An offence fades in a straight line, rounded up. So once their dates have come, the same offences
+  never score more, and they score nothing after the fade time.
+- A new refusal goes in the logbook, and pushes out another caller's only if their network is at its
+  ceiling or the whole logbook is full. That the conversation records each refusal, and that
+  `explain` finds it, are only tested.
+- Tidying up never removes an open wait, someone who's still known, an offence that hasn't faded,
+  or a refusal from the last 30 days. That it removes the rest is only tested.
+
+**Of a message:**
+
+- The decoder gives back any message byte for byte, however it's split, and stops exactly at its
+  closing dot. Passing those bytes from the connection to the file is only tested.
 - A message gets its ID, which the 250 quotes, only after its file has been moved into the spool.
 
-The rest is only tested: the SMTP conversation, that messages arrive unchanged, the explanations, the
-quotas, callers who race, and that accepted mail and waits survive crashes and disk faults.
-test/run.py drives the built gate with a real client from many addresses.
+## What's only tested
 
-With 500,000 waits and 500,000 refusals on record, the gate took about 500 MB, and 4 s to start.
+- The SMTP conversation, and that it gives the decisions the right options, addresses and clock. The
+  running server is compared with a plain model of the greylist, across restarts.
+- That accepted mail and waits survive crashes and disk faults, and callers who race.
+- That a stranger gets through, and a refusal is kept, when the other 255 addresses of its /24 flood
+  the gate. The other limits on room are tested only at small sizes.
+- test/run.py drives the built gate with a real client from many addresses.
+
+By hand, with 600,000 waits and 500,000 refusals for short addresses on record, the gate took about
+270 MB, and 5 s to start.
