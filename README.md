@@ -91,7 +91,7 @@ set of options:
   is shut out, and a clock that strayed before the first attempt or past the retry. A wait is also
   used up by the first retry that gets through, and after that it's being known that counts.
 - A network and sender who are known to nobody, and have no wait open, get nothing through until
-  the delay has passed, whatever they or anyone else try.
+  the delay has passed, whatever they or anyone else try, unless the clock is set back.
 - While a caller behaves, nothing is added to its record, and one with no record is never shut out.
 
 **In each decision:**
@@ -103,8 +103,8 @@ set of options:
 - Any other caller who is under the limit, with a real mailbox, is given the opening and closing
   times of a wait that's on record, unless there's no room for one. A new wait counts from now, and
   an open one is never moved.
-- A caller within its share of waits has room until its network or the gate reaches the ceiling.
-  The sizes of the quotas, and that a /24 can't reach its ceiling, aren't proved (see below).
+- A caller who holds less than its share of waits has room for another, until its network or the
+  gate reaches a ceiling. The sizes in NOTES.md, and that a /24 can't reach its ceiling, aren't proved.
 - Two addresses share a network exactly when they're in one IPv4 /24 or IPv6 /48, and a score exactly
   when they're one IPv4 address or in one /64.
 - Only getting through makes anyone known, and an attempt makes nobody forgotten while there's room.
