@@ -60,6 +60,15 @@ test "a stranger gets through after the delay, despite an early retry and a powe
   })
 }
 
+test "a stranger whose address is unusual gets through like any other" {
+  with_server(() => {
+    sender = each("list-ann%example.org@far.test", "host!bo@far.test", `"bo@home"@far.test`)
+    expect code(attempt("ann@example.org", sender)) == "451"
+    move_clock(5m)
+    expect code(attempt("ann@example.org", sender)) == "250"
+  })
+}
+
 test "whatever fails, a stranger who was told to wait gets through afterward" {
   with_server(() => {
     begin_mail("first")
