@@ -31,3 +31,34 @@ test "no line makes the parser panic" (tail: Text) {
   start = each("", "HELO ", "MAIL ", "MAIL FROM:<", "RCPT TO:<\"")
   _ = parse("{start}{tail}{each("", "@far.test>")}") catch _ { return }
 }
+
+// Each character that RFC 5321 allows in a local part without quotes.
+const atom_text = "aZ0!#$%&'*+-/=?^_`\{|}~"
+
+type Letters = List<u8> where 1 <= it.size <= 60
+
+// Spells a local part as RFC 5321 allows, with dots between some of its characters.
+fn dot_string(letters: Letters) -> Text {
+  var text = ""
+  for letter in letters {
+    if letter >= 192 and not text.is_empty() { text.add(".") }
+    text.push_char(Char(atom_text[Int(letter) % atom_text.size]))
+  }
+
+  text
+}
+
+// Puts text in quotes, with the backslashes that it needs.
+fn quoted(text: Str) -> Text { "\"{text.replace("\\", "\\\\").replace("\"", "\\\"")}\"" }
+
+// Any printable character but an angle bracket, which NOTES.md rules out.
+fn printable(letters: Letters) -> Text {
+  characters = letters.map(letter => ' ' + letter % 95)
+  characters.filter(c => c is not '<' | '>').utf8_lossy()
+}
+
+test "any sender that the standard allows is taken as it was written" (letters: Letters) {
+  local_part = if each(false, true) { quoted(printable(letters)) } else { dot_string(letters) }
+  sender = "{local_part}@{each("far.test", "[192.0.2.1]", "[IPv6:2001:db8::1]")}"
+  expect parse("MAIL FROM:<{each("", "@relay.test:")}{sender}> SIZE=9") == :mail(sender, 9)
+}
