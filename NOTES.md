@@ -34,7 +34,8 @@ SPEC.md is a brief, so these were decided here. The owner may want other answers
 ## Other rules
 - Addresses are compared without regard to case. `ann+tag@` is another address than `ann@`.
 - `postmaster`, alone or in a listed domain, is always a mailbox, and is greylisted like the rest.
-- An address that isn't ASCII, or has `%` or `!` in it, gets 501. That goes for senders too.
+- An address that isn't ASCII, or has an angle bracket inside it, gets 501. So does a recipient that
+  other software might read as a route or a path, such as one with `%` or `!`. A sender may have those.
 - Both ends of the window are inside it. A retry after the window starts a new wait.
 - New values of `--delay`, `--window`, `--remember` and `--fade` apply to what's already on record.
 - If the clock is set back to before a wait began, the wait begins again, which ends it sooner than

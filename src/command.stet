@@ -37,13 +37,12 @@ pub fn parse(line: [u8]) -> Command {
     "EHLO" => :hello(parse_host_name(argument), true)
     "MAIL" => {
       (sender, parameters) = parse_path(argument, "FROM:")
-      :mail(parse_address(sender), declared_size(parameters))
+      :mail(parse_sender(sender), declared_size(parameters))
     }
     "RCPT" => {
       (recipient, parameters) = parse_path(argument, "TO:")
-      if recipient.is_empty() { fail Cause.bad_argument }
       if not parameters.is_empty() { fail Cause.unknown_parameter }
-      :recipient(parse_address(recipient))
+      :recipient(parse_recipient(recipient))
     }
     "DATA" => :data
     "RSET" => :reset
@@ -84,11 +83,25 @@ fn declared_size(parameters: Str) -> Int? {
   size
 }
 
-fn parse_address(path: Str) -> MailAddress {
+// Nothing is routed by a sender's address, so it may have the characters, such as % and !, that
+// would make a recipient's a way to relay.
+fn parse_sender(path: Str) -> MailAddress {
   if path.is_empty() { return "" }
 
-  // An old source route, as in <@relay.test:ann@example.org>, has to be accepted and ignored.
-  mailbox = if path.starts_with("@") { path.cut(':').1 else fail Cause.bad_argument } else { path }
-  address = smtp.Address.parse_envelope(mailbox) else fail Cause.bad_argument
-  MailAddress.of(address.as_str()) else panic("an envelope address is short and printable")
+  mailbox = without_route(path)
+  or_refuse(smtp.Address.parse_envelope(mailbox) else smtp.Address.any_local_part(mailbox))
+}
+
+fn parse_recipient(path: Str) -> MailAddress {
+  or_refuse(smtp.Address.parse_envelope(without_route(path)))
+}
+
+// An old source route, as in <@relay.test:ann@example.org>, has to be accepted and ignored.
+fn without_route(path: Str) -> Str {
+  if path.starts_with("@") { path.cut(':').1 else fail Cause.bad_argument } else { path }
+}
+
+fn or_refuse(address: smtp.Address?) -> MailAddress {
+  text = (address else fail Cause.bad_argument).as_str()
+  MailAddress.of(text) else panic("an envelope address is short and printable")
 }

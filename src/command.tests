@@ -19,6 +19,10 @@ test "a malformed argument is refused" {
     "MAIL FROM:<bo@far.test>x",
     "MAIL FROM:<bo\r@far.test>",
     "MAIL FROM:<bø@far.test>",
+    "MAIL FROM:<\"b\ro\"@far.test>",
+    `MAIL FROM:<"b<o"@far.test>`,
+    "MAIL FROM:<b o@far.test>",
+    "MAIL FROM:<@a.test:>",
     "MAIL FROM:<> SIZE=-1",
     "RCPT TO:<>",
     "RCPT TO:<@a.test>",
