@@ -344,6 +344,14 @@ test "each lapse of manners costs its points" {
   })
 }
 
+test "the gate's own name is still its own with a final dot" {
+  with_server("--score-limit 30", () => {
+    _ = send("eve", "")
+    expect code(say("eve", "HELO mx.example.org.uk")) == "250"
+    expect code(say("eve", "HELO mx.example.org.")) == "421"
+  })
+}
+
 test "what a proper mail system does costs nothing" {
   with_server("--score-limit 1", () => {
     _ = write_bytes("health check", "", 100ms)
@@ -401,6 +409,14 @@ test "mail for an address that isn't ours is refused for good, however often it'
       expect attempt("ann@far.test").starts_with("550 5.7.1 Relaying denied")
       move_clock(5m)
     }
+  })
+}
+
+test "a real mailbox is found when its name is in quotes" {
+  with_server("--score-limit 1", () => {
+    expect code(attempt(`"ann"@example.org`)) == "451"
+    move_clock(5m)
+    expect code(attempt(each(`"ann"@example.org`, "ann@example.org"))) == "250"
   })
 }
 
