@@ -66,3 +66,25 @@ test "any sender that the standard allows is taken as it was written" (letters: 
   sender = "{local_part}@{each("far.test", "[192.0.2.1]", "[IPv6:2001:db8::1]")}"
   expect parse("MAIL FROM:<{each("", "@relay.test:")}{sender}> SIZE=9") == :mail(sender, 9)
 }
+
+// RFC 5321, 4.1.2: all quoted forms are equivalent.
+test "a mailbox is the same recipient however it's quoted" (letters: Letters, escapes: u64) {
+  name = dot_string(letters)
+  mailbox = "{name}@example.org"
+  if smtp.Address.parse(mailbox) is none { return }  // The list of mailboxes couldn't hold it.
+
+  var spelling = ""
+  for index, byte in name.bytes {
+    if (escapes >> (index % 64)) & 1 == 1 { spelling.add("\\") }
+    spelling.push_char(Char(byte))
+  }
+
+  expect parse("RCPT TO:<\"{spelling}\"@example.org>") == :recipient(mailbox)
+}
+
+test "no other name in quotes is taken for a mailbox" (letters: Letters) {
+  name = printable(letters)
+  request = parse("RCPT TO:<{quoted(name)}@example.org>") catch :bad_argument { return }
+  expect request == :recipient("{name}@example.org")
+    or request == :recipient("{quoted(name)}@example.org")
+}
