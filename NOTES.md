@@ -32,7 +32,8 @@ SPEC.md is a brief, so these were decided here. The owner may want other answers
 7. The operator can find out why a caller was refused.
 
 ## Other rules
-- Addresses are compared without regard to case. `ann+tag@` is another address than `ann@`.
+- Addresses are compared without regard to case. The recipient `"ann"@` is `ann@`, but `ann+tag@` is
+  another address. The gate's own name is the same in any case, and with a final dot.
 - `postmaster`, alone or in a listed domain, is always a mailbox, and is greylisted like the rest.
 - An address that isn't ASCII, or has an angle bracket inside it, gets 501. So does a recipient that
   other software might read as a route or a path, such as one with `%` or `!`. A sender may have those.

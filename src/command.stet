@@ -22,6 +22,11 @@ fn is_host_byte(c: u8) -> Bool {
   c is 'a'..='z' | 'A'..='Z' | '0'..='9' | '.' | '-' | '_' | ':' | '[' | ']'
 }
 
+// A final dot only says that a name is complete.
+pub fn is_same_host(a: HostName, b: HostName) -> Bool {
+  a.trim_suffix(".").equals_no_case_ascii(b.trim_suffix("."))
+}
+
 // TLS and STUN begin with a control byte, and may never send the end of a line.
 pub fn begins_binary_protocol(byte: u8) -> Bool { byte < ' ' and not byte.is_space() }
 
@@ -93,7 +98,23 @@ fn parse_sender(path: Str) -> MailAddress {
 }
 
 fn parse_recipient(path: Str) -> MailAddress {
-  or_refuse(smtp.Address.parse_envelope(without_route(path)))
+  mailbox = without_route(path)
+  or_refuse(without_quotes(mailbox) else smtp.Address.parse_envelope(mailbox))
+}
+
+// "ann"@example.org is ann@example.org (RFC 5321, 4.1.2). Returns none if the address has no
+// quotes, or can't do without them.
+fn without_quotes(mailbox: Str) -> smtp.Address? {
+  (local_part, domain) = mailbox.cut_last('@')
+  quoted = try (try local_part.strip_prefix("\"")).strip_suffix("\"")
+  var name = "", is_escaped = false
+  for character in quoted.chars {
+    is_escaped = character == '\\' and not is_escaped
+    if not is_escaped { name.push_char(character) }
+  }
+
+  if is_escaped { return none }
+  smtp.Address.parse("{name}@{try domain}")
 }
 
 // An old source route, as in <@relay.test:ann@example.org>, has to be accepted and ignored.

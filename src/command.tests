@@ -27,6 +27,9 @@ test "a malformed argument is refused" {
     "RCPT TO:<>",
     "RCPT TO:<@a.test>",
     "RCPT TO:<ann%evil.test@example.org>",
+    `RCPT TO:<"ann%evil.test"@example.org>`,
+    `RCPT TO:<"ann@example.org">`,
+    `RCPT TO:<"ann\"@example.org>`,
   )
   expect parse(line) fails :bad_argument
 }

@@ -128,7 +128,7 @@ fn Session.respond(
 ) -> Text {
   match request {
     :hello(name, is_extended) => {
-      is_our_name = name.equals_no_case_ascii(policy.hostname)
+      is_our_name = command.is_same_host(name, policy.hostname)
       if is_our_name and @charge(:used_our_name, policy) is some(cause) { fail cause }
       @hello = name
       @envelope = none
