@@ -420,6 +420,15 @@ test "a real mailbox is found when its name is in quotes" {
   })
 }
 
+test "an address that isn't ASCII gets 501 and costs nothing, whatever its encoding" {
+  with_server("--score-limit 1", () => {
+    begin_mail("bo")
+    letter: List<u8> = if each(false, true) { [0xf8] } else { concat(["ø"]) }
+    line = concat([each("MAIL FROM:<b", "RCPT TO:<b"), letter, "@example.org>\r\n"])
+    expect write_bytes("bo", line, 10s).bytes().starts_with("501")
+  })
+}
+
 test "a whole delivery can be pipelined" {
   with_server("--max-size 100", () => {
     introduce_bo()
