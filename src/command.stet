@@ -35,7 +35,7 @@ pub fn is_http_request(line: [u8]) -> Bool {
 }
 
 pub fn parse(line: [u8]) -> Command {
-  (verb, rest) = (line.utf8() else fail Cause.unknown_command).trim().cut(' ')
+  (verb, rest) = line.utf8_lossy().trim().cut(' ')
   argument = (rest else "").trim()
   match verb.upper_ascii() {
     "HELO" => :hello(parse_host_name(argument), false)
