@@ -509,6 +509,20 @@ test "the operator can explain each kind of refusal" {
   })
 }
 
+test "mail that bounced for a malformed command is found by its addresses" {
+  with_server(() => {
+    begin_mail("bo")
+    (line, address) = each(
+      ("RCPT TO:<ann@example.org> NOTIFY=NEVER", "bo@far.test"),
+      ("RCPT TO:<ann@example.org> NOTIFY=NEVER", "ann@example.org"),
+      ("RSET\r\nMAIL FROM:<di@far.test> SMTPUTF8", "di@far.test"),
+      ("RSET\r\nMAIL FROM:printer@far.test", "printer@far.test"),
+    )
+    reference = reference_in(say("bo", line))
+    expect explain(address).contains(reference)
+  })
+}
+
 test "a retry after the window is explained" {
   with_server(() => {
     _ = attempt("ann@example.org")
