@@ -523,6 +523,62 @@ test "mail that bounced for a malformed command is found by its addresses" {
   })
 }
 
+// Ways to write a command's address, of which only the first is right.
+table Spelling   | before: Str | after: Str {
+  proper         | "<"         | ">"
+  with_parameter | "<"         | "> RET=FULL"
+  run_on         | "<"         | ">x"
+  unclosed       | "<"         | ""
+  bare           | ""          | ""
+  bare_with_size | " "         | " SIZE=1"
+}
+
+table Address | text: Str {
+  ours        | "ann@example.org"
+  unknown     | "zed@example.org"
+  foreign     | "bo@far.test"
+  routed      | "ann%far.test@example.org"
+  malformed   | "bo@far..test"
+}
+
+table Aside | text: Str {
+  data      | "DATA"
+  garbage   | "BUY NOW"
+  not_here  | "STARTTLS"
+  no_name   | "HELO"
+}
+
+type Line = mail(Address, Spelling) | recipient(Address, Spelling) | aside(Aside) | overlong
+type Lines = List<Line> where it.size <= 6
+
+fn Spelling.of(self, address: Address) -> Text { "{@before}{address.text}{@after}" }
+
+test "any refusal is found by its sender, and by the address in its command" (lines: Lines) {
+  with_server("--score-limit 999", () => {
+    _ = send("bo", "")
+    _ = say("bo", "HELO far.test")
+    var sender: Address? = none
+    for line in lines {
+      (text, addresses): (Text, List<Address?>) = match line {
+        :mail(address, spelling) => ("MAIL FROM:{spelling.of(address)}", [address])
+        :recipient(address, spelling) => ("RCPT TO:{spelling.of(address)}", [sender, address])
+        :aside(aside) => (aside.text, [sender])
+        :overlong => ("x".repeat(3_000), [sender])
+      }
+
+      reply = say("bo", text)
+      if code(reply) == "250" {
+        if line is :mail(address, _) { sender = address }
+        continue
+      }
+
+      for address in addresses.filter_map(address => address) {
+        expect explain(address.text).contains(reference_in(reply))
+      }
+    }
+  })
+}
+
 test "a retry after the window is explained" {
   with_server(() => {
     _ = attempt("ann@example.org")
