@@ -60,4 +60,6 @@ SPEC.md is a brief, so these were decided here. The owner may want other answers
 - A refusal is kept for 30 days, if there's room. Once a network has 10,000, a caller who has 20 or
   more loses its own oldest for each new one. The network's oldest goes only at 16,000, which a /24
   can't reach, and the oldest of all at 500,000.
-- A refusal's record has the HELO name and the addresses, and nothing else that the caller sent.
+- A refusal's record has the HELO name and the addresses, and nothing else that the caller sent. A
+  malformed address is kept as it was written, if it's printable ASCII of at most 254 bytes. A refusal
+  at the greeting comes before any address, so it's found only by IP address or reference.

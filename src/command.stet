@@ -35,9 +35,8 @@ pub fn is_http_request(line: [u8]) -> Bool {
 }
 
 pub fn parse(line: [u8]) -> Command {
-  (verb, rest) = line.utf8_lossy().trim().cut(' ')
-  argument = (rest else "").trim()
-  match verb.upper_ascii() {
+  (verb, argument) = split_verb(line)
+  match verb {
     "HELO" => :hello(parse_host_name(argument), false)
     "EHLO" => :hello(parse_host_name(argument), true)
     "MAIL" => {
@@ -59,15 +58,45 @@ pub fn parse(line: [u8]) -> Command {
   }
 }
 
+// The MAIL or RCPT that a malformed line was meant to be, so that its refusal can be found by the
+// address. That address may be invalid, so this is only for the logbook.
+pub fn intended(line: [u8]) -> Command? {
+  (verb, argument) = split_verb(line)
+  match verb {
+    "MAIL" => {
+      path = try find_path(try after_keyword(argument, "FROM:"))
+      :mail(parse_sender(path) catch _ { try MailAddress.of(path) }, none)
+    }
+    "RCPT" => {
+      path = try find_path(try after_keyword(argument, "TO:"))
+      :recipient(parse_recipient(path) catch _ { try MailAddress.of(path) })
+    }
+    else => none
+  }
+}
+
+// Returns what's in angle brackets, or the first word if they're missing.
+fn find_path(text: Str) -> Str? {
+  if text.cut('<').1 is some(opened) and opened.contains(">") { return opened.cut('>').0 }
+  text.trim_prefix("<").words().first()
+}
+
+// Returns the verb in upper case, and its argument.
+fn split_verb(line: [u8]) -> (Text, Text) {
+  (verb, rest) = line.utf8_lossy().trim().cut(' ')
+  (verb.upper_ascii(), (rest else "").trim())
+}
+
+fn after_keyword(argument: Str, keyword: Str) -> Str? {
+  if not argument.first_bytes(keyword.size).equals_no_case_ascii(keyword) { return none }
+  argument[keyword.size..].trim_start()
+}
+
 fn parse_host_name(argument: Str) -> HostName { HostName.of(argument) else fail Cause.bad_argument }
 
 // Splits an argument such as `FROM:<bo@far.test> SIZE=100` into its path and its parameters.
 fn parse_path(argument: Str, keyword: Str) -> (Text, Text) {
-  if not argument.first_bytes(keyword.size).equals_no_case_ascii(keyword) {
-    fail Cause.bad_argument
-  }
-
-  opened = argument[keyword.size..].trim_start().strip_prefix("<") else fail Cause.bad_argument
+  opened = after_keyword(argument, keyword)?.strip_prefix("<") else fail Cause.bad_argument
   (path, rest) = opened.cut('>')
   parameters = rest else fail Cause.bad_argument
   if not parameters.is_empty() and not parameters.starts_with(" ") { fail Cause.bad_argument }

@@ -25,7 +25,7 @@ pub const options: listener.Options = listener.Options {
   shutdown_timeout: 4s,
   files_per_connection: 2,
   memory_per_connection: 256 << 10,
-  // The listener would cut such a caller off in silence, so read_first_command does it.
+  // The listener would cut such a caller off in silence, so read_first_line does it.
   http: true,
 }
 
@@ -55,27 +55,34 @@ pub fn handle_connection(edit connection: Connection, policy: Policy) {
 }
 
 fn Session.answer_next_command(edit self, edit connection: Connection, policy: Policy) -> Text {
-  request = @read_command(edit connection) catch Cause(cause) {
-    return @refuse(cause, Mail {}, policy)
+  line = @read_line(edit connection) catch Cause(cause) {
+    return @refuse(cause, @mail_at_stake(none), policy)
+  }
+
+  request = command.parse(line) catch Cause(cause) {
+    return @refuse(cause, @mail_at_stake(command.intended(line)), policy)
   }
 
   mail = @mail_at_stake(request)
   @respond(edit connection, request, policy) catch Cause(cause) { @refuse(cause, mail, policy) }
 }
 
-// The mail that would be turned away if this command were refused.
-fn Session.mail_at_stake(self, request: Command) -> Mail {
+// The mail that would be turned away if this command were refused. `request` is none for a line
+// that can't be made out.
+fn Session.mail_at_stake(self, request: Command?) -> Mail {
   match request {
-    :mail(sender, _) => Mail { sender }
-    :recipient(recipient) => Mail { sender: @envelope?.sender, recipients: [recipient] }
-    :data => {
+    some(:mail(sender, _)) => Mail { sender }
+    some(:recipient(recipient)) => Mail { sender: @envelope?.sender, recipients: [recipient] }
+    some(:data) => {
       envelope = @envelope else return Mail {}
       Mail {
         sender: envelope.sender,
         recipients: envelope.recipients.map(recipient => recipient.address),
       }
     }
-    :hello(_, _) | :reset | :noop | :verify | :quit => Mail {}
+    some(:hello(_, _) | :reset | :noop | :verify | :quit) | none => Mail {
+      sender: @envelope?.sender,
+    }
   }
 }
 
@@ -164,27 +171,25 @@ fn Session.respond(
 
 // A web page can have its visitor's browser call any port, with commands of the page's choice after
 // the browser's own opening. So nothing more is read from a caller who opens as a browser might.
-fn read_first_command(edit connection: Connection) -> Command {
+fn read_first_line(edit connection: Connection) -> List<u8> {
   if command.begins_binary_protocol(connection.peek(1)[0]) { fail Cause.other_protocol }
 
   // A long URL would hide the end of a request line.
   line = connection.read_line(max_line_size) catch :too_long { fail Cause.other_protocol }
   if command.is_http_request(line) { fail Cause.other_protocol }
-  command.parse(line)
+  line
 }
 
-fn Session.read_command(edit self, edit connection: Connection) -> Command {
+fn Session.read_line(edit self, edit connection: Connection) -> List<u8> {
   if not @has_spoken {
     @has_spoken = true
-    return read_first_command(edit connection)
+    return read_first_line(edit connection)
   }
 
-  line = connection.read_line(max_line_size) catch :too_long {
+  connection.read_line(max_line_size) catch :too_long {
     connection.skip_line()
     fail Cause.line_too_long
   }
-
-  command.parse(line)
 }
 
 fn list_extensions(policy: Policy) -> Text {
