@@ -579,6 +579,13 @@ test "any refusal is found by its sender, and by the address in its command" (li
   })
 }
 
+test "the operator can ask about a name with no domain, or an address in angle brackets" {
+  with_server(() => {
+    reference = reference_in(attempt("Postmaster"))
+    expect explain(each("postmaster", "<bo@far.test>")).contains(reference)
+  })
+}
+
 test "a retry after the window is explained" {
   with_server(() => {
     _ = attempt("ann@example.org")
