@@ -1,3 +1,5 @@
+import ./command { MailAddress }
+import ./helpers { usual }
 import ./logbook { Mail }
 import ./score { Incident, Offence }
 
@@ -34,4 +36,14 @@ test "the printed reasons add up to the printed score" (offences: List<(Offence,
     itemize(total).lines().map(line => line.words().first()?.to_int() else panic("no number"))
   expect numbers.pop() == total.total
   expect numbers.sum() == total.total
+}
+
+test "any address that's printed can be asked about as it's printed" (address: MailAddress) {
+  mail = if each(true, false) { Mail { sender: address } } else { Mail { recipients: [address] } }
+  entry = Entry { at: at(0s), address: :v4(1), hello: none, mail, cause: :bad_argument }
+  var state = State {}
+  gate.record_refusal(edit state, "7f", entry)
+  printed = describe_refusal("7f", entry)
+  expect printed.contains("<{address}>")
+  expect answer(state, usual, "<{address}>", 10, at(0s)) == printed
 }
