@@ -66,7 +66,7 @@ Each offence fades in a straight line to nothing. Retrying early costs no points
 | `explain` and | Prints |
 |-|-|
 | the reference that ends a refusal, as in `(ref 0657…)` | that refusal, with the facts as they were then |
-| a mail address | the latest refusals with that sender or recipient |
+| a mail address, with or without angle brackets, or `'<>'` for bounces | the latest refusals with that sender or recipient |
 | an IP address | its score now, reason by reason, its own latest refusals, and those of the rest of its network |
 | nothing | the latest refusals |
 

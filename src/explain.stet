@@ -11,9 +11,13 @@ import ./score { Score }
 import ./state { State }
 
 // A question is a reference, an IP address, a mail address, or empty to ask for the latest
-// refusals. Returns none if it's a reference that isn't in the logbook.
+// refusals. Returns none if it may be a reference, and the logbook has nothing by that name.
 pub fn answer(state: State, policy: Policy, question: Str, count: Int, now: Moment) -> Text? {
   if question.is_empty() { return list_refusals(state, :anything, count) }
+  if question.strip_prefix("<")?.strip_suffix(">") is some(address) {
+    return list_refusals(state, :mail_address(address), count)
+  }
+
   if question.contains("@") { return list_refusals(state, :mail_address(question), count) }
   if addr.parse(question) is some(address) {
     // Its own are listed apart, or a neighbour's flood would bury them.
@@ -24,7 +28,11 @@ pub fn answer(state: State, policy: Policy, question: Str, count: Int, now: Mome
       + list_refusals(state, :neighbours(address), count)
   }
 
-  describe_refusal(question, try state.logbook.get(question))
+  if state.logbook.get(question) is some(entry) { return describe_refusal(question, entry) }
+
+  // An address such as postmaster has no domain.
+  if state.logbook.latest(:mail_address(question), 1).is_empty() { return none }
+  list_refusals(state, :mail_address(question), count)
 }
 
 fn describe_caller(state: State, policy: Policy, address: Addr, now: Moment) -> Text {

@@ -581,8 +581,11 @@ test "any refusal is found by its sender, and by the address in its command" (li
 
 test "the operator can ask about a name with no domain, or an address in angle brackets" {
   with_server(() => {
-    reference = reference_in(attempt("Postmaster"))
-    expect explain(each("postmaster", "<bo@far.test>")).contains(reference)
+    longest = "{"x".repeat(245)}@far.test"
+    sender = each("bo@far.test", "", longest)
+    reference = reference_in(attempt("Postmaster", sender))
+    expect explain("postmaster").contains(reference)
+    expect explain("<{sender}>").contains(reference)
   })
 }
 

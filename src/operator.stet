@@ -13,7 +13,9 @@ import ./policy { Policy }
 import ./state { database }
 
 pub type Count = Int where 1 <= it <= 10_000
-pub type Question = Text where it.size <= 254 and not it.has_controls()
+
+// The longest question is a mail address in angle brackets.
+pub type Question = Text where it.size <= 256 and not it.has_controls()
 
 const max_line_size = 300
 
@@ -51,7 +53,7 @@ pub fn ask(path: Path, question: Question, count: Count) -> Text {
   }
 
   if header == "missing" {
-    fail error.other("no refusal with that reference is on record")
+    fail error.other("no refusal with that reference or address is on record")
   }
 
   size = header.parse_digits(10) else fail error.other("the gate's reply is malformed")
