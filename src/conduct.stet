@@ -94,14 +94,18 @@ pub fn Conduct.record(
   @histories.put(caller, History { incidents })
 }
 
+// Tidying up forgives nothing that hasn't faded.
+pub spec fn Conduct.is_tidied_from(self, was: Conduct, fade: FadeTime, now: Moment) -> Bool {
+  every caller: Caller {
+    @on_record(caller) == was.on_record(caller)
+      or (@on_record(caller).is_empty()
+        and every incident in was.on_record(caller) { now - incident.at >= fade })
+  }
+}
+
 // Removes up to `limit` callers whose scores have faded away, and returns how many it removed.
 pub fn Conduct.forget_expired(edit self, fade: FadeTime, now: Moment, limit: Size) -> Int {
-  // Tidying up forgives nothing that hasn't faded.
-  claim every caller: Caller {
-    @on_record(caller) == (old self).on_record(caller)
-      or (@on_record(caller).is_empty()
-        and every incident in (old self).on_record(caller) { now - incident.at >= fade })
-  }
+  claim @is_tidied_from(old self, fade, now)
 
   faded = @histories.all_by(it => it.latest).before(now - fade).limit(limit).keys()
   for caller in faded { @histories.remove(caller) }

@@ -6,7 +6,7 @@
 import addr { Addr }
 import ./conduct
 import ./greylist { Quotas, Triplet }
-import ./logbook { Entry }
+import ./logbook { Entry, Room }
 import ./origin
 import ./policy { Policy }
 import ./refusal { Cause }
@@ -107,6 +107,8 @@ pub fn judge_recipient(
     identical(state.greylist, was.greylist) and result is not :refused(:greylisted(_))
   }
 
+  claim state.greylist.keeps_the_known(was.greylist, triplet, Quotas {})
+
   // A wait costs nobody any points, however often they retry.
   claim if is_ours { identical(state.conduct, was.conduct) }
 
@@ -153,6 +155,7 @@ pub fn judge_recipient(
 }
 
 pub fn record_refusal(edit state: State, reference: Str, take entry: Entry) {
+  claim state.logbook.has_added((old state).logbook, reference, old entry, Room {})
   claim identical(state, State { ..old state, logbook: state.logbook })
 
   state.logbook.add(reference, entry)
@@ -161,6 +164,8 @@ pub fn record_refusal(edit state: State, reference: Str, take entry: Entry) {
 // Removes up to `limit` expired rows of each table, and returns how many it removed.
 pub fn forget_expired(edit state: State, policy: Policy, now: Moment, limit: Size) -> Int {
   claim state.greylist.is_tidied_from((old state).greylist, policy.timing, now)
+  claim state.conduct.is_tidied_from((old state).conduct, policy.fade, now)
+  claim state.logbook.is_tidied_from((old state).logbook, now)
 
   state.greylist.forget_expired(policy.timing, now, limit)
     + state.conduct.forget_expired(policy.fade, now, limit)

@@ -172,6 +172,20 @@ pub spec fn Greylist.is_full_for(self, network: Network, caller: Caller, quotas:
       and (in_all >= quotas.waiting.in_all or in_network >= quotas.waiting.per_network))
 }
 
+// An attempt for `triplet` makes nobody forgotten while there's room for all who are known.
+pub spec fn Greylist.keeps_the_known(
+  self,
+  was: Greylist,
+  triplet: Triplet,
+  quotas: Quotas,
+) -> Bool {
+  was.known.count_in(:all) >= quotas.known.in_all
+    or was.known.count_in(:under(triplet.0)) >= quotas.known.per_network
+    or every other: Triplet {
+      other == triplet or @last_admitted(other) == was.last_admitted(other)
+    }
+}
+
 // Judges one attempt to deliver, and remembers it.
 pub fn Greylist.attempt(
   edit self,
@@ -201,13 +215,7 @@ pub fn Greylist.attempt(
       == if (old self).waiting.row(triplet) is some(earlier) { earlier.holder } else { caller }
   }
 
-  // Nobody is forgotten while there's room for all who are known.
-  claim if (old self).known.count_in(:all) < quotas.known.in_all
-      and (old self).known.count_in(:under(triplet.0)) < quotas.known.per_network {
-    every other: Triplet {
-      other == triplet or @last_admitted(other) == (old self).last_admitted(other)
-    }
-  }
+  claim @keeps_the_known(old self, triplet, quotas)
 
   if @is_familiar(triplet, timing, now) { return @admit(triplet, now, quotas.known) }
   wait = @waiting.get(triplet) else {

@@ -67,14 +67,24 @@ spec fn Logbook.may_push_out(self, entry: Entry, address: Addr, room: Room) -> B
     or @entries.count_in(:all) >= room.quota.in_all
 }
 
-pub fn Logbook.add(edit self, reference: Str, take entry: Entry, room: Room = Room {}) {
-  claim identical(@entries.row(reference), some(old entry))
-  claim every other: Text {
-    if other != reference and (old self).entries.row(other) is some(earlier) {
+// The entry is on record, and so is every earlier one that it may not push out.
+pub spec fn Logbook.has_added(
+  self,
+  was: Logbook,
+  reference: Str,
+  entry: Entry,
+  room: Room,
+) -> Bool {
+  identical(@entries.row(reference), some(entry)) and every other: Text {
+    if other != reference and was.entries.row(other) is some(earlier) {
       identical(@entries.row(other), some(earlier))
-        or (old self).may_push_out(earlier, (old entry).address, room)
+        or was.may_push_out(earlier, entry.address, room)
     }
   }
+}
+
+pub fn Logbook.add(edit self, reference: Str, take entry: Entry, room: Room = Room {}) {
+  claim @has_added(old self, reference, old entry, room)
 
   if @entry_to_make_way(entry.address, room) is some(oldest) { @entries.remove(oldest) }
   @entries.insert(reference, entry)
@@ -130,14 +140,18 @@ fn Logbook.latest_of_neighbours(self, address: Addr, count: Int) -> List<(Text, 
   found
 }
 
-// Removes up to `limit` old entries, and returns how many it removed.
-pub fn Logbook.forget_expired(edit self, now: Moment, limit: Size) -> Int {
-  // Tidying up keeps each refusal for 30 days.
-  claim every reference: Text {
-    if (old self).entries.row(reference) is some(entry) and now - entry.at <= 720h {
+// Tidying up keeps each refusal for 30 days.
+pub spec fn Logbook.is_tidied_from(self, was: Logbook, now: Moment) -> Bool {
+  every reference: Text {
+    if was.entries.row(reference) is some(entry) and now - entry.at <= 720h {
       identical(@entries.row(reference), some(entry))
     }
   }
+}
+
+// Removes up to `limit` old entries, and returns how many it removed.
+pub fn Logbook.forget_expired(edit self, now: Moment, limit: Size) -> Int {
+  claim @is_tidied_from(old self, now)
 
   var removed = 0
   for reference in @entries.all_by(it => it.at).limit(limit).keys() {
