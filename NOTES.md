@@ -13,13 +13,26 @@ SPEC.md is a brief, so these were decided here. The owner may want other answers
   for a timeout, a shutdown or too many connections says its own reason and isn't recorded. A refusal
   that can't be saved has no reference, and goes to the log.
 - **How large a flood must rule 1 survive?** Memory is finite, and a wait that was promised is never
-  dropped. No flood from inside a /24 can keep a neighbour from beginning a wait. One from 300 of a
-  /48's /64s can, and one from 10,000 addresses in a few hundred networks can keep out every new
-  stranger, until its waits expire.
-- **Should a flood of harmless commands cost points?** It doesn't. Proper mail systems try STARTTLS
-  and the like, and each caller has a share of the logbook that a neighbour's flood can't take.
-- **Should a known sender be excused wrong addresses?** It isn't. A mailing list with ten stale
-  addresses looks like a guesser, and its mail is delayed for a few hours.
+  dropped. No flood from inside a /24 can keep a neighbour from beginning its first ten waits. One
+  from 300 of a /48's /64s can, and one from 10,000 addresses in 250 networks can keep out every new
+  stranger, until its waits expire. The alternative is to let strangers in unchecked while there's no
+  room, which a spammer could then arrange.
+- **How large a flood must rule 7 survive?** Harmless commands such as HELP cost no points, since
+  proper mail systems try STARTTLS and the like. A neighbour's flood can't take a caller's share of
+  the logbook, but 50 addresses in 50 networks can erase every earlier refusal in half a minute. No
+  mail is lost. The alternative is for a full logbook to take from whoever has the most, which would
+  also shorten the history of a large honest sender.
+- **May a caller stay connected for as long as it likes?** It may, with a NOOP every five minutes,
+  even if it's shut out. With 20,000 file descriptors there are about 6,600 places. Some 820
+  addresses with eight connections each can hold them all, and everyone else then gets 421. The
+  alternative is a limit on the commands or the time between messages.
+- **Should a known sender be excused wrong addresses?** It isn't, and this can cost real mail. A
+  mailing list with stale addresses looks like a guesser, and the 421 at its eleventh also cuts off
+  the recipients who were already accepted. If it retries every half hour, ten stale addresses delay
+  the rest by about 4 hours, 30 by over a day, and 100 by five days, which is when most senders give
+  up. The alternative is not to score a sender who is known, who could then guess freely.
+- **Should there be a way to turn scoring off?** There's none, and a huge `--score-limit` is a poor
+  one. Each offence rewrites its caller's whole record, so 4,000 guesses then write 2.6 GB.
 
 ## Rules that must always hold
 1. A well-behaved stranger who retries inside the allowed window gets through, even from another
@@ -37,14 +50,15 @@ SPEC.md is a brief, so these were decided here. The owner may want other answers
 - `postmaster`, alone or in a listed domain, is always a mailbox, and is greylisted like the rest.
 - An address that isn't ASCII, or has an angle bracket inside it, gets 501. So does a recipient that
   other software might read as a route or a path, such as one with `%` or `!`. A sender may have those.
-- Both ends of the window are inside it. A retry after the window starts a new wait.
+- Both ends of the window are inside it. A retry after the window starts a new wait. It's explained
+  as late only for about a minute, and then as a first attempt, since the old wait has been removed.
 - New values of `--delay`, `--window`, `--remember` and `--fade` apply to what's already on record.
 - If the clock is set back to before a wait began, the wait begins again, which ends it sooner than
   the clock would. An offence that's dated in the future counts for nothing.
 - Bounces, which have no sender, are greylisted for each recipient, and never earn every mailbox.
 - The same wrong recipient is scored once, until that offence has faded.
 - A caller who is shut out gains no more points, and its attempts start no wait. It can still finish
-  a message for the recipients who were already accepted.
+  a message for the recipients who were already accepted, unless it names another, which gets 421.
 - Each offence's points are rounded up as it fades.
 - A message takes 100 recipients, and a command 2,048 bytes. A caller may be silent for five minutes,
   and take an hour over a message.

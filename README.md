@@ -76,7 +76,8 @@ Each message is a file, `new/ID.eml`, which appears whole and is on disk before 
 250. It has `Return-Path`, an `Envelope-To` for each accepted recipient and `Received`, and then the
 message, byte for byte. Deliver by the `Envelope-To` lines above the first `Received`, and remove
 them, since they show blind copies. Only the gate's user can read the files, and removing them is
-the reader's job.
+the reader's job. Nothing limits the spool's size. Give each gate a spool of its own, since one that
+starts up removes the messages that are still arriving, and their senders have to try again.
 
 ## What's proved
 
@@ -125,16 +126,20 @@ set of options:
 
 - The decoder gives back any message byte for byte, however it's split, and stops exactly at its
   closing dot. Passing those bytes from the connection to the file is only tested.
-- A message gets its ID, which the 250 quotes, only after its file has been moved into the spool.
+- A message gets its ID, which the 250 quotes, only after the step that moves its file has
+  succeeded. That the file is then in spool/new, and on disk, is only tested.
 
 ## What's only tested
 
 - The SMTP conversation, and that it gives the decisions the right options, addresses and clock. The
   running server is compared with a plain model of the greylist, across restarts.
+- Reading commands: that any sender the standard allows is taken, apart from those that NOTES.md
+  rules out, and that a mailbox is the same in quotes.
 - That accepted mail and waits survive crashes and disk faults, and callers who race.
 - That a stranger gets through, and a refusal is kept, when the other 255 addresses of its /24 flood
   the gate. The other limits on room are tested only at small sizes.
 - test/run.py drives the built gate with a real client from many addresses.
 
 By hand, with 600,000 waits and 500,000 refusals for short addresses on record, the gate took about
-270 MB, and 5 s to start.
+270 MB, and 5 s to start. With 500,000 of each for the longest senders and HELO names, it took
+about 700 MB.
