@@ -50,6 +50,7 @@ SPEC.md is a brief, so these were decided here. The owner may want other answers
 - `postmaster`, alone or in a listed domain, is always a mailbox, and is greylisted like the rest.
 - An address that isn't ASCII, or has an angle bracket inside it, gets 501. So does a recipient that
   other software might read as a route or a path, such as one with `%` or `!`. A sender may have those.
+  An address has at most 254 bytes, and an IPv6 address as its domain needs the exact tag `IPv6:`.
 - Both ends of the window are inside it. A retry after the window starts a new wait. It's explained
   as late only for about a minute, and then as a first attempt, since the old wait has been removed.
 - New values of `--delay`, `--window`, `--remember` and `--fade` apply to what's already on record.
