@@ -5,6 +5,7 @@ import concurrent.futures
 import os
 import pathlib
 import smtplib
+import socket
 import subprocess
 import time
 
@@ -112,6 +113,18 @@ def check_flood_of_refusals():
     assert reference in own and neighbours.count("Caller:    127.0.5.1,") == 10
 
 
+def check_wrong_socket():
+    with socket.socket(socket.AF_UNIX) as impostor:
+        impostor.bind("other.sock")
+        impostor.listen()
+        impostor.settimeout(60)
+        asker = subprocess.Popen([PROGRAM, "explain", "--socket", "other.sock"], stderr=subprocess.PIPE)
+        with impostor.accept()[0] as connection:
+            connection.sendall(b"2036854775807\n")
+            complaint = asker.communicate(timeout=60)[1]
+        assert asker.returncode == 1 and b"reply is malformed" in complaint, complaint
+
+
 pathlib.Path("mailboxes").write_text("\n".join(MAILBOXES))
 gate = subprocess.Popen(
     [PROGRAM, "serve", "--listen", f"127.0.0.1:{PORT}", "--hostname", "mx.example.org",
@@ -124,6 +137,7 @@ try:
     check_many_callers()
     check_flood()
     check_flood_of_refusals()
+    check_wrong_socket()
     gate.terminate()
     assert gate.wait(20) == 0
 finally:
