@@ -18,6 +18,7 @@ pub type Count = Int where 1 <= it <= 10_000
 pub type Question = Text where it.size <= 256 and not it.has_controls()
 
 const max_line_size = 300
+const max_answer_size = 1 << 40  // the most that one read may ask for
 
 pub const options: listener.Options = listener.Options { max_connections: 16, shutdown_timeout: 4s }
 
@@ -56,6 +57,7 @@ pub fn ask(path: Path, question: Question, count: Count) -> Text {
     fail error.other("no refusal with that reference or address is on record")
   }
 
-  size = header.parse_digits(10) else fail error.other("the gate's reply is malformed")
+  size = header.parse_digits_max(10, max_answer_size)
+    else fail error.other("the gate's reply is malformed")
   connection.read_exact(size).utf8_lossy()
 }
