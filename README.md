@@ -79,6 +79,19 @@ them, since they show blind copies. Only the gate's user can read the files, and
 the reader's job. Nothing limits the spool's size. Give each gate a spool of its own, since one that
 starts up removes the messages that are still arriving, and their senders have to try again.
 
+## Floods
+
+A flood from many addresses can use up the gate's room, but it gets nobody in without a wait.
+
+- **Waits.** 10,000 addresses in 250 networks can fill them, and keep out every new stranger with 451
+  until those waits expire. 300 /64s can do that to their own /48. Those who are already waiting, or
+  known, still get through.
+- **The logbook.** Harmless commands cost no points, and a full logbook loses its oldest refusal. So
+  50 addresses in 50 networks can erase every earlier refusal in half a minute. No mail is lost.
+- **Connections.** A caller may stay connected, with a NOOP every five minutes. With 20,000 file
+  descriptors there are about 6,600 places, and some 820 addresses can hold them all. Everyone else
+  then gets a 421, which isn't recorded.
+
 ## What's proved
 
 The proofs are about the gate's decisions, for any state, options, addresses and times. They take
