@@ -378,6 +378,53 @@ test "a caller gets only ten guesses, even on many connections at once" {
   })
 }
 
+// ## Stale addresses
+
+// Takes a sender through its wait, until it has been accepted for the recipient.
+fn get_through(sender: Str, recipient: Str) {
+  expect code(attempt(recipient, sender)) == "451"
+  move_clock(5m)
+  expect code(attempt(recipient, sender)) == "250"
+}
+
+// The score that `explain` gives for the address that every call here comes from.
+fn score_now() -> Int? {
+  total = try explain("127.0.0.1").lines().first_where(line => line.ends_with("  in all"))
+  total.words().first()?.to_int()
+}
+
+test "a known list's message is delivered, and only its stale addresses bounce" {
+  with_server(() => {
+    get_through("news@list.test", "ann@example.org")
+    begin_mail("list", "news@list.test")
+    expect code(say("list", "RCPT TO:<ann@example.org>")) == "250"
+    for n in 1..=30 {
+      expect say("list", "RCPT TO:<gone{n}@example.org>").starts_with("550 5.1.1 No such mailbox (")
+    }
+
+    expect code(say("list", "DATA")) == "354"
+    expect code(say("list", "hello\r\n.")) == "250"
+    [file] = spool_files("new") else panic("not one message")
+    expect file.count("Envelope-To") == 1 and file.contains("Envelope-To: <ann@example.org>")
+    expect score_now() == 0
+    expect code(attempt("cy@example.org", "colleague@list.test")) == "451"
+  })
+}
+
+test "a known list with a sender for each recipient isn't shut out, and each sender still waits" {
+  with_server(() => {
+    get_through("news@list.test", "ann@example.org")
+    power_loss()
+    start([])
+    for n in 1..=30 {
+      expect code(attempt("gone{n}@example.org", "b-{n}@LIST.test")) == "550"
+    }
+
+    expect score_now() == 0
+    expect code(attempt("cy@example.org", "b-1@LIST.test")) == "451"
+  })
+}
+
 // ## The conversation
 
 test "commands have to come in order" {
