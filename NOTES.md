@@ -16,6 +16,8 @@
 5. A score only fades while its caller behaves, and in the end it is gone.
 6. Mail that was accepted is in the spool, whole and unchanged, even after a power failure.
 7. The operator can find out why a caller was refused.
+8. Stale addresses in our domains never add to the score of a server whose sender's domain is known
+   from its network. Everyone else who guesses is scored.
 
 ## Other rules
 - A network is an IPv4 /24 or an IPv6 /48, so a provider that retries from further away starts a new

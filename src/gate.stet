@@ -86,6 +86,9 @@ pub fn judge_recipient(
   spec is_ours = policy.mailboxes.look_up(recipient) is :found(_)
   spec has_waited = was.greylist.is_in_window(triplet, policy.timing, now)
   spec is_familiar = was.greylist.has_earned_entry(triplet, policy.timing, now)
+  spec is_excused = policy.mailboxes.is_missing(recipient)
+    and triplet.1.cut_last('@').1 is some(domain)
+    and was.greylist.remembers_domain(triplet.0, domain, policy.timing, now)
 
   // **Who gets in.** It's the network's wait that counts, whichever address began it.
   claim (result is :accepted(_)) == (is_well_behaved and is_ours and (has_waited or is_familiar))
@@ -116,7 +119,10 @@ pub fn judge_recipient(
   claim (result is :refused(:bad_conduct(_, _))) == not is_well_behaved
   claim if not is_well_behaved { identical(state, was) }
 
-  // A wrong address costs its points, once.
+  // **Stale addresses.** One in our domains changes nothing, if the sender's domain is known.
+  claim if is_excused { identical(state, was) }
+
+  // Any other wrong address costs its points, once.
   spec wrong_address = Incident {
     offence: if policy.mailboxes.look_up(recipient) is :other_domain {
       :tried_to_relay
@@ -127,7 +133,7 @@ pub fn judge_recipient(
     address: recipient.lower_ascii(),
   }
 
-  claim if is_well_behaved and not is_ours {
+  claim if is_well_behaved and not is_ours and not is_excused {
     state.conduct.has_added(was.conduct, caller, wrong_address, policy.fade, conduct.max_callers)
   }
 

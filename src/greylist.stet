@@ -113,6 +113,22 @@ pub spec fn Greylist.has_earned_entry(self, triplet: Triplet, timing: Timing, no
     or (triplet.1 != "" and @remembers_three(triplet.0, triplet.1, timing, now))
 }
 
+// Some sender at the domain is known from the network, to a mailbox other than postmaster.
+pub spec fn Greylist.remembers_domain(
+  self,
+  network: Network,
+  domain: Str,
+  timing: Timing,
+  now: Moment,
+) -> Bool {
+  any triplet: Triplet {
+    @remembers(triplet, timing, now)
+      and triplet.0 == network
+      and triplet.1.cut_last('@').1 == domain
+      and triplet.2.cut_last('@').0 != "postmaster"
+  }
+}
+
 // All that an attempt for `triplet` may do to the greylist.
 pub spec fn Greylist.follows_from(
   self,

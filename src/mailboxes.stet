@@ -30,6 +30,12 @@ pub fn parse(text: Str) -> Mailboxes {
   Mailboxes { addresses, domains }
 }
 
+// The recipient is in one of our domains, and isn't a mailbox.
+pub spec fn Mailboxes.is_missing(self, recipient: Str) -> Bool {
+  address = recipient.lower_ascii()
+  not @addresses.has(address) and address.cut_last('@').1 is some(domain) and @domains.has(domain)
+}
+
 pub fn Mailboxes.look_up(self, recipient: Str) -> Lookup {
   claim (result is :found(_)) == @addresses.has(recipient.lower_ascii())
   claim if result is :found(mailbox) { mailbox.address == recipient.lower_ascii() }

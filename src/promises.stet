@@ -175,3 +175,44 @@ pub fn behave(
 
   gate.check_conduct(state, policy, address, now)
 }
+
+spec fn Attempt.has_same_domain(self, other: Attempt) -> Bool {
+  are_neighbours(@address, other.address)
+    and @sender.lower_ascii().cut_last('@').1 is some(domain)
+    and other.sender.lower_ascii().cut_last('@').1 == domain
+}
+
+// **Rule 8.** A list gets through to someone other than postmaster. Then any senders at its domain,
+// from any servers in its network, name any number of people who have left. That costs no server a
+// point, and the list still gets through. Returns the ruling on its second try for that recipient,
+// or none if the first didn't get through.
+pub fn write_to_those_who_left(
+  edit state: State,
+  policy: Policy,
+  first: Attempt,
+  first_at: Moment,
+  stale: [Attempt],
+  later: Moment,
+) -> Ruling? {
+  spec is_honest = first.recipient.lower_ascii().cut_last('@').0 != "postmaster"
+    and later - first_at <= policy.timing.memory
+    and every attempt in stale {
+      attempt.has_same_domain(first) and policy.mailboxes.is_missing(attempt.recipient)
+    }
+
+  claim if is_honest and result is some(ruling) {
+    identical(state.conduct, (old state).conduct)
+      and (ruling is :accepted(_) or gate.is_shut_out(old state, policy, first.address, later))
+  }
+
+  if judge(edit state, policy, first, first_at) is not :accepted(_) { return none }
+  spec known = state
+  for attempt in stale {
+    invariant if is_honest { identical(state, known) }
+
+    proof origin.neighbours_share_a_network(attempt.address, first.address)
+    _ = judge(edit state, policy, attempt, later)
+  }
+
+  judge(edit state, policy, first, later)
+}

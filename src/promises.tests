@@ -33,6 +33,15 @@ test "a stranger gets in once the delay has passed, and no sooner" {
     == [bo("192.0.2.3")]
 }
 
+test "a list still gets through after its stale addresses, if they're at its own domain" {
+  (sender, is_accepted) = each(("b-1@FAR.test", true), ("b-1@other.test", false))
+  stale = List.filled_by(30, n => Attempt { ..bo("192.0.2.1", "gone{n}@example.org"), sender })
+  var state = State {}
+  _ = judge(edit state, usual, bo("192.0.2.1"), at(0s))
+  ruling = write_to_those_who_left(edit state, usual, bo("192.0.2.1"), at(5m), stale, at(1h))
+  expect (ruling is some(:accepted(_))) == is_accepted
+}
+
 test "only the caller who misbehaved is shut out" {
   (address, is_shut_out) = each(("192.0.2.1", false), ("192.0.2.9", true))
   var state = State {}
