@@ -1,12 +1,5 @@
 # Notes
 
-## Open questions
-- **Should a known sender be excused wrong addresses?** It isn't, and this can cost real mail. A
-  mailing list with stale addresses looks like a guesser, and the 421 at its eleventh also cuts off
-  the recipients who were already accepted. If it retries every half hour, ten stale addresses delay
-  the rest by about 4 hours, 30 by over a day, and 100 by five days, which is when most senders give
-  up. The alternative is not to score a sender who is known, who could then guess freely.
-
 ## Rules that must always hold
 1. A well-behaved stranger who retries inside the allowed window gets through, even from another
    address in the same network.
@@ -43,6 +36,14 @@
 - If the clock is set back to before a wait began, the wait begins again, which ends it sooner than
   the clock would. An offence that's dated in the future counts for nothing.
 - Bounces, which have no sender, are greylisted for each recipient, and never earn every mailbox.
+- A sender's domain is what follows its last `@`, in any case. A subdomain is another domain, and a
+  bounce has none. A domain is known from the moment a recipient is accepted, even within the same
+  message, until that has been forgotten, even if the mailbox has since left the list. An open wait
+  doesn't count, and nor does postmaster in any spelling, even if it's in the list.
+- A wrong recipient with no domain, as in `RCPT TO:<zed>`, isn't in one of our domains, so it's
+  scored whoever sends it.
+- Being excused a wrong address skips no wait, keeps nobody known for longer, and takes away no
+  earlier points. A caller who is shut out still gets 421.
 - The same wrong recipient is scored once, until that offence has faded.
 - A caller who is shut out gains no more points, and its attempts start no wait. It can still finish
   a message for the recipients who were already accepted, unless it names another, which gets 421.

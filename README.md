@@ -58,6 +58,15 @@ known to three recipients, from one network, comes straight in for every mailbox
 
 Each offence fades in a straight line to nothing. Retrying early costs no points.
 
+Every real mailing list has stale addresses. So a wrong address in one of our domains costs no points
+while the sender's domain is known from the caller's network, which means that some sender at that
+domain is known from there to a mailbox other than postmaster. The address still gets 550, and
+`explain` says why it cost nothing. The gate can't tell an honest list from a guesser by the addresses
+alone, so there are two limits:
+
+- A list that has never got through is still scored, and ten stale addresses can shut it out.
+- A sender who has got through can guess freely, as can anyone in its network who uses its domain.
+
 ## The operator
 
 `explain` asks the running gate, as its own user or root. It takes the gate's `--socket`, and
@@ -108,6 +117,10 @@ set of options:
   the delay has passed, whatever they or anyone else try, unless the clock is set back.
 - While a caller behaves, nothing is added to its record, and one with no record is never shut out.
 
+**Over a list's mailing:** once it has got through to a mailbox other than postmaster, any number of
+stale addresses, from any sender at its domain and any server in its network, change no score. It then
+gets through to that mailbox again, unless it's been forgotten or its earlier points shut it out.
+
 **In each decision:**
 
 - A recipient is accepted exactly when the caller's score is under the limit, the mailbox is in the
@@ -122,9 +135,13 @@ set of options:
 - Two addresses share a network exactly when they're in one IPv4 /24 or IPv6 /48, and a score exactly
   when they're one IPv4 address or in one /64.
 - Only getting through makes anyone known, and an attempt makes nobody forgotten while there's room.
-- An offence adds its full points to its own caller's score and nobody else's, unless it repeats a
-  wrong address that still counts, or the caller is shut out. An attempt for a real mailbox changes
-  no score. Noticing the offences, other than a wrong address, is only tested.
+- A wrong address is excused exactly when it's in one of our domains, the sender's domain is known
+  from the caller's network, and the caller isn't shut out. It's refused, and changes no score, no
+  wait and nobody's time among the known. That the conversation adds no points for it, and what
+  `explain` says of it, are only tested.
+- Any other offence adds its full points to its own caller's score and nobody else's, unless it
+  repeats a wrong address that still counts, or the caller is shut out. An attempt for a real mailbox
+  changes no score. Noticing the offences, other than a wrong address, is only tested.
 - A caller who is shut out is refused for its conduct, whoever the recipient is.
 - The reasons in any score add up to it exactly. Printing them is only tested.
 - An offence fades in a straight line, rounded up. So once their dates have come, the same offences

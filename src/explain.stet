@@ -66,6 +66,8 @@ fn why(entry: Entry) -> Text {
       "Its network, or the whole gate, had no room for another wait, so none began."
     :bad_conduct(score, limit) => "Its score had reached the limit of {limit}.\n{itemize(score)}"
     :no_such_mailbox => "The recipient wasn't in the list of mailboxes."
+    :stale_address(domain) => "The recipient wasn't in the list of mailboxes.\n"
+      + "It cost no points, since {domain} is known from {origin.network_of(entry.address)}."
     :other_domain =>
       "No mailbox in the list had the recipient's domain, and the gate doesn't relay."
     :unknown_command => "It sent a line that isn't an SMTP command."

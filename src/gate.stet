@@ -121,6 +121,8 @@ pub fn judge_recipient(
 
   // **Stale addresses.** One in our domains changes nothing, if the sender's domain is known.
   claim if is_excused { identical(state, was) }
+  claim (result is :refused(:stale_address(_))) == (is_well_behaved and is_excused)
+  claim if result is :refused(:stale_address(domain)) { triplet.1.cut_last('@').1 == domain }
 
   // Any other wrong address costs its points, once.
   spec wrong_address = Incident {
@@ -142,16 +144,26 @@ pub fn judge_recipient(
   // This comes first, so a caller who is shut out can't learn which mailboxes exist.
   if check_conduct(state, policy, address, now) is some(cause) { return :refused(cause) }
 
+  network = origin.network_of(address)
   (offence, cause): (Offence, Cause) = match policy.mailboxes.look_up(recipient) {
     :found(mailbox) => {
-      key: Triplet = (origin.network_of(address), sender.lower_ascii(), mailbox.address)
+      key: Triplet = (network, sender.lower_ascii(), mailbox.address)
       return match state.greylist.attempt(key, origin.caller_at(address), policy.timing, now) {
         :admitted => :accepted(Admission { address: mailbox.address })
         :deferred(deferral) => :refused(:greylisted(deferral))
         :no_room => :refused(:too_many_waiting)
       }
     }
-    :no_such_mailbox => (:guessed_address, :no_such_mailbox)
+    :no_such_mailbox => {
+      // Every real list has stale addresses. A bare name isn't one, as it's in no domain of ours.
+      if recipient.has('@')
+          and sender.lower_ascii().cut_last('@').1 is some(domain)
+          and state.greylist.is_domain_known(network, domain, policy.timing, now) {
+        return :refused(:stale_address(domain))
+      }
+
+      (:guessed_address, :no_such_mailbox)
+    }
     :other_domain => (:tried_to_relay, :other_domain)
   }
 

@@ -47,12 +47,22 @@ WaitIndexes is store.Indexes<Triplet, Wait> {
   }
 }
 
-data KnownIndexes { last_admitted: store.Index<Moment>, by_network: store.Index<(Network, Moment)> }
+data KnownIndexes {
+  last_admitted: store.Index<Moment>,
+  by_network: store.Index<(Network, Moment)>,
+  by_domain: store.Index<(Network, Text, Moment)>,  // the rows that make a sender's domain known
+}
 
 KnownIndexes is store.Indexes<Triplet, Acquaintance> {
   fn add_keys(edit self, triplet: Triplet, known: Acquaintance) {
     @by_network.add((triplet.0, known.last_admitted))
     @last_admitted.add(known.last_admitted)
+
+    // Anyone can guess postmaster, so getting through to it shows nothing.
+    (network, sender, recipient) = triplet
+    if sender.cut_last('@').1 is some(domain) and recipient.cut_last('@').0 != "postmaster" {
+      @by_domain.add((network, domain, known.last_admitted))
+    }
   }
 }
 
@@ -305,6 +315,20 @@ fn Greylist.is_regular(self, triplet: Triplet, timing: Timing, now: Moment) -> B
   }
 
   false
+}
+
+// `domain` is in lower case. This reads one row at most, however many are known or have expired.
+pub fn Greylist.is_domain_known(
+  self,
+  network: Network,
+  domain: Text,
+  timing: Timing,
+  now: Moment,
+) -> Bool {
+  claim result == @remembers_domain(network, domain, timing, now)
+
+  latest = @known.all_by(it => it.by_domain).under((network, domain)).reversed().limit(1).values()
+  latest.first() is some(known) and known.is_remembered(timing, now)
 }
 
 fn Greylist.admit(edit self, triplet: Triplet, now: Moment, quota: Quota) -> Verdict {

@@ -425,6 +425,20 @@ test "a known list with a sender for each recipient isn't shut out, and each sen
   })
 }
 
+test "an excused address is explained by the facts at the time, after a restart too" {
+  with_server("--remember 48h", () => {
+    get_through("news@list.test", "ann@example.org")
+    excused = reference_in(attempt("gone1@example.org", "b-1@LIST.test"))
+    move_clock(49h)
+    scored = reference_in(attempt("gone2@example.org", "b-2@LIST.test"))
+    power_loss()
+    start([])
+    expect explain(excused).contains("cost no points, since list.test is known from 127.0.0.0/24.")
+    expect explain("b-1@list.test").contains(excused)
+    expect not explain(scored).contains("no points") and score_now() == 10
+  })
+}
+
 // ## The conversation
 
 test "commands have to come in order" {
@@ -710,7 +724,8 @@ fn rows_after(time: Duration) -> List<Int> {
 test "each kind of record is removed once it has expired" {
   with_server(() => {
     introduce_bo()
-    for name in ["ann", "cy", "zed"] { _ = attempt("{name}@example.org") }
+    for name in ["ann", "cy"] { _ = attempt("{name}@example.org") }
+    _ = attempt("zed@example.org", "eve@spam.test")
     expect rows_after(23h) == [1, 1, 1, 3]
     expect rows_after(24h) == [1, 1, 0, 3]
     expect rows_after(27 * 24h) == [0, 1, 0, 3]

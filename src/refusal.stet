@@ -20,13 +20,14 @@ pub type Cause =
   | too_large
   | not_saved
   | other_protocol
+  | stale_address(known_domain: Text)  // no such mailbox, but the sender's domain was known
 
 pub fn Cause.reply(self) -> Text {
   match self {
     :greylisted(deferral) => "451 4.7.1 Greylisted, please try again from {deferral.opens}"
     :too_many_waiting => "451 4.7.1 Too many strangers are waiting, please try again later"
     :bad_conduct(_, _) => "421 4.7.0 Too much bad conduct, please try again later"
-    :no_such_mailbox => "550 5.1.1 No such mailbox"
+    :no_such_mailbox | :stale_address(_) => "550 5.1.1 No such mailbox"
     :other_domain => "550 5.7.1 Relaying denied"
     :unknown_command => "500 5.5.2 Command not recognized"
     :line_too_long => "500 5.5.2 Line too long"
@@ -55,5 +56,6 @@ pub table Cause.offence(self) -> Offence? {
   // A proper mail system runs into these, as when it pipelines DATA after a refused recipient.
   :greylisted(_) or :out_of_order or :no_recipients or :too_many_recipients or :too_large => none
   :too_many_waiting                  => none
+  :stale_address(_)                  => none
   :not_offered or :bad_argument or :unknown_parameter or :bad_conduct(_, _) or :not_saved => none
 }
