@@ -1,8 +1,14 @@
 import ./helpers { at, ip, usual }
 
 // Returns the code of the reply to a recipient.
-fn State.call(edit self, from: Str, elapsed: Duration, to: Str = "ann@example.org") -> Text {
-  match judge_recipient(edit self, usual, ip(from), "bo@far.test", to, at(elapsed)) {
+fn State.call(
+  edit self,
+  from: Str,
+  elapsed: Duration,
+  to: Str = "ann@example.org",
+  sender: Str = "bo@far.test",
+) -> Text {
+  match judge_recipient(edit self, usual, ip(from), sender, to, at(elapsed)) {
     :accepted(_) => "250"
     :refused(cause) => cause.reply().first_bytes(3)
   }
@@ -49,6 +55,68 @@ test "the same wrong address counts once, until it has faded" {
   }
 
   expect state.total("192.0.2.1") == 35
+}
+
+// A gate where the sender got through to the recipient from 192.0.2.1, at 0s.
+fn knowing(sender: Str, recipient: Str = "ann@example.org") -> State {
+  var state = State {}
+  expect state.call("192.0.2.1", -5m, recipient, sender) == "451"
+  expect state.call("192.0.2.1", 0s, recipient, sender) == "250"
+  state
+}
+
+test "a wrong address is excused only in our domains, for the domain and network that are known" {
+  (from, sender, to, points) = each(
+    ("192.0.2.9", "B-1@LIST.test", "Gone@EXAMPLE.org", 0),
+    ("::ffff:192.0.2.9", `"b@spam.test"@list.test`, "gone@example.org", 0),
+    ("192.0.2.9", `"b@list.test"@spam.test`, "gone@example.org", 10),
+    ("192.0.3.1", "news@list.test", "gone@example.org", 10),
+    ("192.0.2.1", "news@mail.list.test", "gone@example.org", 10),
+    ("192.0.2.1", "news@list.tes", "gone@example.org", 10),
+    ("192.0.2.1", "list.test", "gone@example.org", 10),
+    ("192.0.2.1", "", "gone@example.org", 10),
+    ("192.0.2.1", "news@list.test", "gone", 10),
+    ("192.0.2.1", "news@list.test", "cy@else.test", 25),
+  )
+  var state = knowing(each("News@List.test", `"news@home"@list.test`))
+  expect state.call(from, 0s, to, sender) == "550"
+  expect state.total(from) == points
+}
+
+test "postmaster makes no domain known, and nor does a sender who has none" {
+  (sender, recipient) = each(
+    ("x@spam.test", "postmaster"),
+    ("x@spam.test", "POSTMASTER@Example.org"),
+    ("", "ann@example.org"),
+    ("root", "ann@example.org"),
+  )
+  var state = knowing(sender, recipient)
+  expect state.call("192.0.2.1", 0s, "gone@example.org", sender) == "550"
+  expect state.total("192.0.2.1") == 10
+}
+
+test "a domain is known until the last of its senders is forgotten, however often it's excused" {
+  var state = knowing("news@list.test")
+  for time in [1h, 2h] {
+    _ = state.call("192.0.2.1", time, sender: "alerts@list.test")
+  }
+
+  rulings = [841h, 842h, 842h + 1us].map(time => {
+    judge_recipient(edit state, usual, ip("192.0.2.1"), "b@list.test", "gone@example.org", at(time))
+  })
+
+  excused = Ruling.refused(:stale_address("list.test"))
+  expect rulings == [excused, excused, :refused(:no_such_mailbox)]
+}
+
+test "a known sender's other offences still count, and shut it out" {
+  var state = knowing("bo@far.test")
+  for _ in 0..2 {
+    _ = charge(edit state, usual, ip("192.0.2.1"), :talked_early, at(0s))
+  }
+
+  expect state.call("192.0.2.1", 0s, "gone@example.org") == "421"
+  expect state.total("192.0.2.1") == 120
 }
 
 // Makes first attempts with different senders, and returns how many of them began a wait.

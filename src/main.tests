@@ -99,7 +99,7 @@ test "a caller who got through is remembered for 35 days, across restarts" {
 
 type Sender = bo | eve
 type Name = ann | cy | di | ed
-type Step = call(Sender, Name) | call_everyone(Sender) | pass(Gap) | restart
+type Step = call(Sender, Name) | call_everyone(Sender) | guess(Sender) | pass(Gap) | restart
 type Steps = List<Step> where it.size <= 12
 
 table Gap   | minutes: Int {
@@ -141,6 +141,7 @@ fn compare_with_model(steps: [Step]) {
         match step {
           :call(sender, name) => model.compare(sender, [name])
           :call_everyone(sender) => model.compare(sender, Name.all)
+          :guess(sender) => model.compare_guess(sender)
           :pass(gap) => {
             move_clock(1m * gap.minutes)
             model.now += gap.minutes
@@ -164,6 +165,14 @@ fn Model.compare(edit self, sender: Sender, names: [Name]) {
   close("caller")
 }
 
+// Both senders are at one domain, so either is excused while either is known.
+fn Model.compare_guess(self, sender: Sender) {
+  reply = attempt("gone@example.org", "{sender}@far.test")
+  expect code(reply) == "550"
+  is_excused = @known.any((_, last) => @now - last <= 270)
+  expect explain(reference_in(reply)).contains("cost no points") == is_excused
+}
+
 test "the server agrees with a plain model of the greylist" (steps: Steps) {
   compare_with_model(steps)
 }
@@ -172,6 +181,11 @@ test "the server agrees with the model about a regular sender, and about each op
   first_calls: List<Step> = [:call(:bo, :ann), :call(:bo, :cy), :call(:bo, :di)]
   later: List<Step> = [:restart, :pass(each(Gap.all)), :call(:bo, :ed), :call_everyone(:eve)]
   compare_with_model(first_calls + [:pass(each(Gap.all))] + first_calls + later)
+}
+
+test "the server agrees with the model about when a wrong address is excused" {
+  first: List<Step> = [:call(:bo, :ann), :pass(:in_time), :guess(:bo), :call(:bo, :ann)]
+  compare_with_model(first + [:pass(each(Gap.all)), :restart, :guess(:eve), :call(:eve, :ann)])
 }
 
 test "callers who race share one wait" {
@@ -422,6 +436,45 @@ test "a known list with a sender for each recipient isn't shut out, and each sen
 
     expect score_now() == 0
     expect code(attempt("cy@example.org", "b-1@LIST.test")) == "451"
+  })
+}
+
+test "a list is excused from its first accepted recipient on, and keeps its earlier points" {
+  with_server(() => {
+    expect code(attempt("ann@example.org", "pat@new.test")) == "451"
+    expect code(attempt("gone1@example.org", "pat@new.test")) == "550"
+    move_clock(5m)
+    begin_mail("pat", "pat@new.test")
+    expect code(say("pat", "RCPT TO:<ann@example.org>")) == "250"
+    expect code(say("pat", "RCPT TO:<gone2@example.org>")) == "550"
+    expect explain("127.0.0.1").contains("\n  10  guessed at an address (1 time)\n  10  in all")
+  })
+}
+
+test "postmaster makes no domain known in any spelling, even if it's in the list" {
+  list = "{mailbox_list}PostMaster@example.org"
+  scenarios.run(main, settings: serve_command.words().list(), files: [("list", list)], () => {
+    get_through(
+      "x@spam.test",
+      each("Postmaster", "postmaster@example.org", `"postmaster"@example.org`),
+    )
+    expect code(attempt("gone1@example.org", "x@spam.test")) == "550"
+    expect score_now() == 10
+  })
+}
+
+test "a known list and a guesser who race from one address are each judged by their own domain" {
+  with_server(() => {
+    get_through("news@list.test", "ann@example.org")
+    for i in 0..12 {
+      begin_mail("caller-{i}", if i % 4 == 0 { "x@spam.test" } else { "b-{i}@list.test" })
+    }
+
+    replies = simulate(only: [], () => {
+      tasks.map_index(12, i => code(say("caller-{i}", "RCPT TO:<gone{i}@example.org>")))
+    })
+
+    expect replies == List<Text>.filled(12, "550") and score_now() == 30
   })
 }
 
