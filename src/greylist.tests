@@ -79,6 +79,22 @@ test "bounces never become regular" {
   for name in ["ann", "cy", "di", "ed"] { list.introduce((Network("192.0.2.0/24"), "", name)) }
 }
 
+// If each question read the network's rows, or the domain's, this would run out of time.
+test "asking about a domain is quick when its network has all of its known combinations" {
+  var list = Greylist.new()
+  network = Network("192.0.2.0/24")
+  for n in 0..20_000 {
+    triplet: Triplet = (network, "b-{n}@list.test", if n % 2 == 0 { "ann" } else { "postmaster" })
+    _ = list.admit(triplet, at(0s), Quotas {}.known)
+  }
+
+  for _ in 0..20_000 {
+    expect list.is_domain_known(network, "list.test", timing, at(840h))
+    expect not list.is_domain_known(network, "list.test", timing, at(841h))
+    expect not list.is_domain_known(network, "spam.test", timing, at(0s))
+  }
+}
+
 test "only what has expired is forgotten" {
   var list = Greylist.new()
   list.introduce(to("ann"))

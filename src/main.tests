@@ -451,6 +451,19 @@ test "a list is excused from its first accepted recipient on, and keeps its earl
   })
 }
 
+test "being excused doesn't keep a list known" {
+  with_server("--delay 1s --window 4s --remember 4s --pause 50ms", () => {
+    expect code(attempt("ann@example.org", "news@list.test")) == "451"
+    move_clock(1s)
+    begin_mail("list", "news@list.test")
+    expect code(say("list", "RCPT TO:<ann@example.org>")) == "250"
+    move_clock(2s)
+    expect code(say("list", "RCPT TO:<gone1@example.org>")) == "550" and score_now() == 0
+    move_clock(3s)
+    expect code(say("list", "RCPT TO:<gone2@example.org>")) == "550" and score_now() == 10
+  })
+}
+
 test "postmaster makes no domain known in any spelling, even if it's in the list" {
   list = "{mailbox_list}PostMaster@example.org"
   scenarios.run(main, settings: serve_command.words().list(), files: [("list", list)], () => {
