@@ -34,7 +34,7 @@ Five minutes later, the same call puts the message in spool/new.
 | `--data`, `--spool` | `data`, `spool` | The folders for the gate's records and for accepted mail |
 | `--socket` | `frontdoor.sock` | The operator's socket, which has to be outside those folders |
 | `--delay`, `--window` | `5m`, `48h` | When a retry gets through, counted from the first attempt |
-| `--remember` | `840h` (35 days) | How long a caller stays known after it last got through |
+| `--remember` | `840h` (35 days) | How long a caller stays known after it last got through. It can't be shorter than `--window` |
 | `--pause` | `2s` | How long the gate listens for early talk before its greeting |
 | `--score-limit`, `--fade` | `100`, `24h` | The score that shuts a caller out, and how long an offence takes to fade |
 | `--max-size` | `52428800` | The largest message, in bytes |
@@ -117,9 +117,10 @@ set of options:
   the delay has passed, whatever they or anyone else try, unless the clock is set back.
 - While a caller behaves, nothing is added to its record, and one with no record is never shut out.
 
-**Over a list's mailing:** once it has got through to a mailbox other than postmaster, any number of
-stale addresses, from any sender at its domain and any server in its network, change no score. It then
-gets through to that mailbox again, unless it's been forgotten or its earlier points shut it out.
+**Over a list's mailing,** with no other calls in between: within `--remember` of getting through to a
+mailbox other than postmaster, any number of stale addresses change no score, whichever sender at its
+domain and server in its network names them. The list then gets through to that mailbox again, unless
+its earlier points shut it out.
 
 **In each decision:**
 
@@ -168,8 +169,10 @@ gets through to that mailbox again, unless it's been forgotten or its earlier po
 - That accepted mail and waits survive crashes and disk faults, and callers who race.
 - That a stranger gets through, and a refusal is kept, when the other 255 addresses of its /24 flood
   the gate. The other limits on room are tested only at small sizes.
-- test/run.py drives the built gate with a real client from many addresses.
+- That excusing an address stays quick when its network has 20,000 known combinations.
+- The scripts in test/ drive the built gate with a real client from many addresses.
 
 By hand, with 600,000 waits and 500,000 refusals for short addresses on record, the gate took about
 270 MB, and 5 s to start. With 500,000 of each for the longest senders and HELO names, it took
-about 700 MB.
+about 700 MB. With just 500,000 known combinations it took about 140 MB, or 650 MB for the longest
+senders, and 3 s to start.
