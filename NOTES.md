@@ -1,16 +1,27 @@
 # Notes
 
+## Open questions
+- A known sender, or a retry inside its window, matches a block and gets in by a narrower allow. Would
+  it "have got through anyway"? Without the allow it would have been blocked, so for now it earns
+  nothing (rule 10): its wait stays open, and its time among the known isn't renewed.
+
 ## Rules that must always hold
 1. A well-behaved stranger who retries inside the allowed window gets through, even from another
-   address in the same network.
+   address in the same network, unless a block holds.
 2. Retrying early never restarts the wait.
-3. No stranger gets in without waiting, and nobody gets mail in for an address that isn't ours.
+3. Without an allow, no stranger gets in without waiting. Nobody gets mail in for an address that
+   isn't ours, whatever the operator's rules say.
 4. The reasons listed for a score add up to that score exactly.
 5. A score only fades while its caller behaves, and in the end it is gone.
 6. Mail that was accepted is in the spool, whole and unchanged, even after a power failure.
 7. The operator can find out why a caller was refused.
 8. Stale addresses in our domains never add to the score of a server whose sender's domain is known
-   from its network. Everyone else who guesses is scored.
+   from its network. Everyone else who guesses is scored, unless they're blocked, or a matching allow
+   has `--ip`.
+9. A block holds against everything but a narrower allow, in whatever order the rules were given. It
+   never matches postmaster.
+10. Getting in only by an allow earns nothing once that rule has gone.
+11. The operator's change is on disk before its command succeeds, and no rule's number is used twice.
 
 ## Other rules
 - A network is an IPv4 /24 or an IPv6 /48, so a provider that retries from further away starts a new
@@ -26,6 +37,7 @@
 - Addresses are compared without regard to case. The recipient `"ann"@` is `ann@`, but `ann+tag@` is
   another address. The gate's own name is the same in any case, and with a final dot.
 - `postmaster`, alone or in a listed domain, is always a mailbox, and is greylisted like the rest.
+  Each of those is a mailbox of its own, both for `allow --to` and among a sender's three recipients.
 - An address that isn't ASCII, or has an angle bracket inside it, gets 501. So does a recipient that
   other software might read as a route or a path, such as one with `%` or `!`. A sender may have those,
   or quotes. An address has at most 254 bytes, and an IPv6 address as its domain needs the exact tag
@@ -41,9 +53,23 @@
   message, until that has been forgotten, even if the mailbox has since left the list. An open wait
   doesn't count, and nor does postmaster in any spelling, even if it's in the list.
 - A wrong recipient with no domain, as in `RCPT TO:<zed>`, isn't in one of our domains, so it's
-  scored whoever sends it.
+  scored whoever sends it, and no rule covers it.
 - Being excused a wrong address skips no wait, keeps nobody known for longer, and takes away no
   earlier points. A caller who is shut out still gets 421.
+- A rule's line has its domain and mailbox in lower case, and a range of one address as that address.
+  An IPv4 range that's written in IPv6, as `::ffff:192.0.2.0/120`, is that IPv4 range. No other IPv6
+  range holds an IPv4 caller, not even `::/0`.
+- `--ip 0.0.0.0/0` is a condition like any other, so it makes an allow narrower, and excuses guesses.
+- `--from` takes what could follow the `@` of a sender, with no wildcards. It never matches a bounce.
+- An empty `--note` is no note. A note may be any UTF-8 without control characters, line separators or
+  marks that change the direction of text.
+- A rule has lapsed from the moment of its `until`. If the clock is set back before it has been
+  removed, which takes up to a minute, it's in force again.
+- The same rule can be given twice, and each has to be revoked. A rule stays when its mailbox leaves
+  the list, and then covers it as a wrong address.
+- A wrong address that both an allow and a known domain excuse is explained by the allow.
+- A pardon clears the score of one IPv4 address or IPv6 /64, so the same wrong recipient is scored
+  again. Pardoning a caller who has no score succeeds, with 0 points.
 - The same wrong recipient is scored once, until that offence has faded.
 - A caller who is shut out gains no more points, and its attempts start no wait. It can still finish
   a message for the recipients who were already accepted, unless it names another, which gets 421.
