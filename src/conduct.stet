@@ -94,6 +94,18 @@ pub fn Conduct.record(
   @histories.put(caller, History { incidents })
 }
 
+// The caller's record is gone, and everyone else's is as it was.
+pub spec fn Conduct.has_cleared(self, was: Conduct, caller: Caller) -> Bool {
+  @on_record(caller).is_empty()
+    and every other: Caller { other == caller or @on_record(other) == was.on_record(other) }
+}
+
+pub fn Conduct.clear(edit self, caller: Caller) {
+  claim @has_cleared(old self, caller)
+
+  @histories.remove(caller)
+}
+
 // Tidying up forgives nothing that hasn't faded.
 pub spec fn Conduct.is_tidied_from(self, was: Conduct, fade: FadeTime, now: Moment) -> Bool {
   every caller: Caller {

@@ -1,7 +1,7 @@
 // Decides who is let in, from their conduct, the list of mailboxes and the greylist. Nothing here
 // waits, so each decision is one change to the store, and callers can't get round it by racing.
 //
-// Every change to the store is one of the four functions here that edit a State. promises.stet
+// Every change to the store is one of the functions here that edit a State. promises.stet
 // proves what holds however they're interleaved.
 import addr { Addr }
 import ./conduct
@@ -177,6 +177,19 @@ pub fn record_refusal(edit state: State, reference: Str, take entry: Entry) {
   claim identical(state, State { ..old state, logbook: state.logbook })
 
   state.logbook.add(reference, entry)
+}
+
+// Clears the caller's score, and returns how many points went.
+pub fn pardon(edit state: State, policy: Policy, address: Addr, now: Moment) -> Int {
+  claim result == (old state).conduct.points(origin.caller_at(address), policy.fade, now)
+  claim state.conduct.has_cleared((old state).conduct, origin.caller_at(address))
+  claim not is_shut_out(state, policy, address, now)
+  claim identical(state, State { ..old state, conduct: state.conduct })
+
+  caller = origin.caller_at(address)
+  points = state.conduct.score(caller, policy.fade, now).total
+  state.conduct.clear(caller)
+  points
 }
 
 // Removes up to `limit` expired rows of each table, and returns how many it removed.

@@ -137,3 +137,12 @@ test "a polite stranger gets through, though every other address in its network 
   expect state.call("192.0.2.255", 0s) == "451"
   expect state.call("192.0.2.255", 5m) == "250"
 }
+
+test "a pardon clears one IPv6 /64, and a wrong address then counts again" {
+  var state = State {}
+  for from in ["2001:db8:1:1::1", "2001:db8:1:2::1"] { _ = state.call(from, 0s, "zed@example.org") }
+  expect pardon(edit state, usual, ip("2001:db8:1:1::9"), at(12h)) == 5
+  expect state.total("2001:db8:1:1::1") == 0 and state.total("2001:db8:1:2::1") == 10
+  _ = state.call("2001:db8:1:1::1", 0s, "zed@example.org")
+  expect state.total("2001:db8:1:1::1") == 10
+}

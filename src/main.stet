@@ -1,4 +1,5 @@
 // An SMTP gate that greylists strangers. README.md says how to run it.
+import addr { Addr }
 import cli
 import io
 import net
@@ -24,6 +25,7 @@ claim never uses saved_state.Database.change except [
   talk.Session.charge,
   talk.Session.refuse,
   sweeper.sweep_batch,
+  operator.carry_out,
 ]
 
 type MessageSize = Int where it > 0
@@ -52,11 +54,16 @@ data ExplainOptions {
   last: operator.Count = 10,  // how many refusals to list
 }
 
+data SocketOption {
+  socket: cli.File?,  // the running gate's socket (frontdoor.sock by default)
+}
+
 // An SMTP gate that judges callers by their manners and their retries.
 type Mode =
   | serve(ServeOptions)  // take mail
   // explain refusals, by reference, IP address or mail address
   | explain(what: operator.Question?, ExplainOptions)
+  | pardon(ip: Addr, SocketOption)  // clear a caller's score
 
 Mode is cli.Cli
 
@@ -120,6 +127,12 @@ fn listen_for_mail(address: net.Address, policy: Policy) {
   if not has_listened { tasks.quit(1) }
 }
 
+fn tell_gate(socket: Path, order: operator.Order) {
+  // `serve` and `explain` take the last of a repeated option, but an order mustn't be guessed at.
+  _ = cli.read<Mode>("frontdoor", reject_repeats: true)
+  Console.print(operator.tell(socket, order))
+}
+
 // The exit code is 2 for a bad option, 3 if the data is in use, 4 if it's damaged, and 1 for any
 // other failure.
 fn main() {
@@ -130,5 +143,6 @@ fn main() {
       socket: Path = options.socket?.path() else "frontdoor.sock"
       Console.print(operator.ask(socket, what else "", options.last))
     }
+    :pardon(ip, options) => tell_gate(options.socket?.path() else "frontdoor.sock", :pardon(ip))
   }
 }

@@ -776,6 +776,52 @@ test "another user of this machine gets no answer" {
   })
 }
 
+// ## Pardons
+
+// Runs one of the operator's commands, which has to succeed, and returns what it printed.
+fn operate(arguments: Str) -> Text {
+  outcome = run_command(arguments)
+  expect (outcome.exit_code, outcome.stderr) == (0, "")
+  outcome.stdout
+}
+
+test "a pardon lets a caller back in, survives a power failure and leaves its refusals" {
+  with_server(() => {
+    begin_mail("open")
+    _ = barge_in()
+    reference = reference_in(barge_in())
+    record = explain(reference)
+    expect operate("pardon 127.0.0.2") == "Cleared 0 points.\n"
+    expect operate("pardon {each("127.0.0.1", "::ffff:127.0.0.1")}") == "Cleared 120 points.\n"
+    expect code(say("open", "RCPT TO:<ann@example.org>")) == "451"
+    power_loss()
+    start([])
+    expect score_now() == 0 and explain(reference) == record
+    expect code(attempt("ann@example.org")) == "451"
+  })
+}
+
+test "another user of this machine can't give an order" {
+  with_server(() => {
+    _ = barge_in()
+    stranger = sockets.Credentials { process: 7, user: 4_321, group: 4_321 }
+    Sockets.peer_credentials.answer_next(:known(stranger))
+    outcome = run_command("pardon 127.0.0.1")
+    expect outcome.exit_code == 1 and outcome.stderr.contains("only the gate's own user")
+    expect score_now() == 60
+  })
+}
+
+test "an order that can't be saved fails" {
+  with_server(() => {
+    _ = barge_in()
+    set_disk_fault(each(:full, :error))
+    outcome = run_command("pardon 127.0.0.1")
+    expect outcome.exit_code == 1 and outcome.stdout.is_empty()
+    expect outcome.stderr.contains("couldn't save")
+  })
+}
+
 // ## Expiry
 
 // Lets this much time pass, and returns how many waits, acquaintances, scores and refusals are

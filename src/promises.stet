@@ -14,7 +14,12 @@ import ./state { State }
 pub data Attempt { address: Addr, sender: Text, recipient: Text }
 
 // Each change that the server can make. main.stet claims that it makes no others.
-pub type Action = attempt(Attempt) | offence(Addr, Offence) | refusal(Text, Entry) | sweep(Size)
+pub type Action =
+  | attempt(Attempt)
+  | offence(Addr, Offence)
+  | refusal(Text, Entry)
+  | sweep(Size)
+  | pardon(Addr)
 
 pub data Event { at: Moment, action: Action }
 
@@ -31,6 +36,7 @@ fn play(edit state: State, policy: Policy, event: Event) -> Attempt? {
     :offence(address, offence) => _ = gate.charge(edit state, policy, address, offence, event.at)
     :refusal(reference, entry) => gate.record_refusal(edit state, reference, entry)
     :sweep(limit) => _ = gate.forget_expired(edit state, policy, event.at, limit)
+    :pardon(address) => _ = gate.pardon(edit state, policy, address, event.at)
   }
 
   none
@@ -135,7 +141,7 @@ spec fn Event.is_offence_by(self, address: Addr, policy: Policy) -> Bool {
     :attempt(attempt) => are_one_caller(attempt.address, address)
       and policy.mailboxes.look_up(attempt.recipient) is not :found(_)
     :offence(offender, _) => are_one_caller(offender, address)
-    :refusal(_, _) | :sweep(_) => false
+    :refusal(_, _) | :sweep(_) | :pardon(_) => false
   }
 }
 
