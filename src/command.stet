@@ -126,7 +126,7 @@ fn parse_sender(path: Str) -> MailAddress {
   or_refuse(smtp.Address.parse_envelope(mailbox) else smtp.Address.any_local_part(mailbox))
 }
 
-fn parse_recipient(path: Str) -> MailAddress {
+pub fn parse_recipient(path: Str) -> MailAddress {
   mailbox = without_route(path)
   or_refuse(without_quotes(mailbox) else smtp.Address.parse_envelope(mailbox))
 }

@@ -10,6 +10,7 @@ import ./logbook { Entry, Room }
 import ./origin
 import ./policy { Policy }
 import ./refusal { Cause }
+import ./rule { Rule, Terms }
 import ./score { Incident, Offence }
 import ./state { State }
 
@@ -179,6 +180,20 @@ pub fn record_refusal(edit state: State, reference: Str, take entry: Entry) {
   state.logbook.add(reference, entry)
 }
 
+// Returns none if there's no room for another rule.
+pub fn add_rule(edit state: State, take terms: Terms, now: Moment) -> Rule? {
+  claim identical(state, State { ..old state, rulebook: state.rulebook })
+
+  state.rulebook.add(terms, now)
+}
+
+// Returns false if no such rule is in force.
+pub fn revoke_rule(edit state: State, number: Int, now: Moment) -> Bool {
+  claim identical(state, State { ..old state, rulebook: state.rulebook })
+
+  state.rulebook.revoke(number, now)
+}
+
 // Clears the caller's score, and returns how many points went.
 pub fn pardon(edit state: State, policy: Policy, address: Addr, now: Moment) -> Int {
   claim result == (old state).conduct.points(origin.caller_at(address), policy.fade, now)
@@ -201,4 +216,5 @@ pub fn forget_expired(edit state: State, policy: Policy, now: Moment, limit: Siz
   state.greylist.forget_expired(policy.timing, now, limit)
     + state.conduct.forget_expired(policy.fade, now, limit)
     + state.logbook.forget_expired(now, limit)
+    + state.rulebook.forget_expired(now, limit)
 }

@@ -1,5 +1,5 @@
 // An SMTP gate that greylists strangers. README.md says how to run it.
-import addr { Addr }
+import addr { Addr, Net }
 import cli
 import io
 import net
@@ -8,11 +8,13 @@ import system
 import tasks
 import server/listener
 import server/saved_state
-import ./command { HostName }
+import ./command { HostName, MailAddress }
+import ./draft { Domain, Draft, Note }
 import ./greylist { Timing }
 import ./mailboxes { Mailboxes }
 import ./operator
 import ./policy { Policy, ScoreLimit }
+import ./rule { Effect }
 import ./score { FadeTime }
 import ./spool
 import ./state { database }
@@ -54,6 +56,17 @@ data ExplainOptions {
   last: operator.Count = 10,  // how many refusals to list
 }
 
+data RuleOptions {
+  ip: Net?,             // the caller's address, or a range such as 192.0.2.0/24
+  from: Domain?,        // the sender's domain
+  to: MailAddress?,     // one mailbox
+  lifetime: Duration?,  // how long until the rule lapses
+  note: Note?,          // a line that callers never see
+  socket: cli.File?,    // the running gate's socket (frontdoor.sock by default)
+}
+
+RuleOptions is cli.Cli { lifetime as "--for DURATION" }
+
 data SocketOption {
   socket: cli.File?,  // the running gate's socket (frontdoor.sock by default)
 }
@@ -63,7 +76,11 @@ type Mode =
   | serve(ServeOptions)  // take mail
   // explain refusals, by reference, IP address or mail address
   | explain(what: operator.Question?, ExplainOptions)
-  | pardon(ip: Addr, SocketOption)  // clear a caller's score
+  | allow(RuleOptions)                 // let matching mail in without a wait
+  | block(RuleOptions)                 // refuse matching mail
+  | rules(SocketOption)                // list the rules in force
+  | revoke(number: Int, SocketOption)  // remove a rule
+  | pardon(ip: Addr, SocketOption)     // clear a caller's score
 
 Mode is cli.Cli
 
@@ -127,10 +144,24 @@ fn listen_for_mail(address: net.Address, policy: Policy) {
   if not has_listened { tasks.quit(1) }
 }
 
-fn tell_gate(socket: Path, order: operator.Order) {
+fn add_rule(effect: Effect, options: RuleOptions) {
+  draft = Draft {
+    effect,
+    ip: options.ip,
+    from: options.from,
+    to: options.to,
+    lifetime: options.lifetime,
+    note: options.note,
+  }
+
+  tell_gate(options.socket?.path(), :change(:add_rule(draft)))
+}
+
+fn tell_gate(socket: Path?, order: operator.Order) {
   // `serve` and `explain` take the last of a repeated option, but an order mustn't be guessed at.
   _ = cli.read<Mode>("frontdoor", reject_repeats: true)
-  Console.print(operator.tell(socket, order))
+  answer = operator.tell(socket else "frontdoor.sock", order)
+  if not answer.is_empty() { Console.print(answer) }
 }
 
 // The exit code is 2 for a bad option, 3 if the data is in use, 4 if it's damaged, and 1 for any
@@ -143,6 +174,10 @@ fn main() {
       socket: Path = options.socket?.path() else "frontdoor.sock"
       Console.print(operator.ask(socket, what else "", options.last))
     }
-    :pardon(ip, options) => tell_gate(options.socket?.path() else "frontdoor.sock", :pardon(ip))
+    :allow(options) => add_rule(:allow, options)
+    :block(options) => add_rule(:block, options)
+    :rules(options) => tell_gate(options.socket?.path(), :list_rules)
+    :revoke(number, options) => tell_gate(options.socket?.path(), :change(:revoke(number)))
+    :pardon(ip, options) => tell_gate(options.socket?.path(), :change(:pardon(ip)))
   }
 }

@@ -12,9 +12,12 @@ import sockets { Sockets }
 import unix { Process }
 import server/listener { Connection }
 import server/rules
+import ./draft { Draft, Flaw }
 import ./explain
 import ./gate
 import ./policy { Policy }
+import ./rule
+import ./rulebook { max_rules }
 import ./state { database }
 
 pub type Count = Int where 1 <= it <= 10_000
@@ -22,10 +25,13 @@ pub type Count = Int where 1 <= it <= 10_000
 // The longest question is a mail address in angle brackets.
 pub type Question = Text where it.size <= 256 and not it.has_controls()
 
-pub type Order = pardon(Addr)
+pub type Change = add_rule(Draft) | revoke(Int) | pardon(Addr)
+pub type Order = change(Change) | list_rules
 Order is Json
 
-const max_line_size = 300
+pub data Declined { reason: Text }
+
+const max_line_size = 2_048      // room for the longest rule, with each byte escaped
 const max_answer_size = 1 << 40  // the most that one read may ask for
 
 pub const options: listener.Options = listener.Options { max_connections: 16, shutdown_timeout: 4s }
@@ -49,26 +55,52 @@ pub fn handle_connection(edit connection: Connection, policy: Policy) {
 fn with_size(answer: Str) -> Text { "{answer.size}\n{answer}" }
 
 fn reply_to_order(order: Order, policy: Policy) -> Text {
-  answer = carry_out(order, policy) catch e {
-    Log.line("can't save the operator's change: {e}")
-    outcome = if e.had_no_effect() { "nothing has changed" } else { "it may still take effect" }
-    return "failed the gate couldn't save that, and {outcome}. Its log has the error\n"
+  answer = match order {
+    :list_rules => rule.lines(database.state().rulebook.in_force(Clock.now()))
+    :change(change) => carry_out(change, policy) catch e {
+      reason: Text = match e {
+        Flaw(flaw) => flaw.message
+        Declined(declined) => declined.reason
+        error.Error(failure) => report_unsaved(failure)
+      }
+
+      return "failed {reason}\n"
+    }
   }
 
   with_size(answer)
 }
 
 // Returns the answer once the change is on disk.
-pub fn carry_out(order: Order, policy: Policy) -> Text {
+pub fn carry_out(change: Change, policy: Policy) -> Text {
   database.change(rules.no_caller(), (state, tx) => {
     tx.allow_when_full()  // A flood that has filled the gate is when the operator has to act.
-    match order {
+    match change {
+      :add_rule(draft) => {
+        added = gate.add_rule(edit state, draft.terms(policy.mailboxes, tx.now), tx.now)
+          else fail Declined { reason: "{max_rules.with_commas()} rules are in force already" }
+        added.line()
+      }
+      :revoke(number) => {
+        if not gate.revoke_rule(edit state, number, tx.now) {
+          fail Declined { reason: "rule {number} isn't in force" }
+        }
+
+        ""
+      }
       :pardon(address) => {
         points = gate.pardon(edit state, policy, address, tx.now)
         "Cleared {points.with_noun("point", "points")}."
       }
     }
   })
+}
+
+// Logs the failure, and returns what to tell the operator.
+fn report_unsaved(failure: error.Error) -> Text {
+  Log.line("can't save the operator's change: {failure}")
+  outcome = if failure.had_no_effect() { "nothing has changed" } else { "it may still take effect" }
+  "the gate couldn't save that, and {outcome}. Its log has the error"
 }
 
 // The socket's mode comes from the umask, so that can't be relied on to keep other users out.

@@ -8,6 +8,7 @@ import ./logbook { Entry }
 import ./origin { are_neighbours, are_one_caller }
 import ./policy { Policy }
 import ./refusal { Cause }
+import ./rule { Terms }
 import ./score { Offence }
 import ./state { State }
 
@@ -19,6 +20,8 @@ pub type Action =
   | offence(Addr, Offence)
   | refusal(Text, Entry)
   | sweep(Size)
+  | new_rule(Terms)
+  | revocation(Int)
   | pardon(Addr)
 
 pub data Event { at: Moment, action: Action }
@@ -36,6 +39,8 @@ fn play(edit state: State, policy: Policy, event: Event) -> Attempt? {
     :offence(address, offence) => _ = gate.charge(edit state, policy, address, offence, event.at)
     :refusal(reference, entry) => gate.record_refusal(edit state, reference, entry)
     :sweep(limit) => _ = gate.forget_expired(edit state, policy, event.at, limit)
+    :new_rule(terms) => _ = gate.add_rule(edit state, terms, event.at)
+    :revocation(number) => _ = gate.revoke_rule(edit state, number, event.at)
     :pardon(address) => _ = gate.pardon(edit state, policy, address, event.at)
   }
 
@@ -141,7 +146,7 @@ spec fn Event.is_offence_by(self, address: Addr, policy: Policy) -> Bool {
     :attempt(attempt) => are_one_caller(attempt.address, address)
       and policy.mailboxes.look_up(attempt.recipient) is not :found(_)
     :offence(offender, _) => are_one_caller(offender, address)
-    :refusal(_, _) | :sweep(_) | :pardon(_) => false
+    :refusal(_, _) | :sweep(_) | :new_rule(_) | :revocation(_) | :pardon(_) => false
   }
 }
 

@@ -4,11 +4,13 @@ import server/store
 import ./conduct { Conduct }
 import ./greylist { Greylist }
 import ./logbook { Logbook }
+import ./rulebook { Rulebook }
 
 pub type State {
   pub greylist: Greylist = Greylist.new(),
   pub conduct: Conduct = Conduct.new(),
   pub logbook: Logbook = Logbook.new(),
+  pub rulebook: Rulebook = Rulebook.new(),
 }
 
 pub State is store.Tables
