@@ -1,5 +1,6 @@
-// Decides who is let in, from their conduct, the list of mailboxes and the greylist. Nothing here
-// waits, so each decision is one change to the store, and callers can't get round it by racing.
+// Decides who is let in, from their conduct, the list of mailboxes, the operator's rules and the
+// greylist. Nothing here waits, so each decision is one change to the store, and callers can't get
+// round it by racing.
 //
 // Every change to the store is one of the functions here that edit a State. promises.stet
 // proves what holds however they're interleaved.
@@ -10,7 +11,8 @@ import ./logbook { Entry, Room }
 import ./origin
 import ./policy { Policy }
 import ./refusal { Cause }
-import ./rule { Rule, Terms }
+import ./rule { Call, Rule, Terms }
+import ./rulebook { Verdict }
 import ./score { Incident, Offence }
 import ./state { State }
 
@@ -145,10 +147,27 @@ pub fn judge_recipient(
   // This comes first, so a caller who is shut out can't learn which mailboxes exist.
   if check_conduct(state, policy, address, now) is some(cause) { return :refused(cause) }
 
+  // Rules cover our mailboxes and our domains. A wrong name with no domain is in none of those.
+  lookup = policy.mailboxes.look_up(recipient)
+  is_in_our_domain = lookup is not :other_domain and recipient.has('@')
+  verdict: Verdict = if lookup is :found(_) or is_in_our_domain {
+    state.rulebook.verdict(Call(address, sender, recipient), now)
+  } else {
+    :no_rule
+  }
+
+  if verdict is :blocked(block) { return :refused(:blocked(block)) }
+
   network = origin.network_of(address)
-  (offence, cause): (Offence, Cause) = match policy.mailboxes.look_up(recipient) {
+  (offence, cause): (Offence, Cause) = match lookup {
     :found(mailbox) => {
       key: Triplet = (network, sender.lower_ascii(), mailbox.address)
+      if verdict is :allowed(_, lifts_a_block) {
+        // Mail that a block would have stopped gets in only by the allow, so it earns nothing.
+        if not lifts_a_block { state.greylist.admit_if_due(key, policy.timing, now) }
+        return :accepted(Admission { address: mailbox.address })
+      }
+
       return match state.greylist.attempt(key, origin.caller_at(address), policy.timing, now) {
         :admitted => :accepted(Admission { address: mailbox.address })
         :deferred(deferral) => :refused(:greylisted(deferral))
@@ -156,8 +175,11 @@ pub fn judge_recipient(
       }
     }
     :no_such_mailbox => {
-      // Every real list has stale addresses. A bare name isn't one, as it's in no domain of ours.
-      if recipient.has('@')
+      // Senders can be forged, so only an allow with a range excuses a guess.
+      if verdict is :allowed(some(allow), _) { return :refused(:excused_by(allow)) }
+
+      // Every real list has stale addresses.
+      if is_in_our_domain
           and sender.lower_ascii().cut_last('@').1 is some(domain)
           and state.greylist.is_domain_known(network, domain, policy.timing, now) {
         return :refused(:stale_address(domain))

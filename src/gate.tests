@@ -1,4 +1,4 @@
-import ./helpers { at, ip, usual }
+import ./helpers { at, ip, terms, usual }
 
 // Returns the code of the reply to a recipient.
 fn State.call(
@@ -145,4 +145,112 @@ test "a pardon clears one IPv6 /64, and a wrong address then counts again" {
   expect state.total("2001:db8:1:1::1") == 0 and state.total("2001:db8:1:2::1") == 10
   _ = state.call("2001:db8:1:1::1", 0s, "zed@example.org")
   expect state.total("2001:db8:1:1::1") == 10
+}
+
+// ## Rules
+
+fn State.give(edit self, lines: [Str]) {
+  for line in lines { _ = add_rule(edit self, terms(line), at(0s)) }
+}
+
+// Makes an attempt, and returns why it was told to wait, or none if it got through.
+fn State.why_it_waits(
+  edit self,
+  elapsed: Duration,
+  sender: Str = "bo@far.test",
+) -> greylist.WaitReason? {
+  match judge_recipient(edit self, usual, ip("192.0.2.1"), sender, "ann@example.org", at(elapsed)) {
+    :accepted(_) => none
+    :refused(:greylisted(deferral)) => deferral.reason
+    :refused(cause) => panic("refused with {cause.reply()}")
+  }
+}
+
+test "a block holds against everything but a narrower allow, in either order" {
+  (block, allow, expected) = each(
+    ("ip=192.0.2.0/24", "ip=192.0.2.0/25", "250"),
+    ("ip=192.0.2.0/24", "ip=192.0.2.0/24 from=far.test", "250"),
+    ("ip=::ffff:192.0.2.0/120", "ip=192.0.2.1", "250"),
+    ("from=far.test", "ip=0.0.0.0/0 from=far.test", "250"),
+    ("to=ann@example.org", "from=far.test to=ann@example.org", "250"),
+    ("ip=192.0.2.0/24", "ip=192.0.2.0/24", "550"),
+    ("ip=192.0.2.0/24", "ip=::ffff:192.0.2.0/120", "550"),
+    ("ip=192.0.2.0/24", "ip=192.0.0.0/16 from=far.test to=ann@example.org", "550"),
+    ("ip=192.0.2.0/24", "ip=192.0.2.2", "550"),
+    ("ip=192.0.2.0/24", "from=far.test to=ann@example.org", "550"),
+    ("from=far.test", "ip=192.0.2.1 to=ann@example.org", "550"),
+    ("ip=192.0.2.0/24 to=ann@example.org", "ip=192.0.2.1 from=far.test", "550"),
+  )
+  var state = State {}
+  lines = ["block {block}", "allow {allow}"]
+  first = each(0, 1)
+  state.give([lines[first], lines[1 - first]])
+  expect state.call(each("192.0.2.1", "::ffff:192.0.2.1"), 0s) == expected
+}
+
+test "a block stops a known sender and a due retry, and changes nothing" {
+  var state = knowing("bo@far.test")
+  expect state.call("192.0.2.1", 0s, sender: "di@far.test") == "451"
+  state.give(["block from=far.test"])
+  (sender, to) = (each("BO@Far.test", "di@far.test"), each("ann@example.org", "gone@example.org"))
+  expect judge_recipient(edit state, usual, ip("192.0.2.1"), sender, to, at(1h))
+    is :refused(:blocked(_))
+  expect state.conduct.score(origin.caller_at(ip("192.0.2.1")), usual.fade, at(1h)).total == 0
+  expect revoke_rule(edit state, 1, at(1h))
+  expect state.why_it_waits(2m, "di@far.test") == :too_early
+  expect state.why_it_waits(840h + 1us) == :first_attempt
+}
+
+test "no rule covers relaying or a wrong name with no domain, and no block covers postmaster" {
+  (line, to, expected, points) = each(
+    ("block ip=192.0.2.1", "Postmaster", "451", 0),
+    ("block ip=192.0.2.1", "postmaster@EXAMPLE.org", "451", 0),
+    ("block ip=192.0.2.1", "postmaster@else.test", "550", 25),
+    ("block ip=192.0.2.1", "zed", "550", 10),
+    ("allow ip=192.0.2.1", "postmaster", "250", 0),
+    ("allow ip=192.0.2.1", "ann@else.test", "550", 25),
+    ("allow ip=192.0.2.1", "zed", "550", 10),
+    ("allow ip=192.0.2.1", "zed@example.org", "550", 0),
+    ("allow from=far.test", "zed@example.org", "550", 10),
+    ("allow ip=192.0.2.1 to=ann@example.org", "zed@example.org", "550", 10),
+    ("allow ip=::/0", "ann@example.org", "451", 0),
+  )
+  var state = State {}
+  state.give([line])
+  expect state.call("192.0.2.1", 0s, to) == expected and state.total("192.0.2.1") == points
+}
+
+test "an allow counts a retry only inside its window, and only if no block would have stopped it" {
+  (elapsed, is_due) = each((-1s, false), (5m - 1us, false), (5m, true), (48h, true), (49h, false))
+  is_blocked = each(false, true)
+  var state = State {}
+  expect state.call("192.0.2.1", 0s) == "451"
+  state.give(["allow ip=192.0.2.1"])
+  if is_blocked { state.give(["block ip=192.0.2.0/24"]) }
+  expect state.call("192.0.2.1", elapsed) == "250"
+  for number in 1..=2 { _ = revoke_rule(edit state, number, at(elapsed)) }
+
+  // By now the first wait has closed, but one that had been moved to 49h would be open.
+  expect state.why_it_waits(50h) == if is_due and not is_blocked { none } else { :too_late }
+}
+
+test "a known sender stays known while it's allowed, and its stale addresses stay excused" {
+  var state = knowing("bo@far.test")
+  state.give(["allow from=far.test"])
+  expect state.call("192.0.2.1", 0s, "gone@example.org") == "550" and state.total("192.0.2.1") == 0
+  expect state.call("192.0.2.1", 800h) == "250"
+  expect revoke_rule(edit state, 1, at(800h))
+  expect state.call("192.0.2.1", 1_600h) == "250"
+}
+
+test "an allow needs no room for a wait, and doesn't help a caller who is shut out" {
+  var state = State {}
+  expect state.flood("192.0.2.1", 2_001) == 2_000
+  state.give(["allow ip=192.0.2.1"])
+  expect state.call("192.0.2.1", 0s) == "250"
+  for _ in 0..2 {
+    _ = charge(edit state, usual, ip("192.0.2.1"), :talked_early, at(0s))
+  }
+
+  expect state.call("192.0.2.1", 0s) == "421"
 }

@@ -262,6 +262,22 @@ pub fn Greylist.attempt(
   @admit(triplet, now, quotas.known)
 }
 
+// Counts an attempt that gets in whatever the greylist says, if it would have got through anyway.
+pub fn Greylist.admit_if_due(edit self, triplet: Triplet, timing: Timing, now: Moment) {
+  claim if (old self).is_in_window(triplet, timing, now)
+      or (old self).has_earned_entry(triplet, timing, now) {
+    @follows_from(old self, triplet, true, timing, now)
+  } else {
+    identical(self, old self)
+  }
+
+  claim @keeps_the_known(old self, triplet, Quotas {})
+
+  has_waited =
+    @waiting.get(triplet) is some(wait) and timing.delay <= now - wait.since <= timing.window
+  if has_waited or @is_familiar(triplet, timing, now) { _ = @admit(triplet, now, Quotas {}.known) }
+}
+
 fn Greylist.has_room(self, network: Network, caller: Caller, quotas: Quotas) -> Bool {
   is_within_share = @waiting.count_by(it => it.holder, caller) < quotas.share
   quota = if is_within_share { quotas.ceiling } else { quotas.waiting }

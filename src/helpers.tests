@@ -1,7 +1,9 @@
 import addr { Addr }
+import ./draft { Draft }
 import ./greylist { Timing }
 import ./mailboxes
 import ./policy { Policy }
+import ./rule { Terms }
 
 pub const usual = Policy {
   hostname: "mx.example.org",
@@ -17,3 +19,18 @@ pub const usual = Policy {
 pub fn at(elapsed: Duration) -> Moment { Moment.from_seconds(1_800_000_000) + elapsed }
 
 pub fn ip(text: Str) -> Addr { addr.parse(text) else panic("not an address") }
+
+// Reads terms that are written as in a rule's line, such as "allow ip=192.0.2.0/24 from=far.test".
+pub fn terms(line: Str) -> Terms {
+  var draft = Draft { effect: if line.starts_with("allow") { :allow } else { :block } }
+  for word in line.words() {
+    match word.cut('=') {
+      ("ip", some(range)) => draft.ip = addr.parse_net(range) else panic("not a range")
+      ("from", some(domain)) => draft.from = domain
+      ("to", some(mailbox)) => draft.to = mailbox
+      else => {}
+    }
+  }
+
+  draft.terms(usual.mailboxes, at(0s)) catch _ { panic("not a rule") }
+}

@@ -1,5 +1,6 @@
 // The causes of a refusal, and what the caller is told for each.
 import ./greylist { Deferral }
+import ./rule { Rule }
 import ./score { Offence, Score }
 
 pub type Cause =
@@ -21,13 +22,16 @@ pub type Cause =
   | not_saved
   | other_protocol
   | stale_address(known_domain: Text)  // no such mailbox, but the sender's domain was known
+  | blocked(Rule)
+  | excused_by(Rule)  // no such mailbox, but an allow covered the caller's address
 
 pub fn Cause.reply(self) -> Text {
   match self {
     :greylisted(deferral) => "451 4.7.1 Greylisted, please try again from {deferral.opens}"
     :too_many_waiting => "451 4.7.1 Too many strangers are waiting, please try again later"
     :bad_conduct(_, _) => "421 4.7.0 Too much bad conduct, please try again later"
-    :no_such_mailbox | :stale_address(_) => "550 5.1.1 No such mailbox"
+    :no_such_mailbox | :stale_address(_) | :excused_by(_) => "550 5.1.1 No such mailbox"
+    :blocked(_) => "550 5.7.1 Refused by local policy"
     :other_domain => "550 5.7.1 Relaying denied"
     :unknown_command => "500 5.5.2 Command not recognized"
     :line_too_long => "500 5.5.2 Line too long"
@@ -57,5 +61,6 @@ pub table Cause.offence(self) -> Offence? {
   :greylisted(_) or :out_of_order or :no_recipients or :too_many_recipients or :too_large => none
   :too_many_waiting                  => none
   :stale_address(_)                  => none
+  :blocked(_) or :excused_by(_)      => none
   :not_offered or :bad_argument or :unknown_parameter or :bad_conduct(_, _) or :not_saved => none
 }

@@ -15,6 +15,13 @@ pub data Terms { effect: Effect, conditions: Conditions, until: Moment? = none, 
 
 pub data Rule { number: Int, terms: Terms }
 
+// All that a rule can ask about an attempt. The names are in lower case.
+pub data Call { address: Addr, domain: Text?, recipient: Text }
+
+pub fn Call.new(address: Addr, sender: Str, recipient: Str) -> Call {
+  Call { address, domain: sender.lower_ascii().cut_last('@').1, recipient: recipient.lower_ascii() }
+}
+
 pub fn range_of(net: Net) -> Range {
   first = net.first.unmapped()
   if first == net.first { return net }
@@ -29,6 +36,24 @@ pub fn Terms.is_in_force(self, now: Moment) -> Bool {
   claim result == not (@until is some(until) and until <= now)
 
   now < (@until else return true)
+}
+
+pub fn Conditions.are_met_by(self, call: Call) -> Bool {
+  (if @range is some(range) { range.contains(call.address) } else { true })
+    and (@domain is none or @domain == call.domain)
+    and (@mailbox is none or @mailbox == call.recipient)
+}
+
+// These have each of the other's conditions, and either a smaller range or a further condition.
+pub fn Conditions.are_narrower_than(self, other: Conditions) -> Bool {
+  self != other
+    and (if other.range is some(outer) {
+      @range is some(inner) and outer.contains_net(inner)
+    } else {
+      true
+    })
+    and (other.domain is none or other.domain == @domain)
+    and (other.mailbox is none or other.mailbox == @mailbox)
 }
 
 pub fn Rule.line(self) -> Text {

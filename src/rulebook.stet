@@ -1,8 +1,15 @@
 // Keeps the operator's rules.
 import server/store
-import ./rule { Rule, Terms }
+import ./rule { Call, Effect, Rule, Terms }
 
 pub const max_rules = 10_000
+
+// What the rules say of one attempt.
+pub type Verdict =
+  | no_rule
+  | blocked(Rule)  // the lowest-numbered block that holds
+  // `by_range` is the lowest-numbered matching allow that has a range.
+  | allowed(by_range: Rule?, lifts_a_block: Bool)
 
 data RuleIndexes { until: store.Index<Moment> }
 
@@ -44,6 +51,30 @@ pub fn Rulebook.in_force(self, now: Moment) -> List<Rule> {
   @rules.all().to_list().filter_map(((number, terms)) => {
     if terms.is_in_force(now) { Rule { number, terms } } else { none }
   })
+}
+
+pub fn Rulebook.verdict(self, call: Call, now: Moment) -> Verdict {
+  allows = @matching(:allow, call, now)
+  blocks = if rule.is_postmaster(call.recipient) {
+    List<Rule>()
+  } else {
+    @matching(:block, call, now)
+  }
+
+  holding = blocks.filter(block => {
+    not allows.any(allow => allow.terms.conditions.are_narrower_than(block.terms.conditions))
+  })
+
+  if holding.min_by(block => block.number) is some(block) { return :blocked(block) }
+  if allows.is_empty() { return :no_rule }
+
+  with_range = allows.filter(allow => allow.terms.conditions.range is not none)
+  :allowed(with_range.min_by(allow => allow.number), not blocks.is_empty())
+}
+
+fn Rulebook.matching(self, effect: Effect, call: Call, now: Moment) -> List<Rule> {
+  @in_force(now)
+    .filter(rule => rule.terms.effect == effect and rule.terms.conditions.are_met_by(call))
 }
 
 // Removes up to `limit` rules that have lapsed, and returns how many it removed.
