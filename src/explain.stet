@@ -7,6 +7,7 @@ import ./logbook { Entry, Subject }
 import ./origin
 import ./policy { Policy }
 import ./refusal { Cause }
+import ./rule
 import ./score { Score }
 import ./state { State }
 
@@ -22,6 +23,7 @@ pub fn answer(state: State, policy: Policy, question: Str, count: Int, now: Mome
   if addr.parse(question) is some(address) {
     // Its own are listed apart, or a neighbour's flood would bury them.
     return describe_caller(state, policy, address, now)
+      + list_rules_for(state, address, now)
       + "\n\nIts own refusals:\n\n"
       + list_refusals(state, :caller(address), count)
       + "\n\nFrom the rest of its network, {origin.network_of(address)}:\n\n"
@@ -41,6 +43,14 @@ fn describe_caller(state: State, policy: Policy, address: Addr, now: Moment) -> 
   "{caller} is {if is_shut_out { "shut out" } else { "not shut out" }} now. "
     + "The limit is {policy.score_limit}.\n"
     + itemize(state.conduct.score(caller, policy.fade, now))
+}
+
+fn list_rules_for(state: State, address: Addr, now: Moment) -> Text {
+  rules = state.rulebook.in_force(now).filter(listed => {
+    listed.terms.conditions.range is some(range) and range.contains(address)
+  })
+
+  if rules.is_empty() { "" } else { "\n\nRules whose range holds it:\n\n{rule.lines(rules)}" }
 }
 
 fn list_refusals(state: State, subject: Subject, count: Int) -> Text {

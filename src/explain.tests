@@ -1,5 +1,5 @@
 import ./command { MailAddress }
-import ./helpers { usual }
+import ./helpers { terms, usual }
 import ./logbook { Mail }
 import ./score { Incident, Offence }
 
@@ -46,4 +46,28 @@ test "any address that's printed can be asked about as it's printed" (address: M
   printed = describe_refusal("7f", entry)
   expect printed.contains("<{address}>")
   expect answer(state, usual, "<{address}>", 10, at(0s)) == printed
+}
+
+test "an IP address is explained with the rules in force whose range holds it" {
+  var state = State {}
+  for line in [
+    "allow ip=192.0.2.0/24 from=far.test",
+    "block ip=192.0.2.8",
+    "block from=junk.test",
+    "block ip=::/0",
+    "block ip=192.0.2.7",
+  ] {
+    _ = gate.add_rule(edit state, terms(line), at(0s))
+  }
+
+  _ = gate.add_rule(edit state, rule.Terms { ..terms("block ip=0.0.0.0/0"), until: at(1m) }, at(0s))
+  ours = "1 allow ip=192.0.2.0/24 from=far.test\n5 block ip=192.0.2.7\n\n"
+  (question, listing): (Str, Text) = each(
+    ("192.0.2.7", "Rules whose range holds it:\n\n{ours}"),
+    ("::ffff:192.0.2.7", "Rules whose range holds it:\n\n{ours}"),
+    ("2001:db8::1", "Rules whose range holds it:\n\n4 block ip=::/0\n\n"),
+    ("192.0.3.7", ""),
+  )
+  expect answer(state, usual, question, 10, at(1m)) is some(text)
+    and text.contains("in all\n\n{listing}Its own refusals")
 }
