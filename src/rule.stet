@@ -22,6 +22,11 @@ pub fn Call.new(address: Addr, sender: Str, recipient: Str) -> Call {
   Call { address, domain: sender.lower_ascii().cut_last('@').1, recipient: recipient.lower_ascii() }
 }
 
+// The range with this prefix length that holds the caller, or none if its address isn't that long.
+pub fn Call.range(self, prefix_length: Int) -> Range? {
+  Range.of(try Net.new(@address.unmapped(), prefix_length))
+}
+
 pub fn range_of(net: Net) -> Range {
   first = net.first.unmapped()
   if first == net.first { return net }
@@ -38,12 +43,6 @@ pub fn Terms.is_in_force(self, now: Moment) -> Bool {
   now < (@until else return true)
 }
 
-pub fn Conditions.are_met_by(self, call: Call) -> Bool {
-  (if @range is some(range) { range.contains(call.address) } else { true })
-    and (@domain is none or @domain == call.domain)
-    and (@mailbox is none or @mailbox == call.recipient)
-}
-
 // These have each of the other's conditions, and either a smaller range or a further condition.
 pub fn Conditions.are_narrower_than(self, other: Conditions) -> Bool {
   self != other
@@ -56,15 +55,20 @@ pub fn Conditions.are_narrower_than(self, other: Conditions) -> Bool {
     and (other.mailbox is none or other.mailbox == @mailbox)
 }
 
-pub fn Rule.line(self) -> Text {
-  conditions = @terms.conditions
-  var text = "{@number} {@terms.effect.name}"
+// The part of a rule's line that says what it does, such as `block from=junk.test`.
+pub fn wording(effect: Effect, conditions: Conditions) -> Text {
+  var text = "{effect.name}"
   if conditions.range is some(range) {
     text.add(if range.first == range.last() { " ip={range.first}" } else { " ip={range}" })
   }
 
   if conditions.domain is some(domain) { text.add(" from={domain}") }
   if conditions.mailbox is some(mailbox) { text.add(" to={mailbox}") }
+  text
+}
+
+pub fn Rule.line(self) -> Text {
+  var text = "{@number} {wording(@terms.effect, @terms.conditions)}"
   if @terms.until is some(until) { text.add(" until={until}") }
   if @terms.note is some(note) { text.add(" note={note}") }
   text

@@ -1,6 +1,6 @@
 // Keeps the operator's rules.
 import server/store
-import ./rule { Call, Effect, Rule, Terms }
+import ./rule { Call, Conditions, Effect, Range, Rule, Terms, wording }
 
 pub const max_rules = 10_000
 
@@ -11,10 +11,16 @@ pub type Verdict =
   // `by_range` is the lowest-numbered matching allow that has a range.
   | allowed(by_range: Rule?, lifts_a_block: Bool)
 
-data RuleIndexes { until: store.Index<Moment> }
+data RuleIndexes {
+  wording: store.Index<Text>,
+  prefix_length: store.Index<Int>,
+  until: store.Index<Moment>,
+}
 
 RuleIndexes is store.Indexes<Int, Terms> {
   fn add_keys(edit self, _number: Int, terms: Terms) {
+    @wording.add(wording(terms.effect, terms.conditions))
+    if terms.conditions.range is some(range) { @prefix_length.add(range.prefix_length) }
     if terms.until is some(until) { @until.add(until) }
   }
 }
@@ -72,9 +78,47 @@ pub fn Rulebook.verdict(self, call: Call, now: Moment) -> Verdict {
   :allowed(with_range.min_by(allow => allow.number), not blocks.is_empty())
 }
 
+// Returns the lowest-numbered rule in force for each set of conditions that the call meets. A later
+// copy decides nothing, and there are at most 520 such sets, however many rules there are.
 fn Rulebook.matching(self, effect: Effect, call: Call, now: Moment) -> List<Rule> {
-  @in_force(now)
-    .filter(rule => rule.terms.effect == effect and rule.terms.conditions.are_met_by(call))
+  var found = @matching_with(none, effect, call, now)
+  for length in 0..129 {
+    if @rules.count_by(it => it.prefix_length, length) == 0 { continue }
+    range = call.range(length) else continue
+    found.append(@matching_with(range, effect, call, now))
+  }
+
+  found
+}
+
+// The same, of the rules that have just this range.
+fn Rulebook.matching_with(
+  self,
+  range: Range?,
+  effect: Effect,
+  call: Call,
+  now: Moment,
+) -> List<Rule> {
+  var found = List<Rule>()
+  for conditions in [
+    Conditions { range },
+    Conditions { range, domain: call.domain },
+    Conditions { range, mailbox: call.recipient },
+    Conditions { range, domain: call.domain, mailbox: call.recipient },
+  ] {
+    if @first_in_force(effect, conditions, now) is some(rule) { found.push(rule) }
+  }
+
+  found
+}
+
+fn Rulebook.first_in_force(self, effect: Effect, conditions: Conditions, now: Moment) -> Rule? {
+  for row in @rules.all_with_key(it => it.wording, wording(effect, conditions)) {
+    terms = row.value()
+    if terms.is_in_force(now) { return Rule { number: row.key(), terms } }
+  }
+
+  none
 }
 
 // Removes up to `limit` rules that have lapsed, and returns how many it removed.
