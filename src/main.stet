@@ -84,6 +84,8 @@ type Mode =
 
 Mode is cli.Cli
 
+const operator_is_ready = tasks.Notify.new()
+
 fn serve(options: ServeOptions) {
   policy = Policy {
     hostname: options.hostname,
@@ -101,9 +103,11 @@ fn serve(options: ServeOptions) {
   with saved_state.Store = database.open_in(data) {
     spool.prepare(policy.spool)  // The store is locked by now, so this gate is the only one.
     database.upkeep().run(() => {
-      _ = tasks.all(
-        () => listen_for_operator(socket, policy),
-        () => listen_for_mail(options.listen, policy),
+      _ = operator_is_ready.watch(
+        watch => tasks.all(
+          () => listen_for_operator(socket, policy),
+          () => listen_for_mail(options.listen, policy, watch),
+        )
       )
     })
   }
@@ -124,19 +128,22 @@ fn listen_for_operator(socket: Path, policy: Policy) {
     net.socket_at(socket),
     0,
     operator.options,
-    _ => {},
+    _ => operator_is_ready.wake_all(),
     connection => operator.handle_connection(edit connection, policy),
     operator.send_goodbye,
   )
   if not has_listened { tasks.quit(1) }
 }
 
-fn listen_for_mail(address: net.Address, policy: Policy) {
+fn listen_for_mail(address: net.Address, policy: Policy, operator_watch: tasks.Watch) {
   has_listened = listener.serve(
     address.host,
     address.port,
     talk.options,
-    port => Console.line("listening on {address.line_with_port(port)}"),
+    port => {
+      _ = operator_watch.wait()  // A script may give an order as soon as it reads this line.
+      Console.line("listening on {address.line_with_port(port)}")
+    },
     connection => talk.handle_connection(edit connection, policy),
     talk.send_goodbye,
     background: () => sweeper.run(policy),
