@@ -1,10 +1,15 @@
 #!/usr/bin/env python3
-"""Drives the built gate while the operator allows, blocks and pardons callers in several networks."""
+"""Drives the built gate while the operator allows, blocks and pardons callers in several networks,
+and then with as many rules as it takes."""
+import concurrent.futures
 import contextlib
+import json
 import os
 import pathlib
 import re
 import smtplib
+import socket
+import statistics
 import subprocess
 import time
 
@@ -13,6 +18,8 @@ DELAY = 1
 ANN, BOB = "ann@example.org", "bob@example.org"
 GONE = [f"gone{n}@example.org" for n in range(1, 31)]
 BIG, JUNK, PAT = "a@big.test", "x@junk.test", "pat@shop.test"
+LONG_DOMAIN = ".".join(["x" * 61] * 4) + ".test"
+LONG_MAILBOX, LONG_NOTE = f"a@{LONG_DOMAIN}", '"' * 200
 
 
 @contextlib.contextmanager
@@ -181,6 +188,58 @@ def check_bad_orders():
     assert rule_numbers(run("explain", "2001:db8::1")) == [9]
 
 
+def add_quickly(draft):
+    """Does what `allow` and `block` do, without starting a process."""
+    with socket.socket(socket.AF_UNIX) as gate:
+        gate.connect("frontdoor.sock")
+        gate.sendall(json.dumps({"change": {"add_rule": draft}}).encode() + b"\n")
+        assert gate.makefile().readline().strip().isdigit()
+
+
+def fill_with_rules():
+    """The rules are of the greatest length, and all match one call. The last outranks the blocks."""
+    for n in range(9_999):
+        effect, span = ("block", "127.24.0.0/24") if n % 2 else ("allow", "127.24.0.0/16")
+        add_quickly({"effect": effect, "ip": span, "from": LONG_DOMAIN, "to": LONG_MAILBOX,
+                     "note": LONG_NOTE})
+    line = run("allow", "--ip", "127.24.0.1", "--from", LONG_DOMAIN, "--to", LONG_MAILBOX,
+               "--for", "300000000h", "--note", LONG_NOTE)
+    assert line.startswith("10000 allow") and line.endswith(f"note={LONG_NOTE}\n")
+
+
+def seconds_for_a_recipient(address, sender, recipient, code):
+    times = []
+    with call(address, sender) as client:
+        for _ in range(51):
+            start = time.monotonic()
+            assert client.rcpt(recipient)[0] == code
+            times.append(time.monotonic() - start)
+    return statistics.median(times)
+
+
+def check_full_rulebook():
+    sender = f"x@{LONG_DOMAIN}"
+    assert "10,000 rules are in force" in complaint("block", "--from", "one-more.test")
+    assert rule_numbers(run("rules")) == list(range(1, 10_001))
+
+    # Relaying is refused without a look at the rules, so it shows what this machine needs.
+    unruled = seconds_for_a_recipient("127.25.0.1", sender, "cy@else.test", 550)
+    for address, code in [("127.24.0.1", 250), ("127.24.0.2", 550)]:
+        assert seconds_for_a_recipient(address, sender, LONG_MAILBOX, code) < 5 * unruled + 0.003
+
+    def be_blocked(_):
+        assert codes("127.24.0.2", sender, [LONG_MAILBOX] * 200) == [550] * 200
+
+    with concurrent.futures.ThreadPoolExecutor(50) as pool:
+        list(pool.map(be_blocked, range(50)))
+    listing = run("explain", "127.24.0.2", "--last", "10000")
+    assert rule_numbers(listing) == list(range(1, 10_000)) + [2] * 10_000
+
+    run("revoke", "10000")
+    assert blockers("127.24.0.1", sender, [LONG_MAILBOX]) == [2]
+    assert rule_numbers(run("block", "--from", "one-more.test")) == [10_001]
+
+
 with running_gate():
     check_allowed_provider()
     check_blocked_domain()
@@ -192,3 +251,7 @@ with running_gate():
     check_open_connection()
     check_pardon()
     check_bad_orders()
+with running_gate([LONG_MAILBOX], data="full"):
+    fill_with_rules()
+with running_gate([LONG_MAILBOX], data="full"):
+    check_full_rulebook()
