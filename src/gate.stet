@@ -28,6 +28,10 @@ pub spec fn triplet_of(address: Addr, sender: Str, recipient: Str) -> Triplet {
   (origin.network_of(address), sender.lower_ascii(), recipient.lower_ascii())
 }
 
+pub spec fn call_of(address: Addr, sender: Str, recipient: Str) -> Call {
+  Call { address, domain: sender.lower_ascii().cut_last('@').1, recipient: recipient.lower_ascii() }
+}
+
 pub spec fn is_shut_out(state: State, policy: Policy, address: Addr, now: Moment) -> Bool {
   state.conduct.points(origin.caller_at(address), policy.fade, now) >= policy.score_limit
 }
@@ -93,13 +97,32 @@ pub fn judge_recipient(
     and triplet.1.cut_last('@').1 is some(domain)
     and was.greylist.remembers_domain(triplet.0, domain, policy.timing, now)
 
+  // Rules cover our mailboxes, and wrong addresses in our domains.
+  spec call = call_of(address, sender, recipient)
+  spec is_missing = policy.mailboxes.is_missing(recipient)
+  spec is_blocked = (is_ours or is_missing) and was.rulebook.blocks(call, now)
+  spec is_allowed = is_ours and was.rulebook.allows(call, now)
+  spec is_excused_by_rule = is_missing and was.rulebook.excuses(call, now)
+  spec is_heard = is_well_behaved and not is_blocked
+
   // **Who gets in.** It's the network's wait that counts, whichever address began it.
-  claim (result is :accepted(_)) == (is_well_behaved and is_ours and (has_waited or is_familiar))
+  claim (result is :accepted(_))
+    == (is_heard and is_ours and (is_allowed or has_waited or is_familiar))
   claim if result is :accepted(admission) { admission.address == recipient.lower_ascii() }
 
+  // **Blocks.** One that holds changes nothing, and the refusal names the first of them.
+  claim (result is :refused(:blocked(_))) == (is_well_behaved and is_blocked)
+  claim if result is :refused(:blocked(block)) { was.rulebook.is_first_to_block(block, call, now) }
+  claim if is_blocked { identical(state, was) }
+
+  // Whatever the rules are, people can complain.
+  claim if triplet.2.cut_last('@').0 == "postmaster" { result is not :refused(:blocked(_)) }
+
   // **Who waits.** Any other polite caller is given the times of a wait that's now on record,
-  // unless there's no room for one.
-  claim if is_well_behaved and is_ours {
+  // unless there's no room for one. Getting in only by an allow leaves the greylist as it was.
+  spec needs_no_allow =
+    (has_waited or is_familiar) and not was.rulebook.has_matching_block(call, now)
+  claim if is_heard and is_ours and (needs_no_allow or not is_allowed) {
     state.greylist.follows_from(was.greylist, triplet, result is :accepted(_), policy.timing, now)
       and match result {
         :accepted(_) => true
@@ -122,10 +145,16 @@ pub fn judge_recipient(
   claim (result is :refused(:bad_conduct(_, _))) == not is_well_behaved
   claim if not is_well_behaved { identical(state, was) }
 
-  // **Stale addresses.** One in our domains changes nothing, if the sender's domain is known.
-  claim if is_excused { identical(state, was) }
-  claim (result is :refused(:stale_address(_))) == (is_well_behaved and is_excused)
+  // **Stale addresses.** One in our domains changes nothing, if the sender's domain is known or an
+  // allow has the caller's range. If both are so, the refusal names the allow.
+  claim if is_excused or is_excused_by_rule { identical(state, was) }
+  claim (result is :refused(:stale_address(_)))
+    == (is_heard and is_excused and not is_excused_by_rule)
   claim if result is :refused(:stale_address(domain)) { triplet.1.cut_last('@').1 == domain }
+  claim (result is :refused(:excused_by(_))) == (is_heard and is_excused_by_rule)
+  claim if result is :refused(:excused_by(allow)) {
+    was.rulebook.is_first_to_excuse(allow, call, now)
+  }
 
   // Any other wrong address costs its points, once.
   spec wrong_address = Incident {
@@ -138,16 +167,16 @@ pub fn judge_recipient(
     address: recipient.lower_ascii(),
   }
 
-  claim if is_well_behaved and not is_ours and not is_excused {
+  claim if is_heard and not is_ours and not is_excused and not is_excused_by_rule {
     state.conduct.has_added(was.conduct, caller, wrong_address, policy.fade, conduct.max_callers)
   }
 
-  claim identical(state.logbook, was.logbook)
+  claim identical(state.logbook, was.logbook) and identical(state.rulebook, was.rulebook)
 
   // This comes first, so a caller who is shut out can't learn which mailboxes exist.
   if check_conduct(state, policy, address, now) is some(cause) { return :refused(cause) }
 
-  // Rules cover our mailboxes and our domains. A wrong name with no domain is in none of those.
+  // A wrong name with no domain is in none of ours, so no rule covers it.
   lookup = policy.mailboxes.look_up(recipient)
   is_in_our_domain = lookup is not :other_domain and recipient.has('@')
   verdict: Verdict = if lookup is :found(_) or is_in_our_domain {

@@ -2,13 +2,13 @@
 // history through the gate's real decisions, and its claim says how that has to end. The server
 // never runs them.
 import addr { Addr }
-import ./gate { Ruling, triplet_of }
+import ./gate { Ruling, call_of, triplet_of }
 import ./greylist { Deferral, Triplet }
 import ./logbook { Entry }
 import ./origin { are_neighbours, are_one_caller }
 import ./policy { Policy }
 import ./refusal { Cause }
-import ./rule { Terms }
+import ./rule { Call, Terms }
 import ./score { Offence }
 import ./state { State }
 
@@ -47,6 +47,8 @@ fn play(edit state: State, policy: Policy, event: Event) -> Attempt? {
   none
 }
 
+spec fn Attempt.call(self) -> Call { call_of(@address, @sender, @recipient) }
+
 spec fn Attempt.has_same_source(self, other: Attempt) -> Bool {
   are_neighbours(@address, other.address) and @sender.lower_ascii() == other.sender.lower_ascii()
 }
@@ -59,8 +61,8 @@ pub data Story { deferral: Deferral, admitted_meanwhile: List<Attempt>, retry: R
 
 // **Rules 1 and 2.** A stranger is told to wait, and then anything else happens, including its own
 // early retries. A retry from its network, inside the window that it was given, is accepted unless
-// that caller is shut out, or an earlier retry has already got through. Returns none if the first
-// attempt wasn't told to wait.
+// that caller is shut out, a block holds, or an earlier retry has already got through. Returns none
+// if the first attempt wasn't told to wait.
 pub fn wait_and_retry(
   edit state: State,
   policy: Policy,
@@ -77,6 +79,7 @@ pub fn wait_and_retry(
       and retry.is_retry_of(first)
       and policy.timing.delay <= retry_at - story.deferral.first_attempt <= policy.timing.window {
     story.retry is :accepted(_) | :refused(:bad_conduct(_, _))
+      or state.rulebook.blocks(retry.call(), retry_at)
       or any admitted in story.admitted_meanwhile { admitted.is_retry_of(first) }
   }
 
@@ -112,7 +115,8 @@ spec fn is_new_since(state: State, policy: Policy, stranger: Attempt, start: Mom
 }
 
 // **Rule 3.** Whatever a stranger and everyone else do, nothing from its network and sender gets
-// through to any recipient until the delay has passed. Returns the attempts that got through.
+// through to any recipient until the delay has passed, unless an allow matches it at that moment.
+// Returns the attempts that got through without one.
 pub fn try_to_skip_the_wait(
   edit state: State,
   policy: Policy,
@@ -134,7 +138,12 @@ pub fn try_to_skip_the_wait(
       proof origin.neighbours_share_a_network(attempt.address, stranger.address)
     }
 
-    if play(edit state, policy, event) is some(attempt) { admitted.push(attempt) }
+    rulebook = copy state.rulebook
+    if play(edit state, policy, event) is some(attempt)
+        and rulebook.verdict(Call(attempt.address, attempt.sender, attempt.recipient), event.at)
+          is not :allowed(_, _) {
+      admitted.push(attempt)
+    }
   }
 
   admitted
@@ -193,10 +202,10 @@ spec fn Attempt.has_same_domain(self, other: Attempt) -> Bool {
     and other.sender.lower_ascii().cut_last('@').1 == domain
 }
 
-// **Rule 8.** A list gets through to someone other than postmaster. Then any senders at its domain,
-// from any servers in its network, name any number of people who have left. That costs no server a
-// point, and the list still gets through. Returns the ruling on its second try for that recipient,
-// or none if the first didn't get through.
+// **Rule 8.** A list gets through to someone other than postmaster, with no allow. Then any senders
+// at its domain, from any servers in its network, name any number of people who have left. That
+// costs no server a point, and the list still gets through, unless a block has come to hold.
+// Returns the ruling on its second try for that recipient, or none if the first didn't get through.
 pub fn write_to_those_who_left(
   edit state: State,
   policy: Policy,
@@ -206,6 +215,7 @@ pub fn write_to_those_who_left(
   later: Moment,
 ) -> Ruling? {
   spec is_honest = first.recipient.lower_ascii().cut_last('@').0 != "postmaster"
+    and not (old state).rulebook.allows(first.call(), first_at)
     and later - first_at <= policy.timing.memory
     and every attempt in stale {
       attempt.has_same_domain(first) and policy.mailboxes.is_missing(attempt.recipient)
@@ -213,7 +223,9 @@ pub fn write_to_those_who_left(
 
   claim if is_honest and result is some(ruling) {
     identical(state.conduct, (old state).conduct)
-      and (ruling is :accepted(_) or gate.is_shut_out(old state, policy, first.address, later))
+      and (ruling is :accepted(_)
+        or gate.is_shut_out(old state, policy, first.address, later)
+        or state.rulebook.blocks(first.call(), later))
   }
 
   if judge(edit state, policy, first, first_at) is not :accepted(_) { return none }

@@ -6,7 +6,7 @@ pub type Effect = allow | block
 pub Effect is Json
 
 // An IPv4 range is never kept in its IPv6 spelling, so that each range has just one.
-pub type Range = Net where it.first.unmapped() == it.first
+pub type Range = Net where Net.new(it.first.unmapped(), it.prefix_length) == it
 
 // The sender's domain and the mailbox are in lower case.
 pub data Conditions { range: Range? = none, domain: Text? = none, mailbox: Text? = none }
@@ -22,8 +22,37 @@ pub fn Call.new(address: Addr, sender: Str, recipient: Str) -> Call {
   Call { address, domain: sender.lower_ascii().cut_last('@').1, recipient: recipient.lower_ascii() }
 }
 
+// The terms that claims use. They share nothing with the code below, which they judge.
+
+pub spec fn Terms.has_lapsed(self, now: Moment) -> Bool { @until is some(until) and until <= now }
+
+pub spec fn Terms.is_like(self, effect: Effect, conditions: Conditions, now: Moment) -> Bool {
+  @effect == effect and @conditions == conditions and not @has_lapsed(now)
+}
+
+pub spec fn Conditions.hold_for(self, call: Call) -> Bool {
+  (if @range is some(range) { range.contains(call.address) })
+    and (if @domain is some(domain) { call.domain == domain })
+    and (if @mailbox is some(mailbox) { call.recipient == mailbox })
+}
+
+pub spec fn Conditions.refine(self, other: Conditions) -> Bool {
+  has_each = (if other.range is some(outer) { @range is some(inner) and outer.contains_net(inner) })
+    and (if other.domain is some(domain) { @domain == domain })
+    and (if other.mailbox is some(mailbox) { @mailbox == mailbox })
+  has_smaller_range = @range is some(inner) and other.range is some(outer) and inner != outer
+  has_further_condition = (@range is not none and other.range is none)
+    or (@domain is not none and other.domain is none)
+    or (@mailbox is not none and other.mailbox is none)
+  has_each and (has_smaller_range or has_further_condition)
+}
+
 // The range with this prefix length that holds the caller, or none if its address isn't that long.
 pub fn Call.range(self, prefix_length: Int) -> Range? {
+  claim every range: Range {
+    (result == range) == (range.prefix_length == prefix_length and range.contains(@address))
+  }
+
   Range.of(try Net.new(@address.unmapped(), prefix_length))
 }
 
@@ -33,18 +62,19 @@ pub fn range_of(net: Net) -> Range {
   Net.new(first, net.prefix_length - 96) else panic("an IPv4 address is the last 32 bits")
 }
 
-pub fn is_postmaster(recipient: Str) -> Bool {
-  recipient.lower_ascii().cut_last('@').0 == "postmaster"
-}
+// `recipient` is in lower case.
+pub fn is_postmaster(recipient: Str) -> Bool { recipient.cut_last('@').0 == "postmaster" }
 
 pub fn Terms.is_in_force(self, now: Moment) -> Bool {
-  claim result == not (@until is some(until) and until <= now)
+  claim result == not @has_lapsed(now)
 
   now < (@until else return true)
 }
 
 // These have each of the other's conditions, and either a smaller range or a further condition.
 pub fn Conditions.are_narrower_than(self, other: Conditions) -> Bool {
+  claim result == @refine(other)
+
   self != other
     and (if other.range is some(outer) {
       @range is some(inner) and outer.contains_net(inner)

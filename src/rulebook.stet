@@ -34,6 +34,75 @@ pub Rulebook is store.Tables
 
 pub fn Rulebook.new() -> Rulebook { Rulebook {} }
 
+// The terms that claims use. Whether a block holds doesn't depend on any rule's number, so the
+// order in which the rules were given can't matter.
+
+pub spec fn Rulebook.terms_of(self, number: Int) -> Terms? { @rules.row(number) }
+
+spec fn Rulebook.applies(self, number: Int, effect: Effect, call: Call, now: Moment) -> Bool {
+  @terms_of(number) is some(terms)
+    and terms.effect == effect
+    and not terms.has_lapsed(now)
+    and terms.conditions.hold_for(call)
+}
+
+pub spec fn Rulebook.is_matching_allow(self, number: Int, call: Call, now: Moment) -> Bool {
+  @applies(number, :allow, call, now)
+}
+
+pub spec fn Rulebook.is_matching_block(self, number: Int, call: Call, now: Moment) -> Bool {
+  @applies(number, :block, call, now) and call.recipient.cut_last('@').0 != "postmaster"
+}
+
+pub spec fn Rulebook.is_holding_block(self, number: Int, call: Call, now: Moment) -> Bool {
+  @is_matching_block(number, call, now) and @terms_of(number) is some(block) and every other: Int {
+    if @is_matching_allow(other, call, now) and @terms_of(other) is some(allow) {
+      not allow.conditions.refine(block.conditions)
+    }
+  }
+}
+
+pub spec fn Rulebook.is_excusing_allow(self, number: Int, call: Call, now: Moment) -> Bool {
+  @is_matching_allow(number, call, now) and @terms_of(number)?.conditions.range is not none
+}
+
+pub spec fn Rulebook.allows(self, call: Call, now: Moment) -> Bool {
+  any number: Int { @is_matching_allow(number, call, now) }
+}
+
+pub spec fn Rulebook.has_matching_block(self, call: Call, now: Moment) -> Bool {
+  any number: Int { @is_matching_block(number, call, now) }
+}
+
+pub spec fn Rulebook.blocks(self, call: Call, now: Moment) -> Bool {
+  any number: Int { @is_holding_block(number, call, now) }
+}
+
+pub spec fn Rulebook.excuses(self, call: Call, now: Moment) -> Bool {
+  any number: Int { @is_excusing_allow(number, call, now) }
+}
+
+pub spec fn Rulebook.is_first_to_block(self, rule: Rule, call: Call, now: Moment) -> Bool {
+  @terms_of(rule.number) == rule.terms
+    and @is_holding_block(rule.number, call, now)
+    and every other: Int {
+      if @is_holding_block(other, call, now) { rule.number <= other }
+    }
+}
+
+pub spec fn Rulebook.is_first_to_excuse(self, rule: Rule, call: Call, now: Moment) -> Bool {
+  @terms_of(rule.number) == rule.terms
+    and @is_excusing_allow(rule.number, call, now)
+    and every other: Int {
+      if @is_excusing_allow(other, call, now) { rule.number <= other }
+    }
+}
+
+// The rule is the one with this number, or is an earlier copy of it.
+spec fn Rulebook.stands_for(self, rule: Rule, number: Int) -> Bool {
+  rule.number <= number and @terms_of(number)?.conditions == rule.terms.conditions
+}
+
 // Returns none if there's no room for another rule.
 pub fn Rulebook.add(edit self, take terms: Terms, now: Moment, room: Int = max_rules) -> Rule? {
   _ = @forget_expired(now, @rules.size())  // Only the rules in force count toward the limit.
@@ -60,6 +129,18 @@ pub fn Rulebook.in_force(self, now: Moment) -> List<Rule> {
 }
 
 pub fn Rulebook.verdict(self, call: Call, now: Moment) -> Verdict {
+  claim match result {
+    :blocked(block) => @is_first_to_block(block, call, now)
+    :no_rule => not @has_matching_block(call, now) and not @allows(call, now)
+    :allowed(by_range, lifts_a_block) => not @blocks(call, now)
+      and @allows(call, now)
+      and lifts_a_block == @has_matching_block(call, now)
+      and match by_range {
+        some(allow) => @is_first_to_excuse(allow, call, now)
+        none => not @excuses(call, now)
+      }
+  }
+
   allows = @matching(:allow, call, now)
   blocks = if rule.is_postmaster(call.recipient) {
     List<Rule>()
@@ -81,8 +162,25 @@ pub fn Rulebook.verdict(self, call: Call, now: Moment) -> Verdict {
 // Returns the lowest-numbered rule in force for each set of conditions that the call meets. A later
 // copy decides nothing, and there are at most 520 such sets, however many rules there are.
 fn Rulebook.matching(self, effect: Effect, call: Call, now: Moment) -> List<Rule> {
+  claim every rule in result {
+    @terms_of(rule.number) == rule.terms and @applies(rule.number, effect, call, now)
+  }
+
+  claim every number: Int {
+    if @applies(number, effect, call, now) {
+      any rule in result { @stands_for(rule, number) }
+    }
+  }
+
   var found = @matching_with(none, effect, call, now)
   for length in 0..129 {
+    invariant every number: Int {
+      if @applies(number, effect, call, now)
+          and (@terms_of(number)?.conditions.range?.prefix_length else -1) < length {
+        any rule in found { @stands_for(rule, number) }
+      }
+    }
+
     if @rules.count_by(it => it.prefix_length, length) == 0 { continue }
     range = call.range(length) else continue
     found.append(@matching_with(range, effect, call, now))
@@ -99,6 +197,20 @@ fn Rulebook.matching_with(
   call: Call,
   now: Moment,
 ) -> List<Rule> {
+  spec holds_caller = if range is some(net) { net.contains(call.address) }
+  claim every rule in result {
+    @terms_of(rule.number) == rule.terms
+      and if holds_caller { @applies(rule.number, effect, call, now) }
+  }
+
+  claim every number: Int {
+    if @applies(number, effect, call, now)
+        and @terms_of(number) is some(terms)
+        and terms.conditions.range == range {
+      any rule in result { @stands_for(rule, number) }
+    }
+  }
+
   var found = List<Rule>()
   for conditions in [
     Conditions { range },
@@ -113,9 +225,21 @@ fn Rulebook.matching_with(
 }
 
 fn Rulebook.first_in_force(self, effect: Effect, conditions: Conditions, now: Moment) -> Rule? {
+  claim if result is some(rule) {
+    @terms_of(rule.number) == rule.terms and rule.terms.is_like(effect, conditions, now)
+  }
+
+  claim every number: Int {
+    if @terms_of(number) is some(terms) and terms.is_like(effect, conditions, now) {
+      result is some(rule) and rule.number <= number
+    }
+  }
+
   for row in @rules.all_with_key(it => it.wording, wording(effect, conditions)) {
     terms = row.value()
-    if terms.is_in_force(now) { return Rule { number: row.key(), terms } }
+    if terms.effect == effect and terms.conditions == conditions and terms.is_in_force(now) {
+      return Rule { number: row.key(), terms }
+    }
   }
 
   none
