@@ -263,6 +263,7 @@ pub fn forget_expired(edit state: State, policy: Policy, now: Moment, limit: Siz
   claim state.greylist.is_tidied_from((old state).greylist, policy.timing, now)
   claim state.conduct.is_tidied_from((old state).conduct, policy.fade, now)
   claim state.logbook.is_tidied_from((old state).logbook, now)
+  claim state.rulebook.keeps_all_but((old state).rulebook, none, now)
 
   state.greylist.forget_expired(policy.timing, now, limit)
     + state.conduct.forget_expired(policy.fade, now, limit)

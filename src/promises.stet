@@ -8,7 +8,7 @@ import ./logbook { Entry }
 import ./origin { are_neighbours, are_one_caller }
 import ./policy { Policy }
 import ./refusal { Cause }
-import ./rule { Call, Terms }
+import ./rule { Call, Rule, Terms }
 import ./score { Offence }
 import ./state { State }
 
@@ -147,6 +147,85 @@ pub fn try_to_skip_the_wait(
   }
 
   admitted
+}
+
+// This network and sender are known to no recipient, and have no wait on record.
+spec fn has_earned_nothing(state: State, stranger: Attempt) -> Bool {
+  every recipient: Text {
+    triplet: Triplet =
+      (origin.network_of(stranger.address), stranger.sender.lower_ascii(), recipient)
+    state.greylist.last_admitted(triplet) is none and state.greylist.waiting_since(triplet) is none
+  }
+}
+
+// **Rule 10.** Allows let a stranger in, however often and for however long, and it's never told to
+// wait. It has then earned nothing, and is refused once no allow matches. Returns the ruling on its
+// last attempt, or none if it had been told to wait before.
+pub fn outlast_the_allows(
+  edit state: State,
+  policy: Policy,
+  events: [Event],
+  stranger: Attempt,
+  now: Moment,
+) -> Ruling? {
+  spec is_new = has_earned_nothing(old state, stranger)
+  claim if is_new and result is some(:accepted(_)) {
+    state.rulebook.allows(stranger.call(), now) and has_earned_nothing(state, stranger)
+  }
+
+  network = origin.network_of(stranger.address)
+  for event in events {
+    invariant if is_new { has_earned_nothing(state, stranger) }
+
+    if event.action is :attempt(attempt) {
+      if judge(edit state, policy, attempt, event.at) is :refused(:greylisted(_))
+          and origin.network_of(attempt.address) == network
+          and attempt.sender.lower_ascii() == stranger.sender.lower_ascii() {
+        return none
+      }
+    } else {
+      _ = play(edit state, policy, event)
+    }
+  }
+
+  judge(edit state, policy, stranger, now)
+}
+
+// **Rules 9 and 11.** A block that hasn't been revoked and hasn't lapsed keeps its mail out,
+// whatever else has happened, unless a narrower allow matches. Returns the ruling on that mail.
+pub fn try_to_outlast_a_block(
+  edit state: State,
+  policy: Policy,
+  block: Rule,
+  events: [Event],
+  junk: Attempt,
+  now: Moment,
+) -> Ruling {
+  spec stands = (old state).rulebook.terms_of(block.number) == block.terms
+    and (old state).rulebook.is_matching_block(block.number, junk.call(), now)
+    and block.number <= (old state).rulebook.last_number
+    and every event in events {
+      event.at <= now and not (event.action is :revocation(number) and number == block.number)
+    }
+
+  claim if stands and result is :accepted(_) {
+    any number: Int {
+      state.rulebook.is_matching_allow(number, junk.call(), now)
+        and state.rulebook.terms_of(number) is some(allow)
+        and allow.conditions.refine(block.terms.conditions)
+    }
+  }
+
+  claim state.rulebook.last_number >= (old state).rulebook.last_number
+
+  for event in events {
+    invariant state.rulebook.last_number >= (old state).rulebook.last_number
+    invariant if stands { state.rulebook.terms_of(block.number) == block.terms }
+
+    _ = play(edit state, policy, event)
+  }
+
+  judge(edit state, policy, junk, now)
 }
 
 // Whether the event is an offence by this address, or by one that shares its score.

@@ -1,5 +1,5 @@
 // A claim with conditions could hold because nothing meets them. These are histories that do.
-import ./helpers { at, ip, usual }
+import ./helpers { at, ip, terms, usual }
 
 fn bo(from: Str, recipient: Str = "ann@example.org") -> Attempt {
   Attempt { address: ip(from), sender: "bo@far.test", recipient }
@@ -47,4 +47,33 @@ test "only the caller who misbehaved is shut out" {
   var state = State {}
   expect (behave(edit state, usual, ip(address), first_five_minutes(), at(5m)) is not none)
     == is_shut_out
+}
+
+test "a stranger who has come in by an allow for a day has to wait once it's revoked" {
+  is_revoked = each(false, true)
+  var events =
+    [Event { at: at(0s), action: :new_rule(terms("allow from=far.test")) }] + first_five_minutes()
+  events.push(Event { at: at(24h), action: :attempt(bo("192.0.2.1")) })
+  if is_revoked { events.push(Event { at: at(24h), action: :revocation(1) }) }
+
+  var state = State {}
+  ruling = outlast_the_allows(edit state, usual, events, bo("192.0.2.1"), at(25h))
+  expect if is_revoked {
+    ruling is some(:refused(:greylisted(_)))
+  } else {
+    ruling is some(:accepted(_))
+  }
+}
+
+test "a block outlasts retries, a pardon and any allow but a narrower one" {
+  (allow, gets_in) = each(("allow ip=192.0.2.1", false), ("allow ip=192.0.2.1 from=far.test", true))
+  var state = State {}
+  block = gate.add_rule(edit state, terms("block from=far.test"), at(0s)) else panic("no room")
+  events = first_five_minutes() + [
+    Event { at: at(5m), action: :pardon(ip("192.0.2.1")) },
+    Event { at: at(5m), action: :new_rule(terms(allow)) },
+  ]
+
+  ruling = try_to_outlast_a_block(edit state, usual, block, events, bo("192.0.2.1"), at(6m))
+  expect (ruling is :accepted(_)) == gets_in
 }

@@ -98,6 +98,17 @@ pub spec fn Rulebook.is_first_to_excuse(self, rule: Rule, call: Call, now: Momen
     }
 }
 
+// Every other rule is as it was, unless it had lapsed and has been removed.
+pub spec fn Rulebook.keeps_all_but(self, was: Rulebook, changed: Int?, now: Moment) -> Bool {
+  every number: Int {
+    number == changed
+      or @terms_of(number) == was.terms_of(number)
+      or (@terms_of(number) is none
+        and was.terms_of(number) is some(terms)
+        and terms.has_lapsed(now))
+  }
+}
+
 // The rule is the one with this number, or is an earlier copy of it.
 spec fn Rulebook.stands_for(self, rule: Rule, number: Int) -> Bool {
   rule.number <= number and @terms_of(number)?.conditions == rule.terms.conditions
@@ -105,6 +116,16 @@ spec fn Rulebook.stands_for(self, rule: Rule, number: Int) -> Bool {
 
 // Returns none if there's no room for another rule.
 pub fn Rulebook.add(edit self, take terms: Terms, now: Moment, room: Int = max_rules) -> Rule? {
+  claim @keeps_all_but(old self, result?.number, now)
+  claim match result {
+    some(added) => added.terms == old terms
+      and @terms_of(added.number) == added.terms
+      and added.number == old @last_number + 1
+      and @last_number == added.number
+      and @rules.count_in(:all) <= room
+    none => @last_number == old @last_number and @rules.count_in(:all) >= room
+  }
+
   _ = @forget_expired(now, @rules.size())  // Only the rules in force count toward the limit.
   if @rules.size() >= room { return none }
 
@@ -115,6 +136,10 @@ pub fn Rulebook.add(edit self, take terms: Terms, now: Moment, room: Int = max_r
 
 // Returns false if no such rule is in force.
 pub fn Rulebook.revoke(edit self, number: Int, now: Moment) -> Bool {
+  claim result == ((old self).terms_of(number) is some(terms) and not terms.has_lapsed(now))
+  claim if result { @terms_of(number) is none } else { identical(self, old self) }
+  claim @keeps_all_but(old self, number, now) and @last_number == old @last_number
+
   terms = @rules.get(number) else return false
   if not terms.is_in_force(now) { return false }
   @rules.remove(number)
@@ -247,6 +272,8 @@ fn Rulebook.first_in_force(self, effect: Effect, conditions: Conditions, now: Mo
 
 // Removes up to `limit` rules that have lapsed, and returns how many it removed.
 pub fn Rulebook.forget_expired(edit self, now: Moment, limit: Size) -> Int {
+  claim @keeps_all_but(old self, none, now) and @last_number == old @last_number
+
   lapsed = @rules.all_by(it => it.until).through(now).limit(limit).keys()
   for number in lapsed { @rules.remove(number) }
   lapsed.size
