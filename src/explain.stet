@@ -78,9 +78,9 @@ fn why(entry: Entry) -> Text {
     :no_such_mailbox => "The recipient wasn't in the list of mailboxes."
     :stale_address(domain) => "The recipient wasn't in the list of mailboxes.\n"
       + "It cost no points, since {domain} is known from {origin.network_of(entry.address)}."
-    :excused_by(allow) => "The recipient wasn't in the list of mailboxes.\n"
-      + "It cost no points, because of this rule:\n{allow.line()}"
-    :blocked(block) => "This rule held, since no matching allow was narrower:\n{block.line()}"
+    :excused_by(line) => "The recipient wasn't in the list of mailboxes.\n"
+      + "It cost no points, because of this rule:\n{line}"
+    :blocked(line) => "This rule held, since no matching allow was narrower:\n{line}"
     :other_domain =>
       "No mailbox in the list had the recipient's domain, and the gate doesn't relay."
     :unknown_command => "It sent a line that isn't an SMTP command."

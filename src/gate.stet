@@ -112,7 +112,12 @@ pub fn judge_recipient(
 
   // **Blocks.** One that holds changes nothing, and the refusal names the first of them.
   claim (result is :refused(:blocked(_))) == (is_well_behaved and is_blocked)
-  claim if result is :refused(:blocked(block)) { was.rulebook.is_first_to_block(block, call, now) }
+  claim if result is :refused(:blocked(line)) {
+    any block: Rule {
+      was.rulebook.is_first_to_block(block, call, now) and line == block.line()
+    }
+  }
+
   claim if is_blocked { identical(state, was) }
 
   // Whatever the rules are, people can complain.
@@ -152,8 +157,10 @@ pub fn judge_recipient(
     == (is_heard and is_excused and not is_excused_by_rule)
   claim if result is :refused(:stale_address(domain)) { triplet.1.cut_last('@').1 == domain }
   claim (result is :refused(:excused_by(_))) == (is_heard and is_excused_by_rule)
-  claim if result is :refused(:excused_by(allow)) {
-    was.rulebook.is_first_to_excuse(allow, call, now)
+  claim if result is :refused(:excused_by(line)) {
+    any allow: Rule {
+      was.rulebook.is_first_to_excuse(allow, call, now) and line == allow.line()
+    }
   }
 
   // Any other wrong address costs its points, once.
@@ -185,7 +192,7 @@ pub fn judge_recipient(
     :no_rule
   }
 
-  if verdict is :blocked(block) { return :refused(:blocked(block)) }
+  if verdict is :blocked(block) { return :refused(:blocked(block.line())) }
 
   network = origin.network_of(address)
   (offence, cause): (Offence, Cause) = match lookup {
@@ -205,7 +212,7 @@ pub fn judge_recipient(
     }
     :no_such_mailbox => {
       // Senders can be forged, so only an allow with a range excuses a guess.
-      if verdict is :allowed(some(allow), _) { return :refused(:excused_by(allow)) }
+      if verdict is :allowed(some(allow), _) { return :refused(:excused_by(allow.line())) }
 
       // Every real list has stale addresses.
       if is_in_our_domain

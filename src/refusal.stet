@@ -1,6 +1,5 @@
 // The causes of a refusal, and what the caller is told for each.
 import ./greylist { Deferral }
-import ./rule { Rule }
 import ./score { Offence, Score }
 
 pub type Cause =
@@ -22,8 +21,9 @@ pub type Cause =
   | not_saved
   | other_protocol
   | stale_address(known_domain: Text)  // no such mailbox, but the sender's domain was known
-  | blocked(Rule)
-  | excused_by(Rule)  // no such mailbox, but an allow covered the caller's address
+  // These keep the rule's line. With a whole Rule here, every refusal takes over twice the memory.
+  | blocked(rule_line: Text)
+  | excused_by(rule_line: Text)  // no such mailbox, but an allow covered the caller's address
 
 pub fn Cause.reply(self) -> Text {
   match self {
