@@ -3,7 +3,7 @@
 An SMTP gate that cuts down junk without reading anyone's mail. It asks a stranger to try again in
 five minutes, which proper mail systems do, and then remembers them. It scores bad manners, and
 shuts a caller out until a high score has faded. Accepted mail goes to a spool folder, and the
-operator can ask why anything was refused.
+operator can ask why anything was refused, and allow, block or pardon callers.
 
 ## Running it
 
@@ -62,7 +62,7 @@ Every real mailing list has stale addresses. So a wrong address in one of our do
 while the sender's domain is known from the caller's network, which means that some sender at that
 domain is known from there to a mailbox other than postmaster. The address still gets 550, and
 `explain` says why it cost nothing. The gate can't tell an honest list from a guesser by the addresses
-alone, so there are two limits:
+alone, so there are two limits, unless the operator gives a rule:
 
 - A list that has never got through is still scored, and ten stale addresses can shut it out.
 - A sender who has got through can guess freely, as can anyone in its network who uses its domain.
@@ -76,8 +76,52 @@ alone, so there are two limits:
 |-|-|
 | the reference that ends a refusal, as in `(ref 0657…)` | that refusal, with the facts as they were then |
 | a mail address, with or without angle brackets, or `'<>'` for bounces | the latest refusals with that sender or recipient |
-| an IP address | its score now, reason by reason, its own latest refusals, and those of the rest of its network |
+| an IP address | its score now, reason by reason, the rules in force whose range holds it, its own latest refusals, and those of the rest of its network |
 | nothing | the latest refusals |
+
+## Allowing, blocking and pardoning
+
+These reach the running gate as `explain` does. A change is on disk before its command succeeds, and
+applies from the next RCPT, even on an open connection. Recipients already accepted still get the
+message.
+
+    tmp/frontdoor allow --ip 192.0.2.0/24 --from bank.test --note "sign-in codes"
+
+    1 allow ip=192.0.2.0/24 from=bank.test note=sign-in codes
+
+| Command | What it does |
+|-|-|
+| `allow`, `block` | Adds a rule, and prints its line. Numbers are never reused, and 10,000 rules may be in force |
+| `rules` | Prints the lines of the rules in force |
+| `revoke NUMBER` | Removes that rule |
+| `pardon IP` | Clears that caller's score, and prints how many points went. Its refusals stay on record |
+
+A rule needs at least one of the first three options, and matches when all of those that it has hold.
+
+| Option | What it takes |
+|-|-|
+| `--ip` | The caller's IPv4 or IPv6 address, or a range with no host bits set |
+| `--from` | The sender's domain, in any case. A subdomain is another domain |
+| `--to` | One of our mailboxes |
+| `--for` | How long until the rule lapses, such as `15m` |
+| `--note` | One printable line of up to 200 bytes, which callers never see |
+
+Rules cover our mailboxes and wrong addresses in our domains. Other offences cost what they did, and
+a caller who is shut out still gets 421.
+
+- **A block** gets `550 5.7.1 Refused by local policy`, whether or not the mailbox exists, and even for
+  a known sender. It costs no points, and changes no wait. It never matches postmaster, so that people
+  can complain.
+- **Only a narrower allow lifts a block,** whichever came first. That's one with each of the block's
+  conditions, with the same or a smaller range, and either a smaller range or a further condition.
+- **An allow** lets mail for a mailbox straight in. That makes nobody known and touches no wait, unless
+  it would have got through without any allow.
+- **A wrong address** still gets 550, and costs no points if a matching allow has `--ip`. Senders can be
+  forged, so other allows excuse nothing. A new list that's let in by `--from` alone never becomes
+  known, so its stale addresses can shut it out. Give it `--ip` too.
+
+`explain` gives the line of the lowest-numbered rule that blocked or excused a recipient, even after
+that rule has gone.
 
 ## The spool
 
@@ -90,13 +134,15 @@ starts up removes the messages that are still arriving, and their senders have t
 
 ## Floods
 
-A flood from many addresses can use up the gate's room, but it gets nobody in without a wait.
+A flood from many addresses can use up the gate's room, but it gets nobody in without a wait or
+an allow.
 
 - **Waits.** 10,000 addresses in 250 networks can fill them, and keep out every new stranger with 451
-  until those waits expire. 300 /64s can do that to their own /48. Those who are already waiting, or
-  known, still get through.
-- **The logbook.** Harmless commands cost no points, and a full logbook loses its oldest refusal. So
-  50 addresses in 50 networks can erase every earlier refusal in half a minute. No mail is lost.
+  until those waits expire. 300 /64s can do that to their own /48. Those who are already waiting,
+  known or allowed still get through.
+- **The logbook.** Harmless commands and blocked recipients cost no points, and a full logbook loses
+  its oldest refusal. So 50 addresses in 50 networks can erase every earlier refusal in half a minute.
+  No mail is lost.
 - **Connections.** A caller may stay connected, with a NOOP every five minutes. With 20,000 file
   descriptors there are about 6,600 places, and some 820 addresses can hold them all. Everyone else
   then gets a 421, which isn't recorded.
@@ -106,44 +152,60 @@ A flood from many addresses can use up the gate's room, but it gets nobody in wi
 The proofs are about the gate's decisions, for any state, options, addresses and times. They take
 the store's word for its tables, and they don't cover the conversation that calls them.
 
-**Over any history** of attempts, offences, refusals and tidying up (src/promises.stet), under one
-set of options:
+**Over any history** of attempts, offences, refusals, rules, pardons and tidying up
+(src/promises.stet), under one set of options:
 
 - Once a stranger has been told to wait, a retry inside the window gets through from any address in
   its network, whatever happened in between, early retries included. The exceptions are a caller who
-  is shut out, and a clock that strayed before the first attempt or past the retry. A wait is also
-  used up by the first retry that gets through, and after that it's being known that counts.
+  is shut out, a block that holds, and a clock that strayed before the first attempt or past the
+  retry. The promise ends with the first retry that gets through.
 - A network and sender who are known to nobody, and have no wait open, get nothing through until
-  the delay has passed, whatever they or anyone else try, unless the clock is set back.
+  the delay has passed, whatever they or anyone else try, unless an allow matches at that moment or
+  the clock is set back.
+- A network and sender who are known to nobody, and have no wait on record, earn nothing by allows.
+  Until they are told to wait, they get in only while an allow matches, however often they have before.
+- A block that hasn't been revoked or lapsed keeps out the mail that it matches, unless a narrower
+  allow matches too. The count that numbers the rules never goes back.
 - While a caller behaves, nothing is added to its record, and one with no record is never shut out.
 
 **Over a list's mailing,** with no other calls in between: within `--remember` of getting through to a
-mailbox other than postmaster, any number of stale addresses change no score, whichever sender at its
-domain and server in its network names them. The list then gets through to that mailbox again, unless
-its earlier points shut it out.
+mailbox other than postmaster, with no allow, any number of stale addresses change no score, whichever
+sender at its domain and server in its network names them. The list then gets through to that mailbox
+again, unless its earlier points shut it out or a block holds.
 
 **In each decision:**
 
 - A recipient is accepted exactly when the caller's score is under the limit, the mailbox is in the
-  list, and either this is a retry inside the window, or the network, sender and recipient are
-  known, or the network and sender are known to three recipients and it isn't a bounce. The spool
-  takes no other recipient. Reading the list is only tested.
-- Any other caller who is under the limit, with a real mailbox, is given the opening and closing
-  times of a wait that's on record, unless there's no room for one. A new wait counts from now, and
-  an open one is never moved.
+  list, no block holds, and either an allow matches, or this is a retry inside the window, or the
+  network, sender and recipient are known, or the network and sender are known to three recipients
+  and it isn't a bounce. The spool takes no other recipient. Reading the list is only tested.
+- Any other caller who is under the limit, with a real mailbox and no block that holds, is given the
+  opening and closing times of a wait that's on record, unless there's no room for one. A new wait
+  counts from now, and an open one is never moved.
+- A caller who is under the limit is blocked exactly when the recipient is a mailbox or in one of our
+  domains, isn't postmaster, and a block matches with no narrower allow that does, whatever their
+  numbers. That changes no score, no wait and nobody's time among the known.
+- Getting in only by an allow changes no wait and nobody's time among the known. Mail that would have
+  got through without any allow counts as it does with no rules.
+- A refusal that a rule decided has the line of the lowest-numbered such rule. How a line is written
+  is only tested.
+- A new rule gets the next number, and is refused exactly when the rulebook is full. Adding, revoking
+  and tidying up remove no other rule that's in force. That it holds 10,000, that lapsed rules take no
+  room, turning options into a rule, and listing the rules are only tested.
 - A caller who holds less than its share of waits has room for another, until its network or the
   gate reaches a ceiling. The sizes in NOTES.md, and that a /24 can't reach its ceiling, aren't proved.
 - Two addresses share a network exactly when they're in one IPv4 /24 or IPv6 /48, and a score exactly
   when they're one IPv4 address or in one /64.
 - Only getting through makes anyone known, and an attempt makes nobody forgotten while there's room.
-- A wrong address is excused exactly when it's in one of our domains, the sender's domain is known
-  from the caller's network, and the caller isn't shut out. It's refused, and changes no score, no
-  wait and nobody's time among the known. That the conversation adds no points for it, and what
-  `explain` says of it, are only tested.
+- A wrong address is excused exactly when it's in one of our domains, the caller isn't shut out or
+  blocked, and either a matching allow has `--ip` or the sender's domain is known from the caller's
+  network. It's refused, and changes no score, no wait and nobody's time among the known. That the
+  conversation adds no points for it or for a block, and what `explain` says, are only tested.
 - Any other offence adds its full points to its own caller's score and nobody else's, unless it
   repeats a wrong address that still counts, or the caller is shut out. An attempt for a real mailbox
   changes no score. Noticing the offences, other than a wrong address, is only tested.
 - A caller who is shut out is refused for its conduct, whoever the recipient is.
+- A pardon clears one caller's score and changes nothing else, and its count is what that score was.
 - The reasons in any score add up to it exactly. Printing them is only tested.
 - An offence fades in a straight line, rounded up. So once their dates have come, the same offences
   never score more, and they score nothing after the fade time.
@@ -166,13 +228,18 @@ its earlier points shut it out.
   running server is compared with a plain model of the greylist, across restarts.
 - Reading commands: that any sender the standard allows is taken, apart from those that NOTES.md
   rules out, and that a mailbox is the same in quotes.
-- That accepted mail and waits survive crashes and disk faults, and callers who race.
+- That accepted mail, waits and rules survive crashes and disk faults, and callers and operators who
+  race.
+- The operator's commands: who may give them, and that a bad one fails and changes nothing.
 - That a stranger gets through, and a refusal is kept, when the other 255 addresses of its /24 flood
   the gate. The other limits on room are tested only at small sizes.
-- That excusing an address stays quick when its network has 20,000 known combinations.
+- That excusing an address stays quick when its network has 20,000 known combinations, and that
+  judging a recipient stays quick with 10,000 rules.
 - The scripts in test/ drive the built gate with a real client from many addresses.
 
 By hand, with 600,000 waits and 500,000 refusals for short addresses on record, the gate took about
 270 MB, and 5 s to start. With 500,000 of each for the longest senders and HELO names, it took
 about 700 MB. With just 500,000 known combinations it took about 140 MB, or 650 MB for the longest
-senders, and 3 s to start.
+senders, and 3 s to start. With 500,000 blocks on record, for the longest addresses and rules, it took
+about 880 MB. A recipient took 0.2 to 0.4 ms with 10,000 rules, and 1.5 ms at worst, when an allow and
+a block matched at every IPv6 prefix length.
