@@ -1,9 +1,11 @@
 # Notes
 
 ## Open questions
-- A known sender, or a retry inside its window, matches a block and gets in by a narrower allow. Would
-  it "have got through anyway"? Without the allow it would have been blocked, so for now it earns
-  nothing (rule 10): its wait stays open, and its time among the known isn't renewed.
+- Are `.` and `..` tags? They have only a tag's characters, but as folder names they lead elsewhere.
+  RFC 5321 needs quotes around a name that begins or ends with a dot, or has two together. So for now
+  `ann+.@`, `ann+..@`, `ann+a.@` and `ann+a..b@` have no tag, whether or not the quotes were sent.
+- A rule has `--to ann+work@`, and that address then leaves the list, so that it's ann's mail. Should
+  the rule still cover it? A rule can't name a tag, so for now only the rules that match ann do.
 
 ## Rules that must always hold
 1. A well-behaved stranger who retries inside the allowed window gets through, even from another
@@ -22,6 +24,8 @@
    never matches postmaster.
 10. Getting in only by an allow earns nothing once that rule has gone.
 11. The operator's change is on disk before its command succeeds, and no rule's number is used twice.
+12. Accepted mail is in the spool with each tag that it was sent to.
+13. Changing the tag neither restarts a wait nor shortens it.
 
 ## Other rules
 - A network is an IPv4 /24 or an IPv6 /48, so a provider that retries from further away starts a new
@@ -34,8 +38,12 @@
   goes to the log.
 - Harmless commands, such as HELP and STARTTLS, cost no points.
 - A caller may stay connected for as long as it likes, even if it's shut out.
-- Addresses are compared without regard to case. The recipient `"ann"@` is `ann@`, but `ann+tag@` is
-  another address. The gate's own name is the same in any case, and with a final dot.
+- Addresses are compared without regard to case. The recipient `"ann"@` is `ann@`. The gate's own name
+  is the same in any case, and with a final dot.
+- Rules match a tagged address as they do its mailbox. `postmaster+tag@` is postmaster's mail unless
+  it's in the list itself, so it's never blocked, and makes no domain known.
+- A tag may be as long as the address has room for, in quotes or not.
+- A refusal is found by the mailbox that it was for at the time, whatever the list says later.
 - `postmaster`, alone or in a listed domain, is always a mailbox, and is greylisted like the rest.
   Each of those is a mailbox of its own, both for `allow --to` and among a sender's three recipients.
 - An address that isn't ASCII, or has an angle bracket inside it, gets 501. So does a recipient that
@@ -66,7 +74,9 @@
 - A rule has lapsed from the moment of its `until`. If the clock is set back before it has been
   removed, which takes up to a minute, it's in force again.
 - The same rule can be given twice, and each has to be revoked. A rule stays when its mailbox leaves
-  the list, and then covers it as a wrong address.
+  the list, and then covers it as a wrong address, with no tag.
+- Mail that gets past a block by a narrower allow earns nothing, even from a known sender or as a retry
+  inside its window. Its wait stays open, and its time among the known isn't renewed.
 - A wrong address that both an allow and a known domain excuse is explained by the allow.
 - A pardon clears the score of one IPv4 address or IPv6 /64, so the same wrong recipient is scored
   again. Pardoning a caller who has no score succeeds, with 0 points.
