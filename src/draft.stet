@@ -45,6 +45,7 @@ pub fn Draft.terms(self, mailboxes: Mailboxes, now: Moment) -> Terms {
   if @to is some(to) {
     recipient = command.parse_recipient(to) catch _ { fail Flaw.not_a_mailbox }
     :found(mailbox) = mailboxes.look_up(recipient) else fail Flaw.not_a_mailbox
+    if mailbox.address != recipient.lower_ascii() { fail Flaw.not_a_mailbox }  // It has a tag.
     if @effect is :block and rule.is_postmaster(mailbox.address) { fail Flaw.blocks_postmaster }
     conditions.mailbox = mailbox.address
   }

@@ -17,19 +17,19 @@ import ./score { Incident, Offence }
 import ./state { State }
 
 // Only `judge_recipient` makes one of these, and the spool takes no other recipient, so no path
-// through the conversation can skip the greylist.
+// through the conversation can skip the greylist. The address is in lower case, and keeps its tag.
 pub type Admission { pub readonly address: Text }
 pub Admission is Equal
 
 // A refusal is a result and not a failure, since the change that leads to it has to be saved.
 pub type Ruling = accepted(Admission) | refused(Cause)
 
-pub spec fn triplet_of(address: Addr, sender: Str, recipient: Str) -> Triplet {
-  (origin.network_of(address), sender.lower_ascii(), recipient.lower_ascii())
+pub spec fn triplet_of(address: Addr, sender: Str, addressee: Str) -> Triplet {
+  (origin.network_of(address), sender.lower_ascii(), addressee)
 }
 
-pub spec fn call_of(address: Addr, sender: Str, recipient: Str) -> Call {
-  Call { address, domain: sender.lower_ascii().cut_last('@').1, recipient: recipient.lower_ascii() }
+pub spec fn call_of(address: Addr, sender: Str, addressee: Str) -> Call {
+  Call { address, domain: sender.lower_ascii().cut_last('@').1, recipient: addressee }
 }
 
 pub spec fn is_shut_out(state: State, policy: Policy, address: Addr, now: Moment) -> Bool {
@@ -86,7 +86,7 @@ pub fn judge_recipient(
   recipient: Str,
   now: Moment,
 ) -> Ruling {
-  spec triplet = triplet_of(address, sender, recipient)
+  spec triplet = triplet_of(address, sender, policy.mailboxes.addressee(recipient))
   spec caller = origin.caller_at(address)
   spec was = old state
   spec is_well_behaved = not is_shut_out(was, policy, address, now)
@@ -98,7 +98,7 @@ pub fn judge_recipient(
     and was.greylist.remembers_domain(triplet.0, domain, policy.timing, now)
 
   // Rules cover our mailboxes, and wrong addresses in our domains.
-  spec call = call_of(address, sender, recipient)
+  spec call = call_of(address, sender, triplet.2)
   spec is_missing = policy.mailboxes.is_missing(recipient)
   spec is_blocked = (is_ours or is_missing) and was.rulebook.blocks(call, now)
   spec is_allowed = is_ours and was.rulebook.allows(call, now)
@@ -183,11 +183,15 @@ pub fn judge_recipient(
   // This comes first, so a caller who is shut out can't learn which mailboxes exist.
   if check_conduct(state, policy, address, now) is some(cause) { return :refused(cause) }
 
-  // A wrong name with no domain is in none of ours, so no rule covers it.
+  // Rules go by the mailbox, or a tag would get round a block.
   lookup = policy.mailboxes.look_up(recipient)
+  whole = recipient.lower_ascii()
+  addressee = if lookup is :found(mailbox) { mailbox.address } else { whole }
+
+  // A wrong name with no domain is in none of ours, so no rule covers it.
   is_in_our_domain = lookup is not :other_domain and recipient.has('@')
   verdict: Verdict = if lookup is :found(_) or is_in_our_domain {
-    state.rulebook.verdict(Call(address, sender, recipient), now)
+    state.rulebook.verdict(Call(address, sender, addressee), now)
   } else {
     :no_rule
   }
@@ -201,11 +205,11 @@ pub fn judge_recipient(
       if verdict is :allowed(_, lifts_a_block) {
         // Mail that a block would have stopped gets in only by the allow, so it earns nothing.
         if not lifts_a_block { state.greylist.admit_if_due(key, policy.timing, now) }
-        return :accepted(Admission { address: mailbox.address })
+        return :accepted(Admission { address: whole })
       }
 
       return match state.greylist.attempt(key, origin.caller_at(address), policy.timing, now) {
-        :admitted => :accepted(Admission { address: mailbox.address })
+        :admitted => :accepted(Admission { address: whole })
         :deferred(deferral) => :refused(:greylisted(deferral))
         :no_room => :refused(:too_many_waiting)
       }
@@ -226,7 +230,7 @@ pub fn judge_recipient(
     :other_domain => (:tried_to_relay, :other_domain)
   }
 
-  incident = Incident { offence, at: now, address: recipient.lower_ascii() }
+  incident = Incident { offence, at: now, address: whole }
   state.conduct.record(origin.caller_at(address), incident, policy.fade)
   :refused(cause)
 }

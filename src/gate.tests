@@ -87,6 +87,7 @@ test "postmaster makes no domain known, and nor does a sender who has none" {
   (sender, recipient) = each(
     ("x@spam.test", "postmaster"),
     ("x@spam.test", "POSTMASTER@Example.org"),
+    ("x@spam.test", "postmaster+a@example.org"),
     ("", "ann@example.org"),
     ("root", "ann@example.org"),
   )
@@ -253,4 +254,40 @@ test "an allow needs no room for a wait, and doesn't help a caller who is shut o
   }
 
   expect state.call("192.0.2.1", 0s) == "421"
+}
+
+// ## Tags
+
+test "changing the tag neither restarts a wait nor shortens it" {
+  spellings = ["ann@example.org", "ann+a@example.org", "ANN+b@example.org"]
+  var state = State {}
+  expect state.call("192.0.2.1", 0s, each(spellings)) == "451"
+  expect state.call("192.0.2.1", 5m - 1us, each(spellings)) == "451"
+  expect state.call("192.0.2.2", 5m, each(spellings)) == "250"
+  expect state.call("192.0.2.1", 800h, each(spellings)) == "250"
+  expect state.total("192.0.2.1") == 0
+}
+
+test "a mailbox is one of a sender's three recipients, however many tags it has" {
+  var state = knowing("bo@far.test")
+  for n in 0..3 {
+    expect state.call("192.0.2.1", 0s, "ann+{n}@example.org") == "250"
+  }
+
+  expect state.call("192.0.2.1", 0s, "postmaster@example.org") == "451"
+}
+
+test "rules match a tagged address as they do its mailbox" {
+  (line, to, expected, points) = each(
+    ("block to=ann@example.org", "ann+a@example.org", "550", 0),
+    ("allow to=ann@example.org", "ann+a@example.org", "250", 0),
+    ("block ip=192.0.2.1", "postmaster+a@example.org", "451", 0),
+    ("block ip=192.0.2.1", "postmaster+a/b@example.org", "550", 0),
+    ("block to=ann@example.org", "ann+a/b@example.org", "550", 10),
+    ("allow ip=192.0.2.1 to=ann@example.org", "ann+a/b@example.org", "550", 10),
+    ("allow ip=192.0.2.1", "postmaster+a", "550", 10),
+  )
+  var state = State {}
+  state.give([line])
+  expect state.call("192.0.2.1", 0s, to) == expected and state.total("192.0.2.1") == points
 }

@@ -1,5 +1,6 @@
 // The addresses that the gate takes mail for.
 import smtp
+import ./tag
 
 // Only `Mailboxes.look_up` makes one of these, so mail can't be accepted for anything else.
 pub type Mailbox { pub readonly address: Text }
@@ -30,18 +31,33 @@ pub fn parse(text: Str) -> Mailboxes {
   Mailboxes { addresses, domains }
 }
 
-// The recipient is in one of our domains, and isn't a mailbox.
-pub spec fn Mailboxes.is_missing(self, recipient: Str) -> Bool {
+// Whom the mail is for: a tagged address's mailbox, or else the whole address, right or wrong.
+pub spec fn Mailboxes.addressee(self, recipient: Str) -> Text {
   address = recipient.lower_ascii()
-  not @addresses.has(address) and address.cut_last('@').1 is some(domain) and @domains.has(domain)
+  if not @addresses.has(address) and tag.strip(address) is some(bare) and @addresses.has(bare) {
+    bare
+  } else {
+    address
+  }
+}
+
+// The recipient is in one of our domains, and its mail is for no mailbox.
+pub spec fn Mailboxes.is_missing(self, recipient: Str) -> Bool {
+  not @addresses.has(@addressee(recipient))
+    and recipient.lower_ascii().cut_last('@').1 is some(domain)
+    and @domains.has(domain)
 }
 
 pub fn Mailboxes.look_up(self, recipient: Str) -> Lookup {
-  claim (result is :found(_)) == @addresses.has(recipient.lower_ascii())
-  claim if result is :found(mailbox) { mailbox.address == recipient.lower_ascii() }
+  claim (result is :found(_)) == @addresses.has(@addressee(recipient))
+  claim if result is :found(mailbox) { mailbox.address == @addressee(recipient) }
 
   address = recipient.lower_ascii()
   if @addresses.has(address) { return :found(Mailbox { address }) }
+  if tag.strip(address) is some(bare) and @addresses.has(bare) {
+    return :found(Mailbox { address: bare })
+  }
+
   if address.cut_last('@').1 is some(domain) and not @domains.has(domain) { return :other_domain }
   :no_such_mailbox
 }

@@ -877,6 +877,8 @@ test "a bad order fails with a message, and changes nothing" {
       ("allow --from *.far.test", "has to be a domain"),
       ("allow --to gone1@example.org", "one of the gate's mailboxes"),
       ("allow --to ann@far.test", "one of the gate's mailboxes"),
+      ("allow --to ann+shoes@example.org", "one of the gate's mailboxes"),
+      ("block --to ann+@example.org", "one of the gate's mailboxes"),
       ("allow --to=", "one of the gate's mailboxes"),
       ("block --to Postmaster@example.org", "postmaster can't be blocked"),
       ("block --ip ::1 --to postmaster", "postmaster can't be blocked"),
@@ -979,10 +981,7 @@ test "a sender who got in by an allow is a stranger once it has lapsed" {
 test "a rule stays when its mailbox leaves the list, and lets no mail in for it" {
   with_server(() => {
     _ = operate("allow --to cy@example.org")
-    kill()
-    main_host()
-      .run_function(() => io.save("list", "ann@example.org") catch _ { panic("not saved") })
-    start([])
+    restart_with_list("ann@example.org")
     expect attempt("cy@example.org").starts_with("550 5.1.1")
     expect operate("rules") == "1 allow to=cy@example.org\n"
   })
@@ -1007,6 +1006,59 @@ test "callers who race with a block are each accepted or blocked, and all are bl
     expect during.all(reply => code(reply) == "250" or reply.starts_with("550 5.7.1 Refused"))
     expect after.starts_with("550 5.7.1 Refused")
     expect stored_rows("greylist.waiting").is_empty() and stored_rows("greylist.known").is_empty()
+  })
+}
+
+// ## Tags
+
+// The addresses that the spool's one message is for.
+fn spooled_for() -> List<Text> {
+  [file] = spool_files("new") else panic("not one message")
+  file.lines().filter_map(line => line.strip_prefix("Envelope-To: <")?.strip_suffix(">"))
+}
+
+test "accepted mail is in the spool once for each address, with its tag" {
+  with_server(() => {
+    if each(false, true) { _ = operate("allow --to ann@example.org") } else { introduce_bo() }
+    begin_mail("bo")
+    for name in ["Ann+Hats", `"ann+hats"`, "ann+a+b", "ann+", "ann"] {
+      expect code(say("bo", "RCPT TO:<{name}@example.org>")) == "250"
+    }
+
+    expect code(say("bo", "RCPT TO:<cy+hats@example.org>")) == "451"
+    expect code(say("bo", "DATA")) == "354" and code(say("bo", "hello\r\n.")) == "250"
+    power_loss()
+    expect spooled_for() == ["ann+hats", "ann+a+b", "ann+", "ann"].map(name => "{name}@example.org")
+  })
+}
+
+test "callers who race under different tags share one wait" {
+  with_server(() => {
+    for i in 0..3 { begin_mail("bo-{i}") }
+    first = simulate(only: [], () => {
+      tasks.map_index(3, i => say("bo-{i}", "RCPT TO:<ann+{i}@example.org>"))
+    })
+
+    (promise, _) = first[0].cut_text(" (ref ")
+    expect promise.contains("Greylisted") and first.all(reply => reply.starts_with(promise))
+    expect stored_rows("greylist.waiting").size == 1
+  })
+}
+
+fn restart_with_list(list: Str) {
+  kill()
+  main_host().run_function(() => io.save("list", list) catch _ { panic("not saved") })
+  start([])
+}
+
+test "an address with a + has rules of its own only while it's in the list" {
+  with_server(() => {
+    restart_with_list("{mailbox_list}ann+work@example.org")
+    _ = operate("block --to ann@example.org")
+    expect operate("allow --to Ann+Work@example.org") == "2 allow to=ann+work@example.org\n"
+    expect code(attempt("ann+work@example.org")) == "250"
+    restart_with_list(mailbox_list)
+    expect attempt("ann+work@example.org").starts_with("550 5.7.1 Refused")
   })
 }
 
