@@ -1,6 +1,7 @@
 // Parses the commands of SMTP (RFC 5321).
 import smtp
 import ./refusal { Cause }
+import ./tag
 
 // These go into replies, headers and the operator's terminal, so they can't hold a control
 // character.
@@ -143,7 +144,11 @@ fn without_quotes(mailbox: Str) -> smtp.Address? {
   }
 
   if is_escaped { return none }
-  smtp.Address.parse("{name}@{try domain}")
+  address = "{name}@{try domain}"
+
+  // A tag can make a mailbox's name longer than the 64 bytes that `parse` takes.
+  is_tagged = tag.strip(address) is some(bare) and smtp.Address.parse(bare) is not none
+  if is_tagged { smtp.Address.parse_envelope(address) } else { smtp.Address.parse(address) }
 }
 
 // An old source route, as in <@relay.test:ann@example.org>, has to be accepted and ignored.

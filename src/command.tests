@@ -97,6 +97,13 @@ test "a mailbox is the same recipient however it's quoted" (letters: Letters, es
   expect parse("RCPT TO:<\"{spelling}\"@example.org>") == :recipient(mailbox)
 }
 
+test "a tagged address is the same in quotes, however long its tag is" {
+  name = "ann+{"x".repeat(each(0, 60, 61, 238))}"
+  expect parse_recipient("{each(name, quoted(name))}@example.org") == "{name}@example.org"
+}
+
+expect parse_recipient("\"ann+{"x".repeat(239)}\"@example.org") fails :bad_argument
+
 test "no other name in quotes is taken for a mailbox" (letters: Letters) {
   name = printable(letters)
   request = parse("RCPT TO:<{quoted(name)}@example.org>") catch :bad_argument { return }
