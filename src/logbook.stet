@@ -20,7 +20,14 @@ pub data Room {
 // As much as the caller had said of the mail that was refused.
 pub data Mail { sender: MailAddress? = none, recipients: List<Text> = [] }
 
-pub data Entry { at: Moment, address: Addr, hello: HostName?, mail: Mail, cause: Cause }
+pub data Entry {
+  at: Moment,
+  address: Addr,
+  hello: HostName?,
+  mail: Mail,
+  cause: Cause,
+  tagged_mailboxes: List<Text> = [],  // whom its tagged recipients were for, as the list was then
+}
 
 // What to look for.
 pub type Subject = anything | caller(Addr) | neighbours(Addr) | mail_address(Text)
@@ -47,6 +54,7 @@ EntryIndexes is store.Indexes<Text, Entry> {
     @caller.add(origin.caller_at(entry.address))
     if entry.mail.sender is some(sender) { @mail_address.add(sender.lower_ascii()) }
     for recipient in entry.mail.recipients { @mail_address.add(recipient.lower_ascii()) }
+    for mailbox in entry.tagged_mailboxes { @mail_address.add(mailbox) }
   }
 }
 

@@ -61,3 +61,15 @@ pub fn Mailboxes.look_up(self, recipient: Str) -> Lookup {
   if address.cut_last('@').1 is some(domain) and not @domains.has(domain) { return :other_domain }
   :no_such_mailbox
 }
+
+// Returns the mailboxes that these recipients reach by a tag, each once.
+pub fn Mailboxes.reached_by_tag(self, recipients: [Text]) -> List<Text> {
+  var reached = List<Text>()
+  for recipient in recipients {
+    if @look_up(recipient) is :found(mailbox) and mailbox.address != recipient.lower_ascii() {
+      reached.push_unique(mailbox.address)
+    }
+  }
+
+  reached
+}

@@ -23,6 +23,11 @@ test "an address in the list is its own mailbox, and any other loses its whole t
   }
 }
 
+test "the mailboxes that tags reach are listed once, and no others" {
+  recipients = ["ann", "Cy+a", "cy+b", "zed+a", "ann+a/b"].map(name => "{name}@example.org")
+  expect parse("ann@example.org\ncy@example.org").reached_by_tag(recipients) == ["cy@example.org"]
+}
+
 expect look_up("postmaster+x") is :no_such_mailbox
 expect look_up("ann+x@far.test") is :other_domain
 

@@ -1062,6 +1062,47 @@ test "an address with a + has rules of its own only while it's in the list" {
   })
 }
 
+test "any refusal of tagged mail is found once by its tag and by its mailbox, and by no other tag" {
+  with_server("--max-size 5 --score-limit 25", () => {
+    _ = operate("allow --from bank.test")
+    _ = operate("block --from junk.test")
+    hats = "RCPT TO:<Ann+Hats@example.org>"
+    (sender, lines, expected): (Str, Text, Str) = each(
+      ("bo@far.test", hats, "451"),
+      ("bo@junk.test", hats, "550"),
+      ("bo@far.test", "{hats} NOTIFY=NEVER", "555"),
+      ("bo@far.test", "RCPT TO:ann+hats@example.org", "501"),
+      ("bo@far.test", "RSET\r\n{hats}", "503"),
+      ("bo@far.test", "RCPT TO:<cy@else.test>\r\n{hats}", "421"),
+      ("bo@bank.test", "{hats}\r\nRCPT TO:<ann+a@example.org>\r\nDATA\r\nhello\r\n.", "552"),
+      ("bo@bank.test", "{hats}\r\nRCPT TO:<ann@example.org>\r\nDATA\r\nhello\r\n.", "552"),
+    )
+    begin_mail("bo", sender)
+    reply = say("bo", lines).lines().last() else panic("no reply")
+    record = explain(reference_in(reply))
+    expect record.contains("Reply:     {expected}")
+    expect record.lower_ascii().contains("recipient: <ann+hats@example.org>")
+    expect explain("ann+hats@example.org") == record and explain("ANN@example.org") == record
+    expect explain("ann+shoes@example.org") == "No refusals are on record.\n"
+  })
+}
+
+test "a refusal is found by the mailbox that it was for at the time, and by no other" {
+  with_server(() => {
+    restart_with_list("{mailbox_list}ann+work@example.org")
+    for name in ["ann+work", "ann+a/b", "di+a"] {
+      _ = attempt("{name}@example.org", "ann+sender@example.org")
+    }
+
+    record = explain(reference_in(attempt("cy+a@example.org")))
+    restart_with_list("ann@example.org\ndi@example.org")
+    expect explain("cy@example.org") == record
+    for name in ["ann", "di"] {
+      expect explain("{name}@example.org") == "No refusals are on record.\n"
+    }
+  })
+}
+
 // ## Expiry
 
 // Lets this much time pass, and returns how many waits, acquaintances, scores and refusals are

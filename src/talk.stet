@@ -103,9 +103,10 @@ fn Session.greet(self, edit connection: Connection, policy: Policy) -> Text {
 fn Session.refuse(self, first_cause: Cause, mail: Mail, policy: Policy) -> Text {
   shut_out = if first_cause.offence() is some(offence) { @charge(offence, policy) } else { none }
   cause = shut_out else first_cause
+  tagged_mailboxes = policy.mailboxes.reached_by_tag(mail.recipients)
   reference = database.change(rules.no_caller(), (state, tx) => {
     id = tx.new_id()
-    entry = Entry { at: tx.now, address: @address, hello: @hello, mail, cause }
+    entry = Entry { at: tx.now, address: @address, hello: @hello, mail, cause, tagged_mailboxes }
     gate.record_refusal(edit state, id, entry)
     id
   }) catch e {
