@@ -99,8 +99,22 @@ test "a caller who got through is remembered for 35 days, across restarts" {
 
 type Sender = bo | eve
 type Name = ann | cy | di | ed
-type Step = call(Sender, Name) | call_everyone(Sender) | guess(Sender) | pass(Gap) | restart
+
+type Step =
+  | call(Sender, Name, Tag)
+  | call_everyone(Sender, Tag)
+  | guess(Sender)
+  | pass(Gap)
+  | restart
+
 type Steps = List<Step> where it.size <= 12
+
+table Tag | suffix: Str {
+  bare    | ""
+  empty   | "+"
+  shoes   | "+shoes"
+  hats    | "+Hats"
+}
 
 table Gap   | minutes: Int {
   early     | 20
@@ -110,7 +124,7 @@ table Gap   | minutes: Int {
 }
 
 // What README.md says, for --delay 30m --window 130m --remember 270m. Every gap is a multiple of
-// 20 minutes, so the seconds that a call takes never decide anything.
+// 20 minutes, so the seconds that a call takes never decide anything. Nor does a tag.
 data Model {
   now: Int = 0,
   waiting: Map<(Sender, Name), Int> = Map(),
@@ -139,8 +153,8 @@ fn compare_with_model(steps: [Step]) {
       var model = Model {}
       for step in steps {
         match step {
-          :call(sender, name) => model.compare(sender, [name])
-          :call_everyone(sender) => model.compare(sender, Name.all)
+          :call(sender, name, tag) => model.compare(sender, [name], tag)
+          :call_everyone(sender, tag) => model.compare(sender, Name.all, tag)
           :guess(sender) => model.compare_guess(sender)
           :pass(gap) => {
             move_clock(1m * gap.minutes)
@@ -156,10 +170,10 @@ fn compare_with_model(steps: [Step]) {
   )
 }
 
-fn Model.compare(edit self, sender: Sender, names: [Name]) {
+fn Model.compare(edit self, sender: Sender, names: [Name], tag: Tag) {
   begin_mail("caller", "{sender}@far.test")
   for name in names {
-    expect code(say("caller", "RCPT TO:<{name}@example.org>")) == @call(sender, name)
+    expect code(say("caller", "RCPT TO:<{name}{tag.suffix}@example.org>")) == @call(sender, name)
   }
 
   close("caller")
@@ -178,14 +192,39 @@ test "the server agrees with a plain model of the greylist" (steps: Steps) {
 }
 
 test "the server agrees with the model about a regular sender, and about each option's limit" {
-  first_calls: List<Step> = [:call(:bo, :ann), :call(:bo, :cy), :call(:bo, :di)]
-  later: List<Step> = [:restart, :pass(each(Gap.all)), :call(:bo, :ed), :call_everyone(:eve)]
+  first_calls: List<Step> = [
+    :call(:bo, :ann, :bare),
+    :call(:bo, :cy, :bare),
+    :call(:bo, :di, :bare),
+  ]
+  later: List<Step> = [
+    :restart,
+    :pass(each(Gap.all)),
+    :call(:bo, :ed, :bare),
+    :call_everyone(:eve, :bare),
+  ]
   compare_with_model(first_calls + [:pass(each(Gap.all))] + first_calls + later)
 }
 
 test "the server agrees with the model about when a wrong address is excused" {
-  first: List<Step> = [:call(:bo, :ann), :pass(:in_time), :guess(:bo), :call(:bo, :ann)]
-  compare_with_model(first + [:pass(each(Gap.all)), :restart, :guess(:eve), :call(:eve, :ann)])
+  first: List<Step> = [
+    :call(:bo, :ann, :bare),
+    :pass(:in_time),
+    :guess(:bo),
+    :call(:bo, :ann, :bare),
+  ]
+  compare_with_model(
+    first + [:pass(each(Gap.all)), :restart, :guess(:eve), :call(:eve, :ann, :bare)]
+  )
+}
+
+test "the server agrees with the model about a sender who changes its tags" {
+  names: List<Name> = [:ann, :cy, each(:ann, :di)]
+  first: List<Step> = names.map(name => Step.call(:bo, name, :shoes))
+  retries = List.filled_by(3, i => Step.call(:bo, names[i], Tag.all[i]))
+  compare_with_model(
+    first + [:restart, :pass(each(Gap.all))] + retries + [:call_everyone(:bo, :hats)]
+  )
 }
 
 test "callers who race share one wait" {
