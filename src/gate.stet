@@ -187,6 +187,7 @@ pub fn judge_recipient(
   lookup = policy.mailboxes.look_up(recipient)
   whole = recipient.lower_ascii()
   addressee = if lookup is :found(mailbox) { mailbox.address } else { whole }
+  prove addressee == triplet.2 and addressee.lower_ascii() == addressee
 
   // A wrong name with no domain is in none of ours, so no rule covers it.
   is_in_our_domain = lookup is not :other_domain and recipient.has('@')

@@ -33,6 +33,8 @@ pub fn parse(text: Str) -> Mailboxes {
 
 // Whom the mail is for: a tagged address's mailbox, or else the whole address, right or wrong.
 pub spec fn Mailboxes.addressee(self, recipient: Str) -> Text {
+  claim result.lower_ascii() == result
+
   address = recipient.lower_ascii()
   if not @addresses.has(address) and tag.strip(address) is some(bare) and @addresses.has(bare) {
     bare

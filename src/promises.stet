@@ -47,22 +47,27 @@ fn play(edit state: State, policy: Policy, event: Event) -> Attempt? {
   none
 }
 
-spec fn Attempt.call(self) -> Call { call_of(@address, @sender, @recipient) }
+spec fn Attempt.addressee(self, policy: Policy) -> Text { policy.mailboxes.addressee(@recipient) }
+
+spec fn Attempt.call(self, policy: Policy) -> Call {
+  call_of(@address, @sender, @addressee(policy))
+}
 
 spec fn Attempt.has_same_source(self, other: Attempt) -> Bool {
   are_neighbours(@address, other.address) and @sender.lower_ascii() == other.sender.lower_ascii()
 }
 
-spec fn Attempt.is_retry_of(self, first: Attempt) -> Bool {
-  @has_same_source(first) and @recipient.lower_ascii() == first.recipient.lower_ascii()
+// A retry may have another tag, or none.
+spec fn Attempt.is_retry_of(self, first: Attempt, policy: Policy) -> Bool {
+  @has_same_source(first) and @addressee(policy) == first.addressee(policy)
 }
 
 pub data Story { deferral: Deferral, admitted_meanwhile: List<Attempt>, retry: Ruling }
 
-// **Rules 1 and 2.** A stranger is told to wait, and then anything else happens, including its own
-// early retries. A retry from its network, inside the window that it was given, is accepted unless
-// that caller is shut out, a block holds, or an earlier retry has already got through. Returns none
-// if the first attempt wasn't told to wait.
+// **Rules 1, 2 and 13.** A stranger is told to wait, and then anything else happens, including its
+// own early retries. A retry from its network, inside the window that it was given, is accepted
+// unless that caller is shut out, a block holds, or an earlier retry has already got through.
+// Returns none if the first attempt wasn't told to wait.
 pub fn wait_and_retry(
   edit state: State,
   policy: Policy,
@@ -76,20 +81,20 @@ pub fn wait_and_retry(
     and every event in meanwhile { first_at <= event.at <= retry_at }
   claim if result is some(story)
       and is_in_order
-      and retry.is_retry_of(first)
+      and retry.is_retry_of(first, policy)
       and policy.timing.delay <= retry_at - story.deferral.first_attempt <= policy.timing.window {
     story.retry is :accepted(_) | :refused(:bad_conduct(_, _))
-      or state.rulebook.blocks(retry.call(), retry_at)
-      or any admitted in story.admitted_meanwhile { admitted.is_retry_of(first) }
+      or state.rulebook.blocks(retry.call(policy), retry_at)
+      or any admitted in story.admitted_meanwhile { admitted.is_retry_of(first, policy) }
   }
 
   :refused(:greylisted(deferral)) = judge(edit state, policy, first, first_at) else return none
-  spec triplet = triplet_of(first.address, first.sender, first.recipient)
+  spec triplet = triplet_of(first.address, first.sender, first.addressee(policy))
   var admitted_meanwhile = List<Attempt>()
   for event in meanwhile {
     invariant if is_in_order and retry_at - deferral.first_attempt <= policy.timing.window {
       state.greylist.waiting_since(triplet) == deferral.first_attempt
-        or any admitted in admitted_meanwhile { admitted.is_retry_of(first) }
+        or any admitted in admitted_meanwhile { admitted.is_retry_of(first, policy) }
     }
 
     if play(edit state, policy, event) is some(attempt) {
@@ -114,9 +119,9 @@ spec fn is_new_since(state: State, policy: Policy, stranger: Attempt, start: Mom
   }
 }
 
-// **Rule 3.** Whatever a stranger and everyone else do, nothing from its network and sender gets
-// through to any recipient until the delay has passed, unless an allow matches it at that moment.
-// Returns the attempts that got through without one.
+// **Rules 3 and 13.** Whatever a stranger and everyone else do, nothing from its network and sender
+// gets through to any recipient until the delay has passed, unless an allow matches it at that
+// moment. Returns the attempts that got through without one.
 pub fn try_to_skip_the_wait(
   edit state: State,
   policy: Policy,
@@ -139,11 +144,11 @@ pub fn try_to_skip_the_wait(
     }
 
     rulebook = copy state.rulebook
-    if play(edit state, policy, event) is some(attempt)
-        and rulebook.verdict(Call(attempt.address, attempt.sender, attempt.recipient), event.at)
-          is not :allowed(_, _) {
-      admitted.push(attempt)
-    }
+    attempt = play(edit state, policy, event) else continue
+    is_allowed = policy.mailboxes.look_up(attempt.recipient) is :found(mailbox)
+      and rulebook.verdict(Call(attempt.address, attempt.sender, mailbox.address), event.at)
+        is :allowed(_, _)
+    if not is_allowed { admitted.push(attempt) }
   }
 
   admitted
@@ -170,7 +175,7 @@ pub fn outlast_the_allows(
 ) -> Ruling? {
   spec is_new = has_earned_nothing(old state, stranger)
   claim if is_new and result is some(:accepted(_)) {
-    state.rulebook.allows(stranger.call(), now) and has_earned_nothing(state, stranger)
+    state.rulebook.allows(stranger.call(policy), now) and has_earned_nothing(state, stranger)
   }
 
   network = origin.network_of(stranger.address)
@@ -202,7 +207,7 @@ pub fn try_to_outlast_a_block(
   now: Moment,
 ) -> Ruling {
   spec stands = (old state).rulebook.terms_of(block.number) == block.terms
-    and (old state).rulebook.is_matching_block(block.number, junk.call(), now)
+    and (old state).rulebook.is_matching_block(block.number, junk.call(policy), now)
     and block.number <= (old state).rulebook.last_number
     and every event in events {
       event.at <= now and not (event.action is :revocation(number) and number == block.number)
@@ -210,7 +215,7 @@ pub fn try_to_outlast_a_block(
 
   claim if stands and result is :accepted(_) {
     any number: Int {
-      state.rulebook.is_matching_allow(number, junk.call(), now)
+      state.rulebook.is_matching_allow(number, junk.call(policy), now)
         and state.rulebook.terms_of(number) is some(allow)
         and allow.conditions.refine(block.terms.conditions)
     }
@@ -293,8 +298,8 @@ pub fn write_to_those_who_left(
   stale: [Attempt],
   later: Moment,
 ) -> Ruling? {
-  spec is_honest = first.recipient.lower_ascii().cut_last('@').0 != "postmaster"
-    and not (old state).rulebook.allows(first.call(), first_at)
+  spec is_honest = first.addressee(policy).cut_last('@').0 != "postmaster"
+    and not (old state).rulebook.allows(first.call(policy), first_at)
     and later - first_at <= policy.timing.memory
     and every attempt in stale {
       attempt.has_same_domain(first) and policy.mailboxes.is_missing(attempt.recipient)
@@ -304,7 +309,7 @@ pub fn write_to_those_who_left(
     identical(state.conduct, (old state).conduct)
       and (ruling is :accepted(_)
         or gate.is_shut_out(old state, policy, first.address, later)
-        or state.rulebook.blocks(first.call(), later))
+        or state.rulebook.blocks(first.call(policy), later))
   }
 
   if judge(edit state, policy, first, first_at) is not :accepted(_) { return none }
