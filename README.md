@@ -67,6 +67,17 @@ alone, so there are two limits, unless the operator gives a rule:
 - A list that has never got through is still scored, and ten stale addresses can shut it out.
 - A sender who has got through can guess freely, as can anyone in its network who uses its domain.
 
+## Tagged addresses
+
+Mail for ann+shoes@example.org is ann's, unless that whole address is in the list, which makes it a
+mailbox of its own. The tag is what lies between the first `+` and the `@`. It may be empty, and holds
+only letters, digits and `.`, `_`, `-`, `+` or `=`. An address with anything else there has no tag, and
+nor has one with no domain, or one that needs quotes, as `ann+..@` does.
+
+A tagged address shares its mailbox's waits, known senders and rules, and the mailbox is just one of a
+sender's three recipients. Each different address counts toward a message's 100 recipients. Senders
+and wrong addresses are compared whole.
+
 ## The operator
 
 `explain` asks the running gate, as its own user or root. It takes the gate's `--socket`, and
@@ -75,7 +86,7 @@ alone, so there are two limits, unless the operator gives a rule:
 | `explain` and | Prints |
 |-|-|
 | the reference that ends a refusal, as in `(ref 0657…)` | that refusal, with the facts as they were then |
-| a mail address, with or without angle brackets, or `'<>'` for bounces | the latest refusals with that sender or recipient |
+| a mail address, with or without angle brackets, or `'<>'` for bounces | the latest refusals with that sender or recipient. For a mailbox, that includes its tagged mail |
 | an IP address | its score now, reason by reason, the rules in force whose range holds it, its own latest refusals, and those of the rest of its network |
 | nothing | the latest refusals |
 
@@ -102,7 +113,7 @@ A rule needs at least one of the first three options, and matches when all of th
 |-|-|
 | `--ip` | The caller's IPv4 or IPv6 address, or a range with no host bits set |
 | `--from` | The sender's domain, in any case. A subdomain is another domain |
-| `--to` | One of our mailboxes |
+| `--to` | One of our mailboxes, with no tag. The rule covers all of its tags |
 | `--for` | How long until the rule lapses, such as `15m` |
 | `--note` | One printable line of up to 200 bytes, which callers never see |
 
@@ -128,8 +139,9 @@ that rule has gone.
 Each message is a file, `new/ID.eml`, which appears whole and is on disk before the sender is told
 250. It has `Return-Path`, an `Envelope-To` for each accepted recipient and `Received`, and then the
 message, byte for byte. Deliver by the `Envelope-To` lines above the first `Received`, and remove
-them, since they show blind copies. Only the gate's user can read the files, and removing them is
-the reader's job. Nothing limits the spool's size. Give each gate a spool of its own, since one that
+them, since they show blind copies. Each is in lower case and keeps its tag, so a mailbox may have
+several. Only the gate's user can read the files, and removing them is the reader's job.
+Nothing limits the spool's size. Give each gate a spool of its own, since one that
 starts up removes the messages that are still arriving, and their senders have to try again.
 
 ## Floods
@@ -150,15 +162,16 @@ an allow.
 ## What's proved
 
 The proofs are about the gate's decisions, for any state, options, addresses and times. They take
-the store's word for its tables, and they don't cover the conversation that calls them.
+the store's word for its tables, and they don't cover the conversation that calls them. Where
+they speak of waiting, being known or rules, a tagged recipient is its mailbox.
 
 **Over any history** of attempts, offences, refusals, rules, pardons and tidying up
 (src/promises.stet), under one set of options:
 
 - Once a stranger has been told to wait, a retry inside the window gets through from any address in
-  its network, whatever happened in between, early retries included. The exceptions are a caller who
-  is shut out, a block that holds, and a clock that strayed before the first attempt or past the
-  retry. The promise ends with the first retry that gets through.
+  its network and under any tag, whatever happened in between, early retries included. The exceptions
+  are a caller who is shut out, a block that holds, and a clock that strayed before the first attempt
+  or past the retry. The promise ends with the first retry that gets through.
 - A network and sender who are known to nobody, and have no wait open, get nothing through until
   the delay has passed, whatever they or anyone else try, unless an allow matches at that moment or
   the clock is set back.
@@ -175,6 +188,9 @@ again, unless its earlier points shut it out or a block holds.
 
 **In each decision:**
 
+- An address is a mailbox's exactly when it's in the list, or else has a tag and is in the list without
+  it. No tag is `.` or `..`, or has a slash. An accepted recipient keeps its tag, in lower case. Taking
+  off needless quotes, and writing the `Envelope-To` lines, are only tested.
 - A recipient is accepted exactly when the caller's score is under the limit, the mailbox is in the
   list, no block holds, and either an allow matches, or this is a retry inside the window, or the
   network, sender and recipient are known, or the network and sender are known to three recipients
@@ -242,4 +258,5 @@ By hand, with 600,000 waits and 500,000 refusals for short addresses on record, 
 about 700 MB. With just 500,000 known combinations it took about 140 MB, or 650 MB for the longest
 senders, and 3 s to start. With 500,000 blocks on record, for the longest addresses and rules, it took
 about 880 MB. A recipient took 0.2 to 0.4 ms with 10,000 rules, and 1.5 ms at worst, when an allow and
-a block matched at every IPv6 prefix length.
+a block matched at every IPv6 prefix length. The sizes are from before refusals kept the mailboxes of
+tagged recipients.
