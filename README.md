@@ -162,16 +162,17 @@ an allow.
 ## What's proved
 
 The proofs are about the gate's decisions, for any state, options, addresses and times. They take
-the store's word for its tables, and they don't cover the conversation that calls them. Where
-they speak of waiting, being known or rules, a tagged recipient is its mailbox.
+the store's word for its tables, and they don't cover the conversation or the operator's commands,
+which call them. Nor do they cover how many points each offence costs, or how much room the gate has
+for anything. Where they speak of waiting, being known or rules, a tagged recipient is its mailbox.
 
 **Over any history** of attempts, offences, refusals, rules, pardons and tidying up
-(src/promises.stet), under one set of options:
+(src/promises.stet), while the options and the list of mailboxes stay the same:
 
 - Once a stranger has been told to wait, a retry inside the window gets through from any address in
   its network and under any tag, whatever happened in between, early retries included. The exceptions
-  are a caller who is shut out, a block that holds, and a clock that strayed before the first attempt
-  or past the retry. The promise ends with the first retry that gets through.
+  are a caller who is shut out, a block that holds, and a clock that's set back in between. The
+  promise ends with the first retry that gets through.
 - A network and sender who are known to nobody, and have no wait open, get nothing through until
   the delay has passed, whatever they or anyone else try, unless an allow matches at that moment or
   the clock is set back.
@@ -181,15 +182,15 @@ they speak of waiting, being known or rules, a tagged recipient is its mailbox.
   allow matches too. The count that numbers the rules never goes back.
 - While a caller behaves, nothing is added to its record, and one with no record is never shut out.
 
-**Over a list's mailing,** with no other calls in between: within `--remember` of getting through to a
-mailbox other than postmaster, with no allow, any number of stale addresses change no score, whichever
-sender at its domain and server in its network names them. The list then gets through to that mailbox
-again, unless its earlier points shut it out or a block holds.
+**Over one mailing,** with no other calls in between: say that a mailing list has got through, with no
+allow, to a mailbox other than postmaster. Until `--remember` has passed, its stale addresses change
+no score, whichever sender at its domain and server in its network names them. It then gets through
+to that mailbox again, unless its earlier points shut it out or a block holds.
 
 **In each decision:**
 
-- An address is a mailbox's exactly when it's in the list, or else has a tag and is in the list without
-  it. No tag is `.` or `..`, or has a slash. An accepted recipient keeps its tag, in lower case. Taking
+- An address reaches a mailbox exactly when it's in the list of mailboxes, either whole or without its
+  tag. No tag is `.` or `..`, or has a slash. An accepted recipient keeps its tag, in lower case. Taking
   off needless quotes, and writing the `Envelope-To` lines, are only tested.
 - A recipient is accepted exactly when the caller's score is under the limit, the mailbox is in the
   list, no block holds, and either an allow matches, or this is a retry inside the window, or the
@@ -205,11 +206,11 @@ again, unless its earlier points shut it out or a block holds.
   got through without any allow counts as it does with no rules.
 - A refusal that a rule decided has the line of the lowest-numbered such rule. How a line is written
   is only tested.
-- A new rule gets the next number, and is refused exactly when the rulebook is full. Adding, revoking
-  and tidying up remove no other rule that's in force. That it holds 10,000, that lapsed rules take no
-  room, turning options into a rule, and listing the rules are only tested.
+- The rulebook gives a new rule the next number, and refuses it exactly when it's full. Adding, revoking
+  and tidying up remove no other rule that's in force. That `allow`, `block` and `revoke` make the change
+  that was asked for, that lapsed rules take no room, and listing the rules are only tested.
 - A caller who holds less than its share of waits has room for another, until its network or the
-  gate reaches a ceiling. The sizes in NOTES.md, and that a /24 can't reach its ceiling, aren't proved.
+  gate reaches a ceiling. NOTES.md has the sizes. That a /24 can't reach its ceiling isn't proved.
 - Two addresses share a network exactly when they're in one IPv4 /24 or IPv6 /48, and a score exactly
   when they're one IPv4 address or in one /64.
 - Only getting through makes anyone known, and an attempt makes nobody forgotten while there's room.
@@ -220,9 +221,11 @@ again, unless its earlier points shut it out or a block holds.
 - Any other offence adds its full points to its own caller's score and nobody else's, unless it
   repeats a wrong address that still counts, or the caller is shut out. An attempt for a real mailbox
   changes no score. Noticing the offences, other than a wrong address, is only tested.
-- A caller who is shut out is refused for its conduct, whoever the recipient is.
+- A caller who is shut out is refused for its conduct, whoever the recipient is. But a malformed
+  recipient, or one after a message's 100th, is refused for that first.
 - A pardon clears one caller's score and changes nothing else, and its count is what that score was.
-- The reasons in any score add up to it exactly. Printing them is only tested.
+- The reasons in any score add up to it exactly. That the points are listed under the right offences,
+  and printing them, are only tested.
 - An offence fades in a straight line, rounded up. So once their dates have come, the same offences
   never score more, and they score nothing after the fade time.
 - A new refusal goes in the logbook, and pushes out another caller's only if their network is at its
@@ -233,8 +236,9 @@ again, unless its earlier points shut it out or a block holds.
 
 **Of a message:**
 
-- The decoder gives back any message byte for byte, however it's split, and stops exactly at its
-  closing dot. Passing those bytes from the connection to the file is only tested.
+- A message that's read to its closing dot comes out byte for byte, however it's split, and nothing
+  after that dot is taken as part of it. That reading never stops sooner, and passing the bytes from
+  the connection to the file, are only tested.
 - A message gets its ID, which the 250 quotes, only after the step that moves its file has
   succeeded. That the file is then in spool/new, and on disk, is only tested.
 
