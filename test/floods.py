@@ -1,0 +1,36 @@
+#!/usr/bin/env python3
+"""Floods the built gate with more refusals than its memory could hold. Whatever they're like, it
+has to save a newcomer's wait, score and refusal afterward."""
+from flooding import (bad_parameter, blocked, check_newcomers, flood, give_rules, greylisted,
+                      largest, malformed, running_gate, smallest)
+
+SMALL = "48M"  # This is far less than the gate is meant for, so that a flood takes only seconds.
+
+
+def check_every_size():
+    with running_gate("sizes", SMALL):
+        give_rules()
+        flood(1_000, [smallest])
+        flood(16, [largest])
+        flood(200, [smallest, bad_parameter, malformed, blocked] * 25 + [largest])
+        check_newcomers()
+
+
+def check_crowded_memory():
+    """The waits need over half of the memory, which the refusals had first."""
+    with running_gate("crowded", SMALL):
+        flood(400, [bad_parameter])
+        flood(500, [greylisted])
+        check_newcomers()
+
+
+def check_lower_limit():
+    with running_gate("lowered", "1G"):
+        flood(750, [bad_parameter])
+    with running_gate("lowered", SMALL):
+        check_newcomers()
+
+
+check_every_size()
+check_crowded_memory()
+check_lower_limit()
