@@ -1,11 +1,10 @@
 # Notes
 
 ## Open questions
-- Are `.` and `..` tags? They have only a tag's characters, but as folder names they lead elsewhere.
-  RFC 5321 needs quotes around a name that begins or ends with a dot, or has two together. So for now
-  `ann+.@`, `ann+..@`, `ann+a.@` and `ann+a..b@` have no tag, whether or not the quotes were sent.
-- A rule has `--to ann+work@`, and that address then leaves the list, so that it's ann's mail. Should
-  the rule still cover it? A rule can't name a tag, so for now only the rules that match ann do.
+- Should the limits on waits, known combinations and scores shrink with the memory too? A flood of first
+  attempts is refused, but each also begins a wait, and no wait is dropped to make room. With 256 MB,
+  some 150 networks can fill the memory that way, and keep out new strangers until those waits expire.
+  For now they count as the gate's other records, and README.md says how much memory they need.
 
 ## Rules that must always hold
 1. A well-behaved stranger who retries inside the allowed window gets through, even from another
@@ -26,6 +25,8 @@
 11. The operator's change is on disk before its command succeeds, and no rule's number is used twice.
 12. Accepted mail is in the spool with each tag that it was sent to.
 13. Changing the tag neither restarts a wait nor shortens it.
+14. No flood of refusals keeps a well-behaved stranger out. With 256 MB or more, refusals alone never
+    stop a wait, a score or a new refusal from being saved.
 
 ## Other rules
 - A network is an IPv4 /24 or an IPv6 /48, so a provider that retries from further away starts a new
@@ -42,6 +43,8 @@
   is the same in any case, and with a final dot.
 - Rules match a tagged address as they do its mailbox. `postmaster+tag@` is postmaster's mail unless
   it's in the list itself, so it's never blocked, and makes no domain known.
+- A name that begins or ends with a dot, or has two together, has no tag, whether or not it's in quotes.
+- A rule for `ann+work@` doesn't match once that address has left the list, and become ann's mail.
 - A tag may be as long as the address has room for, in quotes or not.
 - A refusal is found by the mailbox that it was for at the time, whatever the list says later.
 - `postmaster`, alone or in a listed domain, is always a mailbox, and is greylisted like the rest.
@@ -98,7 +101,7 @@
   scores. Beyond that the oldest is forgotten.
 - A refusal is kept for 30 days, if there's room. Once a network has 10,000, a caller who has 20 or
   more loses its own oldest for each new one. The network's oldest goes only at 16,000, which a /24
-  can't reach, and the oldest of all at 500,000.
+  can't reach, and the oldest of all at 500,000, or when memory is short.
 - A refusal's record has the HELO name and the addresses, and nothing else that the caller sent. A
   malformed address is kept as it was written, if it's printable ASCII of at most 254 bytes. A refusal
   at the greeting comes before any address, so it's found only by IP address or reference.

@@ -151,13 +151,39 @@ an allow.
 
 - **Waits.** 10,000 addresses in 250 networks can fill them, and keep out every new stranger with 451
   until those waits expire. 300 /64s can do that to their own /48. Those who are already waiting,
-  known or allowed still get through.
+  known or allowed still get through. Fewer can do it if there isn't the memory for them all.
 - **The logbook.** Harmless commands and blocked recipients cost no points, and a full logbook loses
-  its oldest refusal. So 50 addresses in 50 networks can erase every earlier refusal in half a minute.
-  No mail is lost.
+  its oldest refusal. So 50 addresses in 50 networks can erase every earlier refusal in half a minute,
+  and fewer can if memory is short. No mail is lost, and nobody is kept out.
 - **Connections.** A caller may stay connected, with a NOOP every five minutes. With 20,000 file
   descriptors there are about 6,600 places, and some 820 addresses can hold them all. Everyone else
   then gets a 421, which isn't recorded.
+
+## Memory
+
+Give the gate at least 256 MB. Its limit is `STET_MEMORY`, as in `STET_MEMORY=1G`, or else its
+container's or its machine's.
+
+Refusals get what the other records leave of half the limit, and never less than a 32nd of it. Beyond
+that the oldest go, before their 30 days are up. Each counts as 250 bytes, plus its HELO name and any
+rule's line, plus 50 bytes and twice the length of each address that it's found by. So 256 MB holds
+some 250,000 ordinary refusals, or 80,000 with the longest name, sender and recipient. Starting
+the gate with a lower limit removes those that no longer fit.
+
+The other records don't make way. They can have 70% of the limit, and not far beyond that nothing new
+is saved, so that strangers get `451 4.3.0 Local error` until some expire. These sizes were measured by
+hand, with a short mailbox:
+
+| Record | Most that are kept | Each, with ordinary addresses | With the longest |
+|-|-:|-:|-:|
+| Wait | 600,000 | 0.35 KB | 0.65 KB |
+| Known combination | 500,000 | 0.4 KB | 1.4 KB |
+| Score | 500,000 | 0.5 KB, for one guess | 3.8 KB, for ten |
+| Rule | 10,000 | under 1 KB | 1.2 KB |
+
+So with every table full they need about 700 MB, which takes a limit of 1 GB. With the longest
+addresses it's 3 GB, which takes a limit of 4.5 GB, and more if callers go on guessing as their scores
+fade. `explain` needs memory for its answer too, and fails if `--last` asks for more than there is.
 
 ## What's proved
 
@@ -229,10 +255,14 @@ to that mailbox again, unless its earlier points shut it out or a block holds.
 - An offence fades in a straight line, rounded up. So once their dates have come, the same offences
   never score more, and they score nothing after the fade time.
 - A new refusal goes in the logbook, and pushes out another caller's only if their network is at its
-  ceiling or the whole logbook is full. That the conversation records each refusal, and that
-  `explain` finds it, are only tested.
-- Tidying up never removes an open wait, someone who's still known, an offence that hasn't faded,
-  or a refusal from the last 30 days. That it removes the rest is only tested.
+  ceiling, or the whole logbook is full or over its share of memory. That the conversation records each
+  refusal, and that `explain` finds it, are only tested.
+- The logbook's share of memory is at least a 32nd of the limit, and at least what the other records
+  leave of half. While they take up to 70%, they and that share come to under three quarters, which is
+  where the store stops saving. Measuring the memory, and keeping to the share, are only tested.
+- Tidying up never removes an open wait, someone who's still known, or an offence that hasn't faded.
+  It removes a refusal from the last 30 days only if the logbook is over its share of memory. That it
+  removes the rest is only tested.
 
 **Of a message:**
 
@@ -253,14 +283,11 @@ to that mailbox again, unless its earlier points shut it out or a block holds.
 - The operator's commands: who may give them, and that a bad one fails and changes nothing.
 - That a stranger gets through, and a refusal is kept, when the other 255 addresses of its /24 flood
   the gate. The other limits on room are tested only at small sizes.
+- That a stranger gets through after a flood of refusals that would have filled the memory.
 - That excusing an address stays quick when its network has 20,000 known combinations, and that
   judging a recipient stays quick with 10,000 rules.
 - The scripts in test/ drive the built gate with a real client from many addresses.
 
-By hand, with 600,000 waits and 500,000 refusals for short addresses on record, the gate took about
-270 MB, and 5 s to start. With 500,000 of each for the longest senders and HELO names, it took
-about 700 MB. With just 500,000 known combinations it took about 140 MB, or 650 MB for the longest
-senders, and 3 s to start. With 500,000 blocks on record, for the longest addresses and rules, it took
-about 880 MB. A recipient took 0.2 to 0.4 ms with 10,000 rules, and 1.5 ms at worst, when an allow and
-a block matched at every IPv6 prefix length. The sizes are from before refusals kept the mailboxes of
-tagged recipients.
+By hand, the gate took 5 s to start with 600,000 waits and 500,000 refusals on record, and 3 s with
+500,000 known combinations. A recipient took 0.2 to 0.4 ms with 10,000 rules, and 1.5 ms at worst,
+when an allow and a block matched at every IPv6 prefix length.

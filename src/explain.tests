@@ -42,7 +42,7 @@ test "any address that's printed can be asked about as it's printed" (address: M
   mail = if each(true, false) { Mail { sender: address } } else { Mail { recipients: [address] } }
   entry = Entry { at: at(0s), address: :v4(1), hello: none, mail, cause: :bad_argument }
   var state = State {}
-  gate.record_refusal(edit state, "7f", entry)
+  gate.record_refusal(edit state, "7f", entry, Size.largest())
   printed = describe_refusal("7f", entry)
   expect printed.contains("<{address}>")
   expect answer(state, usual, "<{address}>", 10, at(0s)) == printed

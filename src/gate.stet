@@ -236,11 +236,21 @@ pub fn judge_recipient(
   :refused(cause)
 }
 
-pub fn record_refusal(edit state: State, reference: Str, take entry: Entry) {
-  claim state.logbook.has_added((old state).logbook, reference, old entry, Room {})
+// `bytes` is how much memory the logbook may take.
+pub fn record_refusal(edit state: State, reference: Str, take entry: Entry, bytes: Size) {
+  claim state.logbook.has_added((old state).logbook, reference, old entry, Room { bytes })
   claim identical(state, State { ..old state, logbook: state.logbook })
 
-  state.logbook.add(reference, entry)
+  state.logbook.add(reference, entry, Room { bytes })
+}
+
+// Removes some of the oldest refusals if they take more than `bytes`, and returns whether more have
+// to go.
+pub fn trim_logbook(edit state: State, bytes: Size) -> Bool {
+  claim if (old state).logbook.weight() <= bytes { identical(state, old state) }
+  claim identical(state, State { ..old state, logbook: state.logbook })
+
+  state.logbook.trim(bytes)
 }
 
 // Returns none if there's no room for another rule.

@@ -9,12 +9,17 @@ import ./refusal { Cause }
 
 const retention = 30 * 24h
 
+// Callers wait for a change, so each is kept short. Even the largest entry weighs less than this
+// many of the smallest, so a logbook that's too heavy gets lighter with each refusal.
+const trim_size = 1_000
+
 // One flood can use up its network's quota, so a caller with fewer than `share` entries may go
 // beyond it, as far as `ceiling`. That leaves room for the shares of all 256 addresses in a /24.
 pub data Room {
   quota: Quota = Quota { per_network: 10_000, in_all: 500_000 },
   share: Int = 20,
   ceiling: Int = 16_000,
+  bytes: Size = Size.largest(),  // what the entries may weigh, apart from the newest
 } where share > 0, quota.per_network <= ceiling
 
 // As much as the caller had said of the mail that was refused.
@@ -29,6 +34,24 @@ pub data Entry {
   tagged_mailboxes: List<Text> = [],  // whom its tagged recipients were for, as the list was then
 }
 
+// The addresses that it's found by.
+fn Entry.mail_addresses(self) -> List<Text> {
+  var addresses = @mail.recipients.map(recipient => recipient.lower_ascii()) + @tagged_mailboxes
+  if @mail.sender is some(sender) { addresses.push(sender.lower_ascii()) }
+  addresses
+}
+
+// About how many bytes of memory it takes. An address is both in the row and in an index.
+fn Entry.weight(self) -> Size {
+  cause = match @cause {
+    :stale_address(text) | :blocked(text) | :excused_by(text) => text.size
+    :bad_conduct(score, _) => 24 * score.reasons.size
+    else => 0
+  }
+
+  250 + (@hello?.size else 0) + cause + @mail_addresses().sum(address => 50 + 2 * address.size)
+}
+
 // What to look for.
 pub type Subject = anything | caller(Addr) | neighbours(Addr) | mail_address(Text)
 
@@ -37,6 +60,7 @@ data EntryIndexes {
   network: store.Index<origin.Network>,
   caller: store.Index<origin.Caller>,
   mail_address: store.Index<Text>,
+  weight: store.Index<Int>,  // Every entry has the key 0, so that it has the total.
 }
 
 EntryIndexes is store.Indexes<Text, Entry> {
@@ -52,9 +76,8 @@ EntryIndexes is store.Indexes<Text, Entry> {
     @at.add(entry.at)
     @network.add(origin.network_of(entry.address))
     @caller.add(origin.caller_at(entry.address))
-    if entry.mail.sender is some(sender) { @mail_address.add(sender.lower_ascii()) }
-    for recipient in entry.mail.recipients { @mail_address.add(recipient.lower_ascii()) }
-    for mailbox in entry.tagged_mailboxes { @mail_address.add(mailbox) }
+    @weight.add_amount(0, entry.weight())
+    for address in entry.mail_addresses() { @mail_address.add(address) }
   }
 }
 
@@ -64,8 +87,11 @@ pub Logbook is store.Tables
 
 pub fn Logbook.new() -> Logbook { Logbook {} }
 
+// About how many bytes of memory it takes.
+pub fn Logbook.weight(self) -> Size { @entries.sum_by(it => it.weight, 0) }
+
 // Whether a new refusal of this address may push out an entry. Another caller's goes only if the
-// whole logbook is full, or their shared network has reached the ceiling.
+// whole logbook is full, by count or by weight, or their shared network has reached the ceiling.
 spec fn Logbook.may_push_out(self, entry: Entry, address: Addr, room: Room) -> Bool {
   network = origin.network_of(address)
   in_network = min(@entries.rows_with(it => it.network, network).size(), 1 << 50)
@@ -73,6 +99,7 @@ spec fn Logbook.may_push_out(self, entry: Entry, address: Addr, room: Room) -> B
       and in_network >= room.quota.per_network)
     or (origin.network_of(entry.address) == network and in_network >= room.ceiling)
     or @entries.count_in(:all) >= room.quota.in_all
+    or @weight() > room.bytes
 }
 
 // The entry is on record, and so is every earlier one that it may not push out.
@@ -94,8 +121,23 @@ pub spec fn Logbook.has_added(
 pub fn Logbook.add(edit self, reference: Str, take entry: Entry, room: Room = Room {}) {
   claim @has_added(old self, reference, old entry, room)
 
+  _ = @trim(room.bytes)
   if @entry_to_make_way(entry.address, room) is some(oldest) { @entries.remove(oldest) }
   @entries.insert(reference, entry)
+}
+
+// Removes a batch of the oldest entries, or just enough for the rest to weigh no more than `bytes`.
+// Returns whether they still weigh more.
+pub fn Logbook.trim(edit self, bytes: Size) -> Bool {
+  claim result == (@weight() > bytes)
+  claim if (old self).weight() <= bytes { identical(self, old self) }
+
+  for _ in 0..trim_size {
+    if @weight() <= bytes { return false }
+    _ = @entries.remove_range(:all, limit: 1)
+  }
+
+  @weight() > bytes
 }
 
 // Returns the reference of the entry that has to go before this address can have another.

@@ -71,3 +71,39 @@ test "a refusal is kept, though every other address in its network floods the lo
   expect book.get("0") is not none
   expect book.entries.size() == 10_000 + 254 * 20
 }
+
+test "the oldest refusals make way when the logbook is too heavy, whoever's they are" {
+  var book = Logbook.new()
+  small = entry("192.0.3.1", "", "zed")
+  large = Entry { ..entry("192.0.2.1", "", "zed"), hello: "h".repeat(255) }
+  room = Room { bytes: 3 * small.weight() }
+  for (reference, refusal, kept) in [
+    ("a", small, "a"),
+    ("b", small, "ba"),
+    ("c", small, "cba"),
+    ("d", large, "dcba"),
+    ("e", small, "edc"),
+  ] {
+    book.add(reference, refusal, room)
+    expect book.references(:anything) == kept
+  }
+}
+
+test "a logbook that's too heavy gets lighter with each refusal, even the largest" {
+  var book = Logbook.new()
+  smallest = Entry { ..entry("192.0.3.1", "", "zed"), mail: Mail {} }
+  for n in 0..2_000 { book.add(n.zero_pad(4), smallest) }
+
+  addresses = List.filled_by(100, n => n.zero_pad(254))
+  largest = Entry {
+    ..smallest,
+    hello: "h".repeat(255),
+    mail: Mail { sender: "x".repeat(254), recipients: addresses },
+    tagged_mailboxes: addresses,
+  }
+
+  before = book.weight()
+  book.add("z", largest, Room { bytes: 0 })
+  expect book.weight() < before and book.get("z") is not none
+  expect book.trim(0) and not book.trim(0) and book.weight() == 0
+}

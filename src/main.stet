@@ -27,6 +27,7 @@ claim never uses saved_state.Database.change except [
   talk.Session.charge,
   talk.Session.refuse,
   sweeper.sweep_batch,
+  sweeper.trim_logbook,
   operator.carry_out,
 ]
 
@@ -103,6 +104,7 @@ fn serve(options: ServeOptions) {
   with saved_state.Store = database.open_in(data) {
     spool.prepare(policy.spool)  // The store is locked by now, so this gate is the only one.
     database.upkeep().run(() => {
+      sweeper.trim_logbook()
       _ = operator_is_ready.watch(
         watch => tasks.all(
           () => listen_for_operator(socket, policy),

@@ -18,7 +18,8 @@ pub data Attempt { address: Addr, sender: Text, recipient: Text }
 pub type Action =
   | attempt(Attempt)
   | offence(Addr, Offence)
-  | refusal(Text, Entry)
+  | refusal(Text, Entry, bytes: Size)
+  | trim(bytes: Size)
   | sweep(Size)
   | new_rule(Terms)
   | revocation(Int)
@@ -37,7 +38,8 @@ fn play(edit state: State, policy: Policy, event: Event) -> Attempt? {
       return attempt
     }
     :offence(address, offence) => _ = gate.charge(edit state, policy, address, offence, event.at)
-    :refusal(reference, entry) => gate.record_refusal(edit state, reference, entry)
+    :refusal(reference, entry, bytes) => gate.record_refusal(edit state, reference, entry, bytes)
+    :trim(bytes) => _ = gate.trim_logbook(edit state, bytes)
     :sweep(limit) => _ = gate.forget_expired(edit state, policy, event.at, limit)
     :new_rule(terms) => _ = gate.add_rule(edit state, terms, event.at)
     :revocation(number) => _ = gate.revoke_rule(edit state, number, event.at)
@@ -239,7 +241,7 @@ spec fn Event.is_offence_by(self, address: Addr, policy: Policy) -> Bool {
     :attempt(attempt) => are_one_caller(attempt.address, address)
       and policy.mailboxes.look_up(attempt.recipient) is not :found(_)
     :offence(offender, _) => are_one_caller(offender, address)
-    :refusal(_, _) | :sweep(_) | :new_rule(_) | :revocation(_) | :pardon(_) => false
+    :refusal(_, _, _) | :trim(_) | :sweep(_) | :new_rule(_) | :revocation(_) | :pardon(_) => false
   }
 }
 

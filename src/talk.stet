@@ -9,6 +9,7 @@ import server/rules
 import ./command { Command, HostName, MailAddress }
 import ./gate { Admission }
 import ./logbook { Entry, Mail }
+import ./memory
 import ./message { Decoder }
 import ./policy { Policy }
 import ./refusal { Cause }
@@ -104,10 +105,11 @@ fn Session.refuse(self, first_cause: Cause, mail: Mail, policy: Policy) -> Text 
   shut_out = if first_cause.offence() is some(offence) { @charge(offence, policy) } else { none }
   cause = shut_out else first_cause
   tagged_mailboxes = policy.mailboxes.reached_by_tag(mail.recipients)
+  bytes = memory.for_logbook()
   reference = database.change(rules.no_caller(), (state, tx) => {
     id = tx.new_id()
     entry = Entry { at: tx.now, address: @address, hello: @hello, mail, cause, tagged_mailboxes }
-    gate.record_refusal(edit state, id, entry)
+    gate.record_refusal(edit state, id, entry, bytes)
     id
   }) catch e {
     Log.line("can't save the refusal of {@address} with {cause.reply()}: {e}")
