@@ -22,8 +22,8 @@ def call(address, sender="bo@far.test"):
     return client
 
 
-def attempt(address):
-    with call(address) as client:
+def attempt(address, sender="bo@far.test"):
+    with call(address, sender) as client:
         return client.rcpt(MAILBOXES[0])[0]
 
 
@@ -93,9 +93,9 @@ def check_flood():
     listing = explain("127.0.4.1", "--last", "10000")
     assert listing.count("Refusal ") == 2001 and "no room for another wait" in listing
 
-    assert attempt("127.0.4.2") == 451
+    assert attempt("127.0.4.2", "di@far.test") == 451
     time.sleep(DELAY)
-    assert attempt("127.0.4.2") == 250
+    assert attempt("127.0.4.2", "di@far.test") == 250
 
 
 def check_flood_of_refusals():
