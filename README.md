@@ -286,7 +286,9 @@ to that mailbox again, unless its earlier points shut it out or a block holds.
 - That a stranger gets through after a flood of refusals that would have filled the memory.
 - That excusing an address stays quick when its network has 20,000 known combinations, and that
   judging a recipient stays quick with 10,000 rules.
-- The scripts in test/ drive the built gate with a real client from many addresses.
+- The scripts in test/ drive the built gate with a real client from many addresses. So does
+  slow/memory.py, which floods 256 MB. Run it from an empty folder, with the gate's path in `PROGRAM`
+  and a free port in `PORT`.
 
 By hand, the gate took 5 s to start with 600,000 waits and 500,000 refusals on record, and 3 s with
 500,000 known combinations. A recipient took 0.2 to 0.4 ms with 10,000 rules, and 1.5 ms at worst,

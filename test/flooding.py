@@ -39,9 +39,9 @@ def longest(name, domain):
     return f"{name}@{domain}".rjust(254, "x")
 
 
-def flood(rounds, kinds):
-    """Fifty callers in fifty networks each draw that many refusals from `kinds`. Every one has to
-    get its reply and a reference."""
+def flood(rounds, kinds, callers=20):
+    """Callers in different networks each draw that many refusals from `kinds`. Every one has to get
+    its reply and a reference."""
     async def pester(network):
         replies, line = await asyncio.open_connection(
             "127.0.0.1", PORT, local_addr=(f"127.60.{network}.1", 0))
@@ -57,7 +57,7 @@ def flood(rounds, kinds):
         line.close()
 
     async def pester_together():
-        await asyncio.wait_for(asyncio.gather(*map(pester, range(50))), 600)
+        await asyncio.wait_for(asyncio.gather(*map(pester, range(callers))), 600)
 
     asyncio.run(pester_together())
 

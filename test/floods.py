@@ -4,29 +4,29 @@ has to save a newcomer's wait, score and refusal afterward."""
 from flooding import (bad_parameter, blocked, check_newcomers, flood, give_rules, greylisted,
                       largest, malformed, running_gate, smallest)
 
-SMALL = "48M"  # This is far less than the gate is meant for, so that a flood takes only seconds.
+SMALL = "32M"  # This is far less than the gate is meant for, so that a flood takes only seconds.
 
 
 def check_every_size():
     with running_gate("sizes", SMALL):
         give_rules()
-        flood(1_000, [smallest])
-        flood(16, [largest])
-        flood(200, [smallest, bad_parameter, malformed, blocked] * 25 + [largest])
+        flood(400, [smallest])
+        flood(27, [largest])
+        flood(150, [smallest, bad_parameter, malformed, blocked] * 25 + [largest])
         check_newcomers()
 
 
 def check_crowded_memory():
-    """The waits need over half of the memory, which the refusals had first."""
+    """The waits need memory that the refusals had first."""
     with running_gate("crowded", SMALL):
-        flood(400, [bad_parameter])
-        flood(500, [greylisted])
+        flood(600, [bad_parameter])
+        flood(800, [greylisted])
         check_newcomers()
 
 
 def check_lower_limit():
     with running_gate("lowered", "1G"):
-        flood(750, [bad_parameter])
+        flood(1_250, [bad_parameter])
     with running_gate("lowered", SMALL):
         check_newcomers()
 
