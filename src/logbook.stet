@@ -9,9 +9,9 @@ import ./refusal { Cause }
 
 const retention = 30 * 24h
 
-// Callers wait for a change, so each is kept short. Even the largest entry weighs less than this
-// many of the smallest, so a logbook that's too heavy gets lighter with each refusal.
-const trim_size = 1_000
+// How much weight one change removes. Callers wait for it, and a full store only takes a small one.
+// This is twice the largest entry, so a logbook that's too heavy gets lighter with each refusal.
+const trim_weight = 256 << 10
 
 // One flood can use up its network's quota, so a caller with fewer than `share` entries may go
 // beyond it, as far as `ceiling`. That leaves room for the shares of all 256 addresses in a /24.
@@ -130,13 +130,11 @@ pub fn Logbook.add(edit self, reference: Str, take entry: Entry, room: Room = Ro
 // Returns whether they still weigh more.
 pub fn Logbook.trim(edit self, bytes: Size) -> Bool {
   claim result == (@weight() > bytes)
+  claim @weight() <= max(bytes, (old self).weight() - trim_weight)
   claim if (old self).weight() <= bytes { identical(self, old self) }
 
-  for _ in 0..trim_size {
-    if @weight() <= bytes { return false }
-    _ = @entries.remove_range(:all, limit: 1)
-  }
-
+  target = max(bytes, @weight() - trim_weight)
+  while @weight() > target { _ = @entries.remove_range(:all, limit: 1) }
   @weight() > bytes
 }
 

@@ -92,7 +92,7 @@ test "the oldest refusals make way when the logbook is too heavy, whoever's they
 test "a logbook that's too heavy gets lighter with each refusal, even the largest" {
   var book = Logbook.new()
   smallest = Entry { ..entry("192.0.3.1", "", "zed"), mail: Mail {} }
-  for n in 0..2_000 { book.add(n.zero_pad(4), smallest) }
+  for n in 0..3_000 { book.add(n.zero_pad(4), smallest) }
 
   addresses = List.filled_by(100, n => n.zero_pad(254))
   largest = Entry {

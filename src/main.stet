@@ -103,8 +103,8 @@ fn serve(options: ServeOptions) {
   socket: Path = options.socket?.path() else "frontdoor.sock"
   with saved_state.Store = database.open_in(data) {
     spool.prepare(policy.spool)  // The store is locked by now, so this gate is the only one.
+    sweeper.trim_logbook()       // This comes first, since the upkeep needs memory too.
     database.upkeep().run(() => {
-      sweeper.trim_logbook()
       _ = operator_is_ready.watch(
         watch => tasks.all(
           () => listen_for_operator(socket, policy),
