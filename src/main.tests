@@ -689,6 +689,39 @@ test "mail that bounced for a malformed command is found by its addresses" {
   })
 }
 
+test "a malformed address is recorded whole, and found as it was written and by its plain address" {
+  (line, recorded, questions): (Str, Str, List<Text>) = each(
+    (
+      "MAIL FROM:<<bo@twice.test>> SIZE=10 AUTH=<>",
+      "Sender:    <<bo@twice.test>>",
+      ["bo@twice.test", "<<bo@twice.test>>"],
+    ),
+    (`MAIL FROM:<"a>b"@twice.test>`, `Sender:    <"a>b"@twice.test>`, [`"a>b"@twice.test`]),
+    ("MAIL FROM:pat@twice.test AUTH=<>", "Sender:    <pat@twice.test>", ["pat@twice.test"]),
+    ("MAIL FROM:Di <di@twice.test>", "Sender:    <di@twice.test>", ["di@twice.test"]),
+    (
+      "RCPT TO:<Bob <bob+m@example.org>>",
+      "Recipient: <Bob <bob+m@example.org>>",
+      ["bob+m@example.org", "Bob <bob+m@example.org>"],
+    ),
+    (
+      "RCPT TO:<<ann+m@example.org>>",
+      "Recipient: <<ann+m@example.org>>",
+      ["ann+m@example.org", "ann@example.org"],
+    ),
+  )
+  with_server(() => {
+    begin_mail("bo", "x@twice.test")
+    if line.starts_with("MAIL") { _ = say("bo", "RSET") }
+    reply = say("bo", line)
+    record = explain(reference_in(reply))
+    expect code(reply) == "501" and score_now() == 0
+    expect record.contains("\n  {recorded}\n")
+    for question in questions { expect explain("'{question}'") == record }
+    expect explain("<>") == "No refusals are on record.\n"
+  })
+}
+
 // Ways to write a command's address, of which only the first is right.
 table Spelling   | before: Str | after: Str {
   proper         | "<"         | ">"
