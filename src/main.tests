@@ -778,6 +778,64 @@ test "any refusal is found by its sender, and by the address in its command" (li
   })
 }
 
+// What a client may put around an address, and how much of that its record keeps.
+table Wrapping | before: Str    | after: Str | kept_before: Str | kept_after: Str {
+  nothing      | ""             | ""         | ""               | ""
+  once         | "<"            | ">"        | ""               | ""
+  twice        | "<<"           | ">>"       | "<"              | ">"
+  thrice       | "<<<"          | ">>>"      | "<<"             | ">>"
+  unclosed     | "<"            | ""         | ""               | ""
+  half_closed  | "<<"           | ">"        | "<"              | ""
+  overclosed   | "<"            | ">>"       | ""               | ">"
+  padded       | "< "           | " >"       | " "              | " "
+  named        | "Di Lee <"     | ">"        | ""               | ""
+  named_inside | "<Di Lee <"    | ">>"       | "Di Lee <"       | ">"
+  quoted_name  | `<"<Di> a=" <` | ">>"       | `"<Di> a=" <`    | ">"
+  foreign_name | "<Zoë <"       | ">>"       | "Zoë <"          | ">"
+}
+
+table LocalPart | text: Str {
+  plain         | "pat"
+  signed        | "prvs=1=pat"
+  spaced        | `"a b"`
+  closing       | `"a>b"`
+  enclosed      | `"<a>"`
+  escaped       | `"a\"> SIZE=1"`
+}
+
+table Parameter | text: Str {
+  size          | " SIZE=10"
+  flag          | " SMTPUTF8"
+  nobody        | " AUTH=<>"
+  somebody      | " auth=<eve@else.test>"
+  original      | " ORCPT=rfc822;<eve@else.test>"
+}
+
+type Parameters = List<Parameter> where it.size <= 3
+
+test "any address is recorded whole and without parameters, and is found with or without its brackets" (
+  wrapping: Wrapping,
+  local_part: LocalPart,
+  is_longest: Bool,
+  parameters: Parameters,
+  is_sender: Bool,
+) {
+  domain = if is_longest { "{"x".repeat(60)}.".repeat(4)[local_part.text.size + 1..] } else { "" }
+  address = "{local_part.text}@{domain}twice.test"
+  written = "{wrapping.before}{address}{wrapping.after}"
+  whole = "{wrapping.kept_before}{address}{wrapping.kept_after}"
+  recorded = if whole.size <= 254 and whole.is_ascii() { whole } else { address }
+  (verb, label) = if is_sender { ("MAIL FROM:", "Sender:   ") } else { ("RCPT TO:", "Recipient:") }
+  with_server(() => {
+    _ = send("bo", "")  // With no HELO, even a proper command is refused.
+    reply = say("bo", "{verb}{written}{parameters.map(parameter => parameter.text).join("")}")
+    record = explain(reference_in(reply))
+    expect record.contains("\n  {label} <{recorded}>\n")
+    for question in [address, written] { expect explain("'{question}'") == record }
+    for other in ["<>", "eve@else.test"] { expect explain(other) == "No refusals are on record.\n" }
+  })
+}
+
 test "the operator can ask about a name with no domain, or an address in angle brackets" {
   with_server(() => {
     longest = "{"x".repeat(245)}@far.test"
