@@ -27,6 +27,7 @@
 13. Changing the tag neither restarts a wait nor shortens it.
 14. No flood of refusals keeps a well-behaved stranger out. With 256 MB or more, refusals alone never
     stop a wait, a score or a new refusal from being saved.
+15. The operator can find a refusal by the address that the caller sent.
 
 ## Other rules
 - A network is an IPv4 /24 or an IPv6 /48, so a provider that retries from further away starts a new
@@ -103,5 +104,7 @@
   more loses its own oldest for each new one. The network's oldest goes only at 16,000, which a /24
   can't reach, and the oldest of all at 500,000, or when memory is short.
 - A refusal's record has the HELO name and the addresses, and nothing else that the caller sent. A
-  malformed address is kept as it was written, if it's printable ASCII of at most 254 bytes. A refusal
-  at the greeting comes before any address, so it's found only by IP address or reference.
+  malformed address is kept as it was written, if it's printable ASCII of at most 254 bytes. If not, the
+  plain address inside its extra brackets is kept, if that one is. A name before the first `<` is left
+  out. A refusal at the greeting comes before any address, so it's found only by IP address or
+  reference.

@@ -90,6 +90,15 @@ and wrong addresses are compared whole.
 | an IP address | its score now, reason by reason, the rules in force whose range holds it, its own latest refusals, and those of the rest of its network |
 | nothing | the latest refusals |
 
+A malformed address is recorded whole, and without parameters. It's found as it was written, and by the
+plain address inside any extra brackets, so `bo@far.test` finds `<<bo@far.test>>` and
+`<Bo <bo@far.test>>`.
+
+**Where its end is in doubt,** an address runs from the first `<` to the last `>` before the parameters,
+and without both it's one word. The parameters begin at the first `NAME=` that starts a word or follows
+a `>`, unless that runs on into the first `@`, as in `prvs=1=bo@far.test`. Brackets and spaces inside
+quotes don't count.
+
 ## Allowing, blocking and pardoning
 
 These reach the running gate as `explain` does. A change is on disk before its command succeeds, and

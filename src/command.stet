@@ -2,6 +2,9 @@
 import smtp
 import ./refusal { Cause }
 import ./tag
+import ./written
+
+pub const max_size = 2_048  // RFC 5321 asks for 512, and more for extensions.
 
 // These go into replies, headers and the operator's terminal, so they can't hold a control
 // character.
@@ -64,22 +67,33 @@ pub fn parse(line: [u8]) -> Command {
 pub fn intended(line: [u8]) -> Command? {
   (verb, argument) = split_verb(line)
   match verb {
-    "MAIL" => {
-      path = try find_path(try after_keyword(argument, "FROM:"))
-      :mail(parse_sender(path) catch _ { try MailAddress.of(path) }, none)
-    }
-    "RCPT" => {
-      path = try find_path(try after_keyword(argument, "TO:"))
-      :recipient(parse_recipient(path) catch _ { try MailAddress.of(path) })
-    }
+    "MAIL" => :mail(try intended_address(try after_keyword(argument, "FROM:"), parse_sender), none)
+    "RCPT" => :recipient(try intended_address(try after_keyword(argument, "TO:"), parse_recipient))
     else => none
   }
 }
 
-// Returns what's in angle brackets, or the first word if they're missing.
-fn find_path(text: Str) -> Str? {
-  if text.cut('<').1 is some(opened) and opened.contains(">") { return opened.cut('>').0 }
-  text.trim_prefix("<").words().first()
+// `text` is what follows the keyword.
+fn intended_address(text: Str, read: fn(Str) -> MailAddress fails Cause) -> MailAddress? {
+  read(parse_path(text, "").0) catch _ {
+    path = try written.address_in(text)
+    read(path) catch _ { recordable(path) }
+  }
+}
+
+// An address that's too long to keep, or isn't ASCII, may have a plain one inside that will do.
+fn recordable(path: Str) -> MailAddress? {
+  MailAddress.of(path) else MailAddress.of(try written.addresses_inside(path).first())
+}
+
+// The addresses that the operator may mean, by one as the logbook has it or as a caller wrote it.
+pub fn meanings(question: Str) -> List<Text> {
+  var addresses: List<Text> = [question.strip_prefix("<")?.strip_suffix(">") else question]
+  if written.address_in(question) is some(path) and recordable(path) is some(address) {
+    addresses.push_unique(address)
+  }
+
+  addresses
 }
 
 // Returns the verb in upper case, and its argument.

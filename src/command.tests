@@ -37,6 +37,8 @@ test "a malformed argument is refused" {
 expect intended("mail from: Bo <bo@far.test> now") == :mail("bo@far.test", none)
 expect intended(`RCPT TO:<@a.test:"ann"@example.org> RET=FULL`) == :recipient("ann@example.org")
 
+expect intended("MAIL FROM:<bo@far.test> <di@far.test>") == :mail("bo@far.test", none)
+
 // Neither a line of somebody's message nor a control character may reach the logbook.
 expect intended(each("Mail me at: home", "MAIL FROM:", "RCPT TO:<a\tb@example.org>")) is none
 

@@ -1,6 +1,7 @@
 // Answers the operator's questions in plain words.
 import addr { Addr }
 import time
+import ./command
 import ./gate
 import ./greylist { Deferral }
 import ./logbook { Entry, Subject }
@@ -15,11 +16,12 @@ import ./state { State }
 // refusals. Returns none if it may be a reference, and the logbook has nothing by that name.
 pub fn answer(state: State, policy: Policy, question: Str, count: Int, now: Moment) -> Text? {
   if question.is_empty() { return list_refusals(state, :anything, count) }
-  if question.strip_prefix("<")?.strip_suffix(">") is some(address) {
-    return list_refusals(state, :mail_address(address), count)
+
+  mail: Subject = :mail_addresses(command.meanings(question))
+  if question.contains("@") or (question.starts_with("<") and question.ends_with(">")) {
+    return list_refusals(state, mail, count)
   }
 
-  if question.contains("@") { return list_refusals(state, :mail_address(question), count) }
   if addr.parse(question) is some(address) {
     // Its own are listed apart, or a neighbour's flood would bury them.
     return describe_caller(state, policy, address, now)
@@ -33,8 +35,8 @@ pub fn answer(state: State, policy: Policy, question: Str, count: Int, now: Mome
   if state.logbook.get(question) is some(entry) { return describe_refusal(question, entry) }
 
   // An address such as postmaster has no domain.
-  if state.logbook.latest(:mail_address(question), 1).is_empty() { return none }
-  list_refusals(state, :mail_address(question), count)
+  if state.logbook.latest(mail, 1).is_empty() { return none }
+  list_refusals(state, mail, count)
 }
 
 fn describe_caller(state: State, policy: Policy, address: Addr, now: Moment) -> Text {

@@ -6,6 +6,7 @@ import ./command { HostName, MailAddress }
 import ./origin
 import ./quota { Quota }
 import ./refusal { Cause }
+import ./written
 
 const retention = 30 * 24h
 
@@ -25,6 +26,11 @@ pub data Room {
 // As much as the caller had said of the mail that was refused.
 pub data Mail { sender: MailAddress? = none, recipients: List<Text> = [] }
 
+// Its recipients, and the plain addresses inside any that are malformed.
+pub fn Mail.all_recipients(self) -> List<Text> {
+  @recipients + @recipients.flat_map(recipient => written.addresses_inside(recipient))
+}
+
 pub data Entry {
   at: Moment,
   address: Addr,
@@ -36,9 +42,13 @@ pub data Entry {
 
 // The addresses that it's found by.
 fn Entry.mail_addresses(self) -> List<Text> {
-  var addresses = @mail.recipients.map(recipient => recipient.lower_ascii()) + @tagged_mailboxes
-  if @mail.sender is some(sender) { addresses.push(sender.lower_ascii()) }
-  addresses
+  var addresses = @mail.all_recipients() + @tagged_mailboxes
+  if @mail.sender is some(sender) {
+    addresses.push(sender)
+    addresses.append(written.addresses_inside(sender))
+  }
+
+  addresses.map(address => address.lower_ascii())
 }
 
 // About how many bytes of memory it takes. An address is both in the row and in an index.
@@ -53,7 +63,7 @@ fn Entry.weight(self) -> Size {
 }
 
 // What to look for.
-pub type Subject = anything | caller(Addr) | neighbours(Addr) | mail_address(Text)
+pub type Subject = anything | caller(Addr) | neighbours(Addr) | mail_addresses(List<Text>)
 
 data EntryIndexes {
   at: store.Index<Moment>,
@@ -169,12 +179,19 @@ pub fn Logbook.latest(self, subject: Subject, count: Int) -> List<(Text, Entry)>
       .limit(count)
       .to_list()
     :neighbours(address) => @latest_of_neighbours(address, count)
-    :mail_address(address) => @entries
-      .all_with_key(it => it.mail_address, address.lower_ascii())
-      .reversed()
-      .limit(count)
-      .to_list()
+    :mail_addresses(addresses) => @latest_with_any(addresses, count)
   }
+}
+
+fn Logbook.latest_with_any(self, addresses: [Text], count: Int) -> List<(Text, Entry)> {
+  var references = addresses.flat_map(address => {
+    key = address.lower_ascii()
+    @entries.all_with_key(it => it.mail_address, key).reversed().limit(count).keys()
+  })
+
+  references.sort()
+  references.dedup()
+  @entries.get_all(references.reversed().first_items(count))
 }
 
 fn Logbook.latest_of_neighbours(self, address: Addr, count: Int) -> List<(Text, Entry)> {

@@ -23,8 +23,10 @@ test "refusals are found by caller, network, sender or recipient, newest first" 
   expect book.references(:neighbours(:v4(0xc000_0209)), 1) == "c"
   expect book.references(:neighbours(:v4(0xc000_0202)), 1) == "a"
   expect book.references(:caller(:v4(0xc000_0201)), 1) == "a"
-  expect book.references(:mail_address("BO@far.test")) == "ca"
-  expect book.references(:mail_address("zed@example.org")) == "ba"
+  expect book.references(:mail_addresses(["BO@far.test"])) == "ca"
+  expect book.references(:mail_addresses(["zed@example.org"])) == "ba"
+  expect book.references(:mail_addresses(["bo@far.test", "zed@example.org"])) == "cba"
+  expect book.references(:mail_addresses(["bo@far.test", "zed@example.org"]), 2) == "cb"
 }
 
 test "a network's flood pushes out only its own refusals" {

@@ -12,6 +12,7 @@ import sockets { Sockets }
 import unix { Process }
 import server/listener { Connection }
 import server/rules
+import ./command
 import ./draft { Draft, Flaw }
 import ./explain
 import ./gate
@@ -22,8 +23,8 @@ import ./state { database }
 
 pub type Count = Int where 1 <= it <= 10_000
 
-// The longest question is a mail address in angle brackets.
-pub type Question = Text where it.size <= 256 and not it.has_controls()
+// The longest question is an address as a caller wrote it, which may fill a command.
+pub type Question = Text where it.size <= command.max_size and not it.has_controls()
 
 pub type Change = add_rule(Draft) | revoke(Int) | pardon(Addr)
 pub type Order = change(Change) | list_rules
@@ -31,7 +32,7 @@ Order is Json
 
 pub data Declined { reason: Text }
 
-const max_line_size = 2_048      // room for the longest rule, with each byte escaped
+const max_line_size = 4_096      // room for the longest question or rule
 const max_answer_size = 1 << 40  // the most that one read may ask for
 
 pub const options: listener.Options = listener.Options { max_connections: 16, shutdown_timeout: 4s }

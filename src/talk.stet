@@ -17,8 +17,7 @@ import ./score { Offence }
 import ./spool { Envelope }
 import ./state { database }
 
-const max_line_size = 2_048  // RFC 5321 asks for 512, and more for extensions.
-const max_recipients = 100   // A caller with more sends the message again for the rest.
+const max_recipients = 100  // A caller with more sends the message again for the rest.
 
 pub const options: listener.Options = listener.Options {
   idle_timeout: 5m,  // RFC 5321, 4.5.3.2.7
@@ -104,7 +103,7 @@ fn Session.greet(self, edit connection: Connection, policy: Policy) -> Text {
 fn Session.refuse(self, first_cause: Cause, mail: Mail, policy: Policy) -> Text {
   shut_out = if first_cause.offence() is some(offence) { @charge(offence, policy) } else { none }
   cause = shut_out else first_cause
-  tagged_mailboxes = policy.mailboxes.reached_by_tag(mail.recipients)
+  tagged_mailboxes = policy.mailboxes.reached_by_tag(mail.all_recipients())
   bytes = memory.for_logbook()
   reference = database.change(rules.no_caller(), (state, tx) => {
     id = tx.new_id()
@@ -178,7 +177,7 @@ fn read_first_line(edit connection: Connection) -> List<u8> {
   if command.begins_binary_protocol(connection.peek(1)[0]) { fail Cause.other_protocol }
 
   // A long URL would hide the end of a request line.
-  line = connection.read_line(max_line_size) catch :too_long { fail Cause.other_protocol }
+  line = connection.read_line(command.max_size) catch :too_long { fail Cause.other_protocol }
   if command.is_http_request(line) { fail Cause.other_protocol }
   line
 }
@@ -189,7 +188,7 @@ fn Session.read_line(edit self, edit connection: Connection) -> List<u8> {
     return read_first_line(edit connection)
   }
 
-  connection.read_line(max_line_size) catch :too_long {
+  connection.read_line(command.max_size) catch :too_long {
     connection.skip_line()
     fail Cause.line_too_long
   }
