@@ -836,6 +836,25 @@ test "any address is recorded whole and without parameters, and is found with or
   })
 }
 
+test "a refusal is found by its addresses as the caller spelled them" {
+  with_server(() => {
+    record = explain(reference_in(attempt(`"cy+caps"@example.org`, `"jo"@quote.test`)))
+    for question in [
+      `"cy+caps"@example.org`,
+      `<"Cy+caps"@example.org>`,
+      "@relay.test:cy+caps@example.org",
+      `"jo"@quote.test`,
+      `"cy"@example.org`,
+      "cy@example.org",
+    ] {
+      expect explain("'{question}'") == record
+    }
+
+    routed = explain(reference_in(attempt("ann@example.org", "@relay.test:kim@quote.test")))
+    expect explain("@relay.test:kim@quote.test") == routed and explain("kim@quote.test") == routed
+  })
+}
+
 test "the operator can ask about a name with no domain, or an address in angle brackets" {
   with_server(() => {
     longest = "{"x".repeat(245)}@far.test"
