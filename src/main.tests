@@ -855,6 +855,58 @@ test "a refusal is found by its addresses as the caller spelled them" {
   })
 }
 
+table Route | text: Str {
+  direct    | ""
+  relayed   | "@relay.test:"
+  odd       | "@a.test, @b.test:"
+}
+
+type Quoting = unquoted | quoted | escaped
+
+// One way to write an address. A mention is one in a command, and whether that is MAIL.
+data Variant { route: Route, quoting: Quoting, is_upper: Bool, has_brackets: Bool }
+type Mentions = List<(Variant, Bool)> where 1 <= it.size <= 4
+
+fn Variant.of(self, name: Str) -> Text {
+  local_part: Text = match @quoting {
+    :unquoted => name
+    :quoted => "\"{name}\""
+    :escaped => "\"\\{name}\""
+  }
+
+  path = "{@route.text}{local_part}@example.org"
+  spelled = if @is_upper { path.upper_ascii() } else { path }
+  if @has_brackets { "<{spelled}>" } else { spelled }
+}
+
+fn references_in(listing: Str) -> List<Text> {
+  listing.lines().filter_map(line => line.strip_prefix("Refusal ")?.words().first())
+}
+
+test "any spelling finds all that its address does, each once and newest first" (
+  mentions: Mentions,
+  question: Variant,
+  is_longest: Bool,
+) {
+  name = "ann+{"a".repeat(if is_longest { 238 } else { 1 })}"
+  with_server(() => {
+    _ = send("bo", "")  // With no HELO, even a proper command is refused.
+    var expected = List<Text>()
+    for (variant, is_sender) in mentions {
+      // A sender's quotes are part of its address, so they count toward its 254 bytes.
+      if is_sender and is_longest and variant.quoting != :unquoted { continue }
+
+      reply = say("bo", "{if is_sender { "MAIL FROM" } else { "RCPT TO" }}:<{variant.of(name)}>")
+      if not is_sender or variant.quoting == :unquoted or variant.quoting == question.quoting {
+        expected.insert(0, reference_in(reply))
+      }
+    }
+
+    expect references_in(explain("'{question.of(name)}'")) == expected
+    expect references_in(explain("'{question.of(name)}' --last 2")) == expected.first_items(2)
+  })
+}
+
 test "the operator can ask about a name with no domain, or an address in angle brackets" {
   with_server(() => {
     longest = "{"x".repeat(245)}@far.test"
