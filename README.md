@@ -90,6 +90,10 @@ and wrong addresses are compared whole.
 | an IP address | its score now, reason by reason, the rules in force whose range holds it, its own latest refusals, and those of the rest of its network |
 | nothing | the latest refusals |
 
+Any spelling that the gate reads as an address finds what that address does, so `'"bob"@example.org'`
+and `@relay.test:bob@example.org` both find bob's refusals. A sender's quotes are part of its address,
+so one that has them is found only with them. Each refusal is listed once, newest first.
+
 A malformed address is recorded whole, and without parameters. It's found as it was written, and by the
 plain address inside any extra brackets, so `bo@far.test` finds `<<bo@far.test>>` and
 `<Bo <bo@far.test>>`.

@@ -77,20 +77,31 @@ pub fn intended(line: [u8]) -> Command? {
 fn intended_address(text: Str, read: fn(Str) -> MailAddress fails Cause) -> MailAddress? {
   read(parse_path(text, "").0) catch _ {
     path = try written.address_in(text)
-    read(path) catch _ { recordable(path) }
+
+    // One that's too long to keep, or isn't ASCII, may have a plain one inside that will do.
+    choices = [copy path] + written.addresses_inside(path)
+    try choices.filter_map(choice => read(choice) catch _ { MailAddress.of(choice) }).first()
   }
 }
 
-// An address that's too long to keep, or isn't ASCII, may have a plain one inside that will do.
-fn recordable(path: Str) -> MailAddress? {
-  MailAddress.of(path) else MailAddress.of(try written.addresses_inside(path).first())
+// What's inside a malformed address's extra brackets, as it would have been read without them.
+
+pub fn senders_inside(malformed: Str) -> List<Text> {
+  written.addresses_inside(malformed).map(path => copy (without_route(path) catch _ { path }))
 }
 
-// The addresses that the operator may mean, by one as the logbook has it or as a caller wrote it.
+pub fn recipients_inside(malformed: Str) -> List<Text> {
+  written.addresses_inside(malformed).map(path => parse_recipient(path) catch _ { path })
+}
+
+// The addresses that the operator may mean: the question itself, and what the logbook would have if
+// a caller had sent it, as a sender or as a recipient. Its angle brackets may have been left off.
 pub fn meanings(question: Str) -> List<Text> {
-  var addresses: List<Text> = [question.strip_prefix("<")?.strip_suffix(">") else question]
-  if written.address_in(question) is some(path) and recordable(path) is some(address) {
-    addresses.push_unique(address)
+  path = question.strip_prefix("<")?.strip_suffix(">") else question
+  var addresses: List<Text> = [path]
+  for text in [question, "<{path}>"] {
+    if intended_address(text, parse_sender) is some(sender) { addresses.push_unique(sender) }
+    if intended_address(text, parse_recipient) is some(to) { addresses.push_unique(to) }
   }
 
   addresses

@@ -6,7 +6,6 @@ import ./command { HostName, MailAddress }
 import ./origin
 import ./quota { Quota }
 import ./refusal { Cause }
-import ./written
 
 const retention = 30 * 24h
 
@@ -28,7 +27,7 @@ pub data Mail { sender: MailAddress? = none, recipients: List<Text> = [] }
 
 // Its recipients, and the plain addresses inside any that are malformed.
 pub fn Mail.all_recipients(self) -> List<Text> {
-  @recipients + @recipients.flat_map(recipient => written.addresses_inside(recipient))
+  @recipients + @recipients.flat_map(recipient => command.recipients_inside(recipient))
 }
 
 pub data Entry {
@@ -45,7 +44,7 @@ fn Entry.mail_addresses(self) -> List<Text> {
   var addresses = @mail.all_recipients() + @tagged_mailboxes
   if @mail.sender is some(sender) {
     addresses.push(sender)
-    addresses.append(written.addresses_inside(sender))
+    addresses.append(command.senders_inside(sender))
   }
 
   addresses.map(address => address.lower_ascii())
