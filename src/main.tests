@@ -1233,6 +1233,26 @@ test "accepted mail is in the spool once for each address, with its tag" {
   })
 }
 
+// Names these recipients at once, and returns the reply to each.
+fn name_all(connection: Str, names: [Text]) -> List<Text> {
+  commands = names.map(name => "RCPT TO:<{name}@example.org>")
+  say(connection, commands.join("\r\n")).lines().map(reply => copy reply)
+}
+
+fn tags(count: Size) -> List<Text> { List.filled_by(count, n => "ann+{n}") }
+
+test "a full message takes a repeated recipient, and no other" {
+  with_server(() => {
+    introduce_bo()
+    begin_mail("bo")
+    replies = name_all("bo", tags(100) + ["Ann+0", `"ann+1"`, "ann+100", "cy", "gone1"])
+    expect replies.map(reply => code(reply))
+      == List<Text>.filled(102, "250") + List<Text>.filled(3, "452")
+    expect code(say("bo", "DATA")) == "354" and code(say("bo", "hello\r\n.")) == "250"
+    expect spooled_for() == tags(100).map(name => "{name}@example.org") and score_now() == 0
+  })
+}
+
 test "callers who race under different tags share one wait" {
   with_server(() => {
     for i in 0..3 { begin_mail("bo-{i}") }
