@@ -1253,6 +1253,59 @@ test "a full message takes a repeated recipient, and no other" {
   })
 }
 
+// What may happen while a message is open.
+type Upset = nothing | blocked | shut_out | forgotten
+
+// A recipient near either end of the hundred, or just beyond them.
+data Naming { tag: Int, is_upper: Bool, quoting: Quoting } where -2 <= tag < 2
+type Namings = List<Naming> where 1 <= it.size <= 4
+
+test "only a new recipient after the 100th gets 452, and the spool has just those who got 250" (
+  namings: Namings,
+  upset: Upset,
+  is_full: Bool,
+) {
+  with_server("--remember 48h", () => {
+    introduce_bo()
+    begin_mail("bo")
+    var accepted = tags(if is_full { 100 } else { 99 })
+    expect name_all("bo", accepted).all(reply => code(reply) == "250")
+    usual: Str = match upset {
+      :nothing => "250"
+      :blocked => {
+        _ = operate("block --from far.test")
+        "550"
+      }
+      :shut_out => {
+        for _ in 0..2 { _ = barge_in() }
+        "421"
+      }
+      :forgotten => {
+        move_clock(49h)
+        "451"
+      }
+    }
+
+    for naming in namings {
+      name = "ann+{naming.tag.floor_mod(101)}"
+      variant = Variant {
+        route: :direct,
+        quoting: naming.quoting,
+        is_upper: naming.is_upper,
+        has_brackets: true,
+      }
+
+      reply = code(say("bo", "RCPT TO:{variant.of(name)}"))
+      expect reply == if accepted.size == 100 and not accepted.has(name) { "452" } else { usual }
+      if reply == "421" { return }
+      if reply == "250" { accepted.push_unique(name) }
+    }
+
+    expect code(say("bo", "DATA")) == "354" and code(say("bo", "hello\r\n.")) == "250"
+    expect spooled_for() == accepted.map(name => "{name}@example.org")
+  })
+}
+
 test "callers who race under different tags share one wait" {
   with_server(() => {
     for i in 0..3 { begin_mail("bo-{i}") }
