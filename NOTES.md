@@ -86,7 +86,10 @@
   again. Pardoning a caller who has no score succeeds, with 0 points.
 - The same wrong recipient is scored once, until that offence has faded.
 - A caller who is shut out gains no more points, and its attempts start no wait. It can still finish
-  a message for the recipients who were already accepted, unless it names another, which gets 421.
+  a message for the recipients who were already accepted, unless it names one, which gets 421. A
+  new recipient after the 100th gets 452 first, and that doesn't end the call.
+- A repeat of an accepted recipient is judged again, even in a full message, and adds no line to it. If
+  it's refused, it still gets the message.
 - Each offence's points are rounded up as it fades.
 - A message takes 100 recipients, and a command 2,048 bytes. A caller may be silent for five minutes,
   and take an hour over a message.

@@ -75,8 +75,8 @@ only letters, digits and `.`, `_`, `-`, `+` or `=`. An address with anything els
 nor has one with no domain, or one that needs quotes, as `ann+..@` does.
 
 A tagged address shares its mailbox's waits, known senders and rules, and the mailbox is just one of a
-sender's three recipients. Each different address counts toward a message's 100 recipients. Senders
-and wrong addresses are compared whole.
+sender's three recipients. Each different address counts toward a message's 100 recipients, and a
+repeat doesn't. Senders and wrong addresses are compared whole.
 
 ## The operator
 
@@ -261,7 +261,7 @@ to that mailbox again, unless its earlier points shut it out or a block holds.
   repeats a wrong address that still counts, or the caller is shut out. An attempt for a real mailbox
   changes no score. Noticing the offences, other than a wrong address, is only tested.
 - A caller who is shut out is refused for its conduct, whoever the recipient is. But a malformed
-  recipient, or one after a message's 100th, is refused for that first.
+  recipient, or a new one after a message's 100th, is refused for that first.
 - A pardon clears one caller's score and changes nothing else, and its count is what that score was.
 - The reasons in any score add up to it exactly. That the points are listed under the right offences,
   and printing them, are only tested.

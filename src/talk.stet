@@ -152,7 +152,7 @@ fn Session.respond(
     }
     :recipient(recipient) => {
       edit envelope = @envelope else fail Cause.out_of_order
-      if envelope.recipients.size >= max_recipients { fail Cause.too_many_recipients }
+      if not has_room(envelope, recipient) { fail Cause.too_many_recipients }
       envelope.recipients.push_unique(admit(envelope, recipient, policy))
       "250 2.1.5 OK"
     }
@@ -197,6 +197,12 @@ fn Session.read_line(edit self, edit connection: Connection) -> List<u8> {
 fn list_extensions(policy: Policy) -> Text {
   "250-{policy.hostname}\r\n250-PIPELINING\r\n250-8BITMIME\r\n250-ENHANCEDSTATUSCODES\r\n"
     + "250 SIZE {policy.max_message_size}"
+}
+
+// A repeat takes no room. It's getting the message, so a 452 would have it sent a second copy.
+fn has_room(envelope: Envelope, recipient: MailAddress) -> Bool {
+  envelope.recipients.size < max_recipients
+    or envelope.recipients.any(accepted => accepted.address.equals_no_case_ascii(recipient))
 }
 
 // Fails with the cause of a refusal, unless this caller may send to the recipient now.
