@@ -1377,6 +1377,31 @@ test "a refusal is found by the mailbox that it was for at the time, and by no o
   })
 }
 
+// ## The clock
+
+test "just after the clock steps back, the greeting and the operator agree about a score" {
+  with_server(() => {
+    expect code(attempt("ann@example.org")) == "451"
+    move_clock(-50s)
+    expect code(barge_in()) == "220" and code(barge_in()) == "421"
+    expect explain("127.0.0.1").starts_with("127.0.0.1/32 is shut out now.") and score_now() == 120
+    expect code(send("polite", "")) == "421"
+    expect operate("pardon 127.0.0.1") == "Cleared 120 points.\n"
+  })
+}
+
+test "just after the clock steps back, a rule that has lapsed stays lapsed for everyone" {
+  with_server(() => {
+    _ = operate("block --from far.test --for 10s")
+    wait(11s)
+    expect code(attempt("ann@example.org")) == "451"
+    move_clock(-50s)
+    expect operate("rules") == ""
+    expect code(attempt("ann@example.org")) == "451"
+    expect run_command("revoke 1").exit_code == 1
+  })
+}
+
 // ## Expiry
 
 // Lets this much time pass, and returns how many waits, acquaintances, scores and refusals are
