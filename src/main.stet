@@ -31,6 +31,14 @@ claim never uses saved_state.Database.change except [
   operator.carry_out,
 ]
 
+// The store's time stands still when the machine's clock steps back a little, so nothing may be
+// judged by the clock itself. A message is only dated by it.
+claim never uses Clock.now except [
+  saved_state.Database.open_in,
+  saved_state.Database.change,
+  spool.save,
+]
+
 type MessageSize = Int where it > 0
 type Pause = Duration where 0s < it < 5m  // A caller gives up on a greeting after five minutes.
 

@@ -1402,6 +1402,63 @@ test "just after the clock steps back, a rule that has lapsed stays lapsed for e
   })
 }
 
+table Shift | seconds: Int {
+  back      | -50
+  just_back | -5
+  far_back  | -70
+  ahead     | 25
+}
+
+type Deed = offend | block_briefly | nothing | restart
+type Happenings = List<(Shift, Deed)> where it.size <= 4
+
+// The reply that `explain` and `rules` lead the operator to expect for Bo's mail.
+fn reply_foretold() -> Text {
+  if explain("127.0.0.1").contains(" is shut out now.") { return "421 at the greeting" }
+  if operate("rules").is_empty() { "451" } else { "550" }
+}
+
+fn reply_given() -> Text {
+  if code(send("bo", "")) == "421" {
+    close("bo")
+    return "421 at the greeting"
+  }
+
+  replies = say("bo", "HELO far.test\r\nMAIL FROM:<bo@far.test>\r\nRCPT TO:<ann@example.org>")
+  close("bo")
+  code(replies.lines()[2])
+}
+
+test "however the clock moves, the gate does what the operator is told" (happenings: Happenings) {
+  with_server("--score-limit 60 --pause 50ms --delay 1h", () => {
+    expect reply_given() == "451"
+    for (shift, deed) in happenings {
+      move_clock(1s * shift.seconds)
+      match deed {
+        :offend => _ = barge_in()
+        :block_briefly => _ = operate("block --from far.test --for 20s")
+        :nothing => {}
+        :restart => {
+          kill()
+          start([])
+        }
+      }
+
+      // A rule may lapse, or an offence come to count, while the call is made.
+      before = reply_foretold()
+      given = reply_given()
+      expect given == before or given == reply_foretold()
+    }
+
+    points = score_now() else panic("no score")
+    expect operate("pardon 127.0.0.1") == "Cleared {points} points.\n"
+    for number in 1..=happenings.size {
+      is_listed = operate("rules").lines().any(line => line.starts_with("{number} "))
+      expect (run_command("revoke {number}").exit_code == 0) == is_listed
+    }
+  })
+}
+
 // ## Expiry
 
 // Lets this much time pass, and returns how many waits, acquaintances, scores and refusals are
