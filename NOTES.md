@@ -28,6 +28,7 @@
 14. No flood of refusals keeps a well-behaved stranger out. With 256 MB or more, refusals alone never
     stop a wait, a score or a new refusal from being saved.
 15. The operator can find a refusal by the address that the caller sent.
+16. What `explain` and `rules` say of the present is what the gate does.
 
 ## Other rules
 - A network is an IPv4 /24 or an IPv6 /48, so a provider that retries from further away starts a new
@@ -57,8 +58,11 @@
 - Both ends of the window are inside it. A retry after the window starts a new wait. It's explained
   as late only for about a minute, and then as a first attempt, since the old wait has been removed.
 - New values of `--delay`, `--window`, `--remember` and `--fade` apply to what's already on record.
-- If the clock is set back to before a wait began, the wait begins again, which ends it sooner than
-  the clock would. An offence that's dated in the future counts for nothing.
+- The gate's time stands still while the clock is up to a minute behind it, for callers and the operator
+  alike. It follows a larger step, or any step across a restart. The greeting, `rules` and `explain` of an
+  IP address wait for a save that's under way, and go by the clock itself once the disk has failed.
+- If the gate's time goes back to before a wait began, the wait begins again, which ends it sooner
+  than the clock would. An offence that's dated in the future counts for nothing.
 - Bounces, which have no sender, are greylisted for each recipient, and never earn every mailbox.
 - A sender's domain is what follows its last `@`, in any case. A subdomain is another domain, and a
   bounce has none. A domain is known from the moment a recipient is accepted, even within the same
@@ -75,7 +79,7 @@
 - `--from` takes what could follow the `@` of a sender, with no wildcards. It never matches a bounce.
 - An empty `--note` is no note. A note may be any UTF-8 without control characters, line separators or
   marks that change the direction of text.
-- A rule has lapsed from the moment of its `until`. If the clock is set back before it has been
+- A rule has lapsed from the moment of its `until`. If the gate's time goes back before it has been
   removed, which takes up to a minute, it's in force again.
 - The same rule can be given twice, and each has to be revoked. A rule stays when its mailbox leaves
   the list, and then covers it as a wrong address, with no tag.

@@ -289,8 +289,11 @@ to that mailbox again, unless its earlier points shut it out or a block holds.
 
 - The SMTP conversation, and that it gives the decisions the right options, addresses and clock. The
   running server is compared with a plain model of the greylist, across restarts.
+- That the greeting, RCPT and the operator's commands agree when the clock is set back.
 - Reading commands: that any sender the standard allows is taken, apart from those that NOTES.md
-  rules out, and that a mailbox is the same in quotes.
+  rules out, and that a mailbox is the same in quotes. Making out a malformed address, and finding a
+  refusal by any spelling.
+- That a repeated recipient takes no room in a full message.
 - That accepted mail, waits and rules survive crashes and disk faults, and callers and operators who
   race.
 - The operator's commands: who may give them, and that a bad one fails and changes nothing.

@@ -14,7 +14,14 @@ import ./state { State }
 
 // A question is a reference, an IP address, a mail address, or empty to ask for the latest
 // refusals. Returns none if it may be a reference, and the logbook has nothing by that name.
-pub fn answer(state: State, policy: Policy, question: Str, count: Int, now: Moment) -> Text? {
+// Reading the time may wait for the disk, so `clock` is only called for an answer that needs it.
+pub fn answer(
+  state: State,
+  policy: Policy,
+  question: Str,
+  count: Int,
+  clock: fn() -> Moment,
+) -> Text? {
   if question.is_empty() { return list_refusals(state, :anything, count) }
 
   mail: Subject = :mail_addresses(command.meanings(question))
@@ -23,6 +30,8 @@ pub fn answer(state: State, policy: Policy, question: Str, count: Int, now: Mome
   }
 
   if addr.parse(question) is some(address) {
+    now = clock()
+
     // Its own are listed apart, or a neighbour's flood would bury them.
     return describe_caller(state, policy, address, now)
       + list_rules_for(state, address, now)

@@ -45,7 +45,7 @@ test "any address that's printed can be asked about as it's printed" (address: M
   gate.record_refusal(edit state, "7f", entry, Size.largest())
   printed = describe_refusal("7f", entry)
   expect printed.contains("<{address}>")
-  expect answer(state, usual, "<{address}>", 10, at(0s)) == printed
+  expect answer(state, usual, "<{address}>", 10, () => at(0s)) == printed
 }
 
 test "an IP address is explained with the rules in force whose range holds it" {
@@ -68,6 +68,6 @@ test "an IP address is explained with the rules in force whose range holds it" {
     ("2001:db8::1", "Rules whose range holds it:\n\n4 block ip=::/0\n\n"),
     ("192.0.3.7", ""),
   )
-  expect answer(state, usual, question, 10, at(1m)) is some(text)
+  expect answer(state, usual, question, 10, () => at(1m)) is some(text)
     and text.contains("in all\n\n{listing}Its own refusals")
 }

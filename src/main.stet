@@ -29,14 +29,17 @@ claim never uses saved_state.Database.change except [
   sweeper.sweep_batch,
   sweeper.trim_logbook,
   operator.carry_out,
+  state.now,  // It edits nothing.
 ]
 
 // The store's time stands still when the machine's clock steps back a little, so nothing may be
 // judged by the clock itself. A message is only dated by it.
 claim never uses Clock.now except [
   saved_state.Database.open_in,
+  saved_state.Database.attend,
   saved_state.Database.change,
   spool.save,
+  state.now,
 ]
 
 type MessageSize = Int where it > 0

@@ -1,5 +1,6 @@
 // These tests run the real main on a simulated network, disk and clock.
 import io
+import runtime
 import sockets { Sockets }
 import tasks
 import server/scenarios {
@@ -1456,6 +1457,32 @@ test "however the clock moves, the gate does what the operator is told" (happeni
       is_listed = operate("rules").lines().any(line => line.starts_with("{number} "))
       expect (run_command("revoke {number}").exit_code == 0) == is_listed
     }
+  })
+}
+
+test "callers are greeted and the operator is answered while nothing can be saved" {
+  with_server(() => {
+    begin_mail("bo")
+    _ = barge_in()
+    line = operate("block --from junk.test")
+    if each(false, true) {
+      runtime.simulate_memory_shortage(true)
+    } else {
+      set_disk_fault(each(:full, :error))
+    }
+
+    expect not say("bo", "RCPT TO:<ann@example.org>").contains("Greylisted")
+    expect code(send("di", "")) == "220"
+    expect score_now() == 60 and operate("rules") == line
+  })
+}
+
+test "a refusal is explained while the disk is stuck" {
+  with_server(() => {
+    reference = reference_in(attempt("ann@example.org"))
+    set_disk_fault(:slow(1h))
+    expect attempt("cy@example.org") == ""
+    expect explain(each(reference, "ann@example.org")).contains("so a wait began")
   })
 }
 

@@ -19,7 +19,7 @@ import ./gate
 import ./policy { Policy }
 import ./rule
 import ./rulebook { max_rules }
-import ./state { database }
+import ./state { database, now }
 
 pub type Count = Int where 1 <= it <= 10_000
 
@@ -47,7 +47,7 @@ pub fn handle_connection(edit connection: Connection, policy: Policy) {
 
   (digits, question) = line.cut(' ')
   count = Count.of(digits.to_int() else return) else return
-  match explain.answer(database.state(), policy, question else return, count, Clock.now()) {
+  match explain.answer(database.state(), policy, question else return, count, now) {
     some(answer) => connection.send(with_size(answer))
     none => connection.send("missing\n")
   }
@@ -57,7 +57,7 @@ fn with_size(answer: Str) -> Text { "{answer.size}\n{answer}" }
 
 fn reply_to_order(order: Order, policy: Policy) -> Text {
   answer = match order {
-    :list_rules => rule.lines(database.state().rulebook.in_force(Clock.now()))
+    :list_rules => rule.lines(database.state().rulebook.in_force(now()))
     :change(change) => carry_out(change, policy) catch e {
       reason: Text = match e {
         Flaw(flaw) => flaw.message

@@ -15,7 +15,7 @@ import ./policy { Policy }
 import ./refusal { Cause }
 import ./score { Offence }
 import ./spool { Envelope }
-import ./state { database }
+import ./state { database, now }
 
 const max_recipients = 100  // A caller with more sends the message again for the rest.
 
@@ -88,9 +88,7 @@ fn Session.mail_at_stake(self, request: Command?) -> Mail {
 
 // Returns the greeting, after a pause that a proper mail system sits through in silence.
 fn Session.greet(self, edit connection: Connection, policy: Policy) -> Text {
-  if gate.check_conduct(database.state(), policy, @address, Clock.now()) is some(cause) {
-    fail cause
-  }
+  if gate.check_conduct(database.state(), policy, @address, now()) is some(cause) { fail cause }
 
   connection.mark_idle()
   _ = connection.wait_for_input_or(never_woken, policy.greeting_pause, () => false)
