@@ -51,14 +51,14 @@ fn Entry.mail_addresses(self) -> List<Text> {
 }
 
 // About how many bytes of memory it takes. An address is both in the row and in an index.
-fn Entry.weight(self) -> Size {
+fn Entry.weight(self, addresses: [Text]) -> Size {
   cause = match @cause {
     :stale_address(text) | :blocked(text) | :excused_by(text) => text.size
     :bad_conduct(score, _) => 24 * score.reasons.size
     else => 0
   }
 
-  250 + (@hello?.size else 0) + cause + @mail_addresses().sum(address => 50 + 2 * address.size)
+  250 + (@hello?.size else 0) + cause + addresses.sum(address => 50 + 2 * address.size)
 }
 
 // What to look for.
@@ -85,8 +85,9 @@ EntryIndexes is store.Indexes<Text, Entry> {
     @at.add(entry.at)
     @network.add(origin.network_of(entry.address))
     @caller.add(origin.caller_at(entry.address))
-    @weight.add_amount(0, entry.weight())
-    for address in entry.mail_addresses() { @mail_address.add(address) }
+    addresses = entry.mail_addresses()
+    @weight.add_amount(0, entry.weight(addresses))
+    for address in addresses { @mail_address.add(address) }
   }
 }
 

@@ -78,7 +78,7 @@ test "the oldest refusals make way when the logbook is too heavy, whoever's they
   var book = Logbook.new()
   small = entry("192.0.3.1", "", "zed")
   large = Entry { ..entry("192.0.2.1", "", "zed"), hello: "h".repeat(255) }
-  room = Room { bytes: 3 * small.weight() }
+  room = Room { bytes: 3 * small.weight(small.mail_addresses()) }
   for (reference, refusal, kept) in [
     ("a", small, "a"),
     ("b", small, "ba"),
