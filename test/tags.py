@@ -1,6 +1,7 @@
 #!/usr/bin/env python3
 """Drives the built gate with tagged addresses from several networks, and then with a message that
-has as many of the longest tags as it may."""
+has as many of the longest tags as it may. Then come repeats in a full message, and addresses that are
+malformed or oddly spelled."""
 import contextlib
 import os
 import pathlib
@@ -56,9 +57,12 @@ def reference(reply):
     return reply.split()[-1].rstrip(")")
 
 
+def run(*arguments):
+    return subprocess.run([PROGRAM, *arguments], check=True, stdout=subprocess.PIPE, text=True).stdout
+
+
 def explain(question):
-    command = [PROGRAM, "explain", full(question)]
-    return subprocess.run(command, check=True, stdout=subprocess.PIPE, text=True).stdout
+    return run("explain", full(question))
 
 
 def score(address):
@@ -131,6 +135,42 @@ def check_most_and_longest_tags():
     assert explain("ann@").startswith(f"{too_large}\n{too_many}")
 
 
+def check_repeats_in_full_message():
+    hundred = [f"ann+{n}@" for n in range(100)]
+    with call("127.30.0.1", PAT) as client:
+        assert codes(client, [*hundred, "Ann+0@", '"ann+1"@']) == [250] * 102
+        assert codes(client, ["ann+100@", "bob@", "gone1@"]) == [452] * 3
+        check_delivery(client, hundred)
+    assert score("127.30.0.1") == 0
+
+    with call("127.30.0.3", PAT) as client:
+        assert codes(client, hundred) == [250] * 100
+        run("block", "--from", "store.test")
+        assert name(client, "ann+0@").startswith("550 5.7.1 Refused by local policy")
+        assert codes(client, ["ann+100@"]) == [452]
+        run("revoke", "1")
+        with call("127.30.0.3", PAT) as other:
+            assert codes(other, [f"r{n}@else.test" for n in range(1, 5)]) == [550] * 4
+        assert score("127.30.0.3") == 100
+        assert codes(client, ["bob@", "ann+0@"]) == [452, 421]
+
+
+def check_longest_spellings():
+    """Each of these fills a command, and is found both as it was written and by its mailbox."""
+    room = 2_048 - len("RCPT TO:<>")
+    with call("127.50.0.1", "x@twice.test") as client:
+        for recipient, code in [
+            ("bob+deep@example.org".center(room, "<").rstrip("<").ljust(room, ">"), "501"),
+            ('@:"bob+far"@example.org'.replace(":", "r" * (room - 23) + ":"), "451"),
+            ("<bob+named@example.org>".rjust(room, "n"), "501"),
+        ]:
+            reply = name(client, recipient)
+            assert len(recipient) == room and reply.startswith(code), reply
+            for question in [recipient, f"<{recipient}>", "bob@"]:
+                assert explain(question).count(reference(reply)) == 1, question
+    assert score("127.50.0.1") == 0
+
+
 with running_gate(["ann@", "bob@"]):
     check_shared_wait()
     check_known_sender()
@@ -139,3 +179,5 @@ with running_gate(["ann@", "bob@"]):
 with running_gate(["ann@", "bob@", "ann+work@", "sales+eu@"]):
     check_listed_addresses()
     check_most_and_longest_tags()
+    check_repeats_in_full_message()
+    check_longest_spellings()
