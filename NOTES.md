@@ -5,6 +5,9 @@
   attempts is refused, but each also begins a wait, and no wait is dropped to make room. With 256 MB,
   some 150 networks can fill the memory that way, and keep out new strangers until those waits expire.
   For now they count as the gate's other records, and README.md says how much memory they need.
+- Should a refusal be found by an address that isn't printable ASCII, or has over 254 bytes? It gets 501.
+  For now it's still left out of the record, unless there's a plain address inside it, so that refusal
+  is found by its reference, its IP address or the mail's other address.
 
 ## Rules that must always hold
 1. A well-behaved stranger who retries inside the allowed window gets through, even from another
@@ -59,8 +62,9 @@
   as late only for about a minute, and then as a first attempt, since the old wait has been removed.
 - New values of `--delay`, `--window`, `--remember` and `--fade` apply to what's already on record.
 - The gate's time stands still while the clock is up to a minute behind it, for callers and the operator
-  alike. It follows a larger step, or any step across a restart. The greeting, `rules` and `explain` of an
-  IP address wait for a save that's under way, and go by the clock itself once the disk has failed.
+  alike. It follows a larger step, or any step across a restart. The greeting, `rules` and `explain`
+  of an IP address wait for a save that's under way, and go by the clock itself once the disk has
+  failed.
 - If the gate's time goes back to before a wait began, the wait begins again, which ends it sooner
   than the clock would. An offence that's dated in the future counts for nothing.
 - Bounces, which have no sender, are greylisted for each recipient, and never earn every mailbox.

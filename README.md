@@ -101,7 +101,7 @@ plain address inside any extra brackets, so `bo@far.test` finds `<<bo@far.test>>
 **Where its end is in doubt,** an address runs from the first `<` to the last `>` before the parameters,
 and without both it's one word. The parameters begin at the first `NAME=` that starts a word or follows
 a `>`, unless that runs on into the first `@`, as in `prvs=1=bo@far.test`. Brackets and spaces inside
-quotes don't count.
+quotes don't count. There's no doubt if the gate could read the address, and refused only what followed.
 
 ## Allowing, blocking and pardoning
 

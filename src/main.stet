@@ -114,7 +114,7 @@ fn serve(options: ServeOptions) {
   socket: Path = options.socket?.path() else "frontdoor.sock"
   with saved_state.Store = database.open_in(data) {
     spool.prepare(policy.spool)  // The store is locked by now, so this gate is the only one.
-    sweeper.trim_logbook()       // This comes first, since the upkeep needs memory too.
+    sweeper.trim_logbook()       // The upkeep needs memory too, so this can't wait for it.
     database.upkeep().run(() => {
       _ = operator_is_ready.watch(
         watch => tasks.all(
