@@ -44,8 +44,14 @@ in front of it.
 
 ## Who gets in
 
-A network, sender and recipient that got through once come straight in from then on. A sender who is
-known to three recipients, from one network, comes straight in for every mailbox.
+A stranger is a combination of network, sender and recipient that the gate doesn't know. A network is
+an IPv4 /24 or an IPv6 /48, so a provider that retries from further away starts a new wait. Once a
+combination has got through, it's known, and comes straight in. A sender who is known to three
+recipients, from one network, comes straight in for every mailbox. Bounces have no sender, so they wait
+for each recipient, and never earn every mailbox.
+
+Each IPv4 address or IPv6 /64 has a score, which these offences add to. A caller whose score is at or
+over the limit is shut out, and gets 421.
 
 | Offence | Points |
 |-|-:|
@@ -56,7 +62,8 @@ known to three recipients, from one network, comes straight in for every mailbox
 | Guessing at an address | 10 |
 | Sending something that isn't a command | 10 |
 
-Each offence fades in a straight line to nothing. Retrying early costs no points.
+Each offence fades in a straight line to nothing, and its points are rounded up as it does. Retrying
+early costs no points, and nor do harmless commands, such as HELP and STARTTLS.
 
 Every real mailing list has stale addresses. So a wrong address in one of our domains costs no points
 while the sender's domain is known from the caller's network, which means that some sender at that
@@ -94,14 +101,17 @@ Any spelling that the gate reads as an address finds what that address does, so 
 and `@relay.test:bob@example.org` both find bob's refusals. A sender's quotes are part of its address,
 so one that has them is found only with them. Each refusal is listed once, newest first.
 
+A refusal is kept for 30 days, if there's room.
+
 A malformed address is recorded whole, and without parameters. It's found as it was written, and by the
 plain address inside any extra brackets, so `bo@far.test` finds `<<bo@far.test>>` and
 `<Bo <bo@far.test>>`.
 
 **Where its end is in doubt,** an address runs from the first `<` to the last `>` before the parameters,
-and without both it's one word. The parameters begin at the first `NAME=` that starts a word or follows
-a `>`, unless that runs on into the first `@`, as in `prvs=1=bo@far.test`. Brackets and spaces inside
-quotes don't count. There's no doubt if the gate could read the address, and refused only what followed.
+so a name before the first `<` is left out. Without both brackets it's one word. The parameters begin at
+the first `NAME=` that starts a word or follows a `>`, unless that runs on into the first `@`, as in
+`prvs=1=bo@far.test`. Brackets and spaces inside quotes don't count. There's no doubt if the gate could
+read the address, and refused only what followed.
 
 ## Allowing, blocking and pardoning
 
@@ -157,14 +167,29 @@ several. Only the gate's user can read the files, and removing them is the reade
 Nothing limits the spool's size. Give each gate a spool of its own, since one that
 starts up removes the messages that are still arriving, and their senders have to try again.
 
-## Floods
+## Limits
+
+- **An address that isn't printable ASCII, or has over 254 bytes, isn't recorded** unless there's a plain
+  one inside its extra brackets, as in `<Zoë <zoe@odd.test>>`. That one is then recorded in its place.
+  Otherwise the refusal is found by its reference, its IP address or the mail's other address.
+- **A clock that's set back and put right can end a wait early.** A retry while the clock is behind
+  begins the wait again, and the delay has passed as soon as the clock is right.
+- **A clock that's far ahead erases records and timed rules** for good, since they seem to have expired.
+  A sender who gets through then stays known for that much longer.
+- **A message whose first line begins with a space adds to the gate's own `Received` header.** The
+  `Envelope-To` lines aren't affected.
+
+### Floods
 
 A flood from many addresses can use up the gate's room, but it gets nobody in without a wait or
 an allow.
 
 - **Waits.** 10,000 addresses in 250 networks can fill them, and keep out every new stranger with 451
   until those waits expire. 300 /64s can do that to their own /48. Those who are already waiting,
-  known or allowed still get through. Fewer can do it if there isn't the memory for them all.
+  known or allowed still get through.
+- **A small memory.** Each first attempt begins a wait, and no wait is dropped to make room. So a flood
+  of first attempts can fill a small memory with waits, and keep strangers out until those expire. With
+  256 MB, that has been done from 200 networks.
 - **The logbook.** Harmless commands and blocked recipients cost no points, and a full logbook loses
   its oldest refusal. So 50 addresses in 50 networks can erase every earlier refusal in half a minute,
   and fewer can if memory is short. No mail is lost, and nobody is kept out.
@@ -172,7 +197,7 @@ an allow.
   descriptors there are about 6,600 places, and some 820 addresses can hold them all. Everyone else
   then gets a 421, which isn't recorded.
 
-## Memory
+### Memory
 
 Give the gate at least 256 MB. Its limit is `STET_MEMORY`, as in `STET_MEMORY=1G`, or else its
 container's or its machine's.

@@ -66,7 +66,7 @@ spec fn Attempt.is_retry_of(self, first: Attempt, policy: Policy) -> Bool {
 
 pub data Story { deferral: Deferral, admitted_meanwhile: List<Attempt>, retry: Ruling }
 
-// **Rules 1, 2 and 13.** A stranger is told to wait, and then anything else happens, including its
+// **Rules 1 and 2.** A stranger is told to wait, and then anything else happens, including its
 // own early retries. A retry from its network, inside the window that it was given, is accepted
 // unless that caller is shut out, a block holds, or an earlier retry has already got through.
 // Returns none if the first attempt wasn't told to wait.
@@ -121,7 +121,7 @@ spec fn is_new_since(state: State, policy: Policy, stranger: Attempt, start: Mom
   }
 }
 
-// **Rules 3 and 13.** Whatever a stranger and everyone else do, nothing from its network and sender
+// **Rules 2 and 3.** Whatever a stranger and everyone else do, nothing from its network and sender
 // gets through to any recipient until the delay has passed, unless an allow matches it at that
 // moment. Returns the attempts that got through without one.
 pub fn try_to_skip_the_wait(
