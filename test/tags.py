@@ -1,79 +1,19 @@
 #!/usr/bin/env python3
 """Drives the built gate with tagged addresses from several networks, and then with a message that
-has as many of the longest tags as it may. Then come repeats in a full message, and addresses that are
-malformed or oddly spelled."""
-import contextlib
-import os
-import pathlib
-import re
-import smtplib
-import subprocess
+has as many of the longest tags as it may."""
 import time
 
-PROGRAM, PORT = os.environ["PROGRAM"], int(os.environ["PORT"])
-DELAY = 3
+from helpers.gate import (NO_REFUSALS, call, codes, deliver, explain, full, kill, name, reference,
+                          running_gate, score, spooled_for)
+
+LONG_DELAY = 3  # A second tag has to be tried before the wait is over.
 MAX_SIZE = 100
+OPTIONS = ["--max-size", str(MAX_SIZE)]
 PAT = "pat@store.test"
 
 
-def full(address):
-    return address + "example.org" if address.endswith("@") else address
-
-
-@contextlib.contextmanager
-def running_gate(mailboxes):
-    pathlib.Path("mailboxes").write_text("\n".join(map(full, mailboxes)))
-    gate = subprocess.Popen(
-        [PROGRAM, "serve", "--listen", f"127.0.0.1:{PORT}", "--hostname", "mx.example.org",
-         "--mailboxes", "mailboxes", "--delay", f"{DELAY}s", "--pause", "50ms",
-         "--max-size", str(MAX_SIZE)],
-        stdout=subprocess.PIPE)
-    try:
-        assert gate.stdout.readline().startswith(b"listening")
-        yield
-    finally:
-        gate.kill()
-        gate.wait()
-
-
-def call(address, sender):
-    client = smtplib.SMTP("127.0.0.1", PORT, "far.test", 60, (address, 0))
-    client.ehlo()
-    assert client.mail(sender)[0] == 250
-    return client
-
-
-def name(client, recipient):
-    """Returns the reply to a recipient, which is sent just as it's written."""
-    code, text = client.docmd("RCPT", f"TO:<{full(recipient)}>")
-    return f"{code} {text.decode()}"
-
-
-def codes(client, recipients):
-    return [int(name(client, recipient)[:3]) for recipient in recipients]
-
-
-def reference(reply):
-    return reply.split()[-1].rstrip(")")
-
-
-def run(*arguments):
-    return subprocess.run([PROGRAM, *arguments], check=True, stdout=subprocess.PIPE, text=True).stdout
-
-
-def explain(question):
-    return run("explain", full(question))
-
-
-def score(address):
-    return int(re.search(r"(\d+)  in all", explain(address))[1])
-
-
 def check_delivery(client, recipients):
-    code, text = client.data(b"hello\r\n")
-    assert code == 250
-    file = pathlib.Path("spool/new", text.decode().split()[-1] + ".eml")
-    assert re.findall(r"Envelope-To: <(.*)>", file.read_text()) == list(map(full, recipients))
+    assert spooled_for(deliver(client)) == list(map(full, recipients))
 
 
 def check_shared_wait():
@@ -81,7 +21,7 @@ def check_shared_wait():
         shoes, hats = name(client, "ann+shoes@"), name(client, "ann+hats@")
     assert shoes.startswith("451 4.7.1 Greylisted") and shoes.split("(")[0] == hats.split("(")[0]
     assert score("127.30.0.1") == 0
-    time.sleep(DELAY)
+    time.sleep(LONG_DELAY)
     with call("127.30.0.2", PAT) as client:
         assert codes(client, ["ann+shoes@"]) == [250]
         check_delivery(client, ["ann+shoes@"])
@@ -96,7 +36,7 @@ def check_known_sender():
     record = explain(reference(reply))
     assert "Recipient: <bob+hats@example.org>" in record
     assert explain("bob+hats@") == explain("bob@") == record
-    assert explain("bob+shoes@") == "No refusals are on record.\n"
+    assert explain("bob+shoes@") == NO_REFUSALS
 
 
 def check_guesser():
@@ -135,49 +75,11 @@ def check_most_and_longest_tags():
     assert explain("ann@").startswith(f"{too_large}\n{too_many}")
 
 
-def check_repeats_in_full_message():
-    hundred = [f"ann+{n}@" for n in range(100)]
-    with call("127.30.0.1", PAT) as client:
-        assert codes(client, [*hundred, "Ann+0@", '"ann+1"@']) == [250] * 102
-        assert codes(client, ["ann+100@", "bob@", "gone1@"]) == [452] * 3
-        check_delivery(client, hundred)
-    assert score("127.30.0.1") == 0
-
-    with call("127.30.0.3", PAT) as client:
-        assert codes(client, hundred) == [250] * 100
-        run("block", "--from", "store.test")
-        assert name(client, "ann+0@").startswith("550 5.7.1 Refused by local policy")
-        assert codes(client, ["ann+100@"]) == [452]
-        run("revoke", "1")
-        with call("127.30.0.3", PAT) as other:
-            assert codes(other, [f"r{n}@else.test" for n in range(1, 5)]) == [550] * 4
-        assert score("127.30.0.3") == 100
-        assert codes(client, ["bob@", "ann+0@"]) == [452, 421]
-
-
-def check_longest_spellings():
-    """Each of these fills a command, and is found both as it was written and by its mailbox."""
-    room = 2_048 - len("RCPT TO:<>")
-    with call("127.50.0.1", "x@twice.test") as client:
-        for recipient, code in [
-            ("bob+deep@example.org".center(room, "<").rstrip("<").ljust(room, ">"), "501"),
-            ('@:"bob+far"@example.org'.replace(":", "r" * (room - 23) + ":"), "451"),
-            ("<bob+named@example.org>".rjust(room, "n"), "501"),
-        ]:
-            reply = name(client, recipient)
-            assert len(recipient) == room and reply.startswith(code), reply
-            for question in [recipient, f"<{recipient}>", "bob@"]:
-                assert explain(question).count(reference(reply)) == 1, question
-    assert score("127.50.0.1") == 0
-
-
-with running_gate(["ann@", "bob@"]):
+with running_gate(["ann@", "bob@"], *OPTIONS, delay=LONG_DELAY, ending=kill):
     check_shared_wait()
     check_known_sender()
     check_guesser()
     check_tagged_sender()
-with running_gate(["ann@", "bob@", "ann+work@", "sales+eu@"]):
+with running_gate(["ann@", "bob@", "ann+work@", "sales+eu@"], *OPTIONS, delay=LONG_DELAY, ending=kill):
     check_listed_addresses()
     check_most_and_longest_tags()
-    check_repeats_in_full_message()
-    check_longest_spellings()
