@@ -1,4 +1,4 @@
-fn at(elapsed: Duration) -> Moment { Moment.from_seconds(1_800_000_000) + elapsed }
+import ./helpers { at }
 
 fn Conduct.barge_in(edit self, caller: Str, elapsed: Duration) {
   @record(Caller(caller), Incident { offence: :talked_early, at: at(elapsed) }, 24h, room: 2)

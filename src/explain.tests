@@ -1,9 +1,7 @@
 import ./command { MailAddress }
-import ./helpers { terms, usual }
+import ./helpers { at, terms, usual }
 import ./logbook { Mail }
 import ./score { Incident, Offence }
-
-fn at(elapsed: Duration) -> Moment { Moment.from_seconds(1_800_000_000) + elapsed }
 
 fn describe(cause: Cause) -> Text {
   mail = Mail { sender: "bo@far.test", recipients: ["ann@example.org"] }

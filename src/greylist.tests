@@ -1,6 +1,6 @@
-const timing = Timing { delay: 5m, window: 48h, memory: 840h }
+import ./helpers { at }
 
-fn at(elapsed: Duration) -> Moment { Moment.from_seconds(1_800_000_000) + elapsed }
+const timing = Timing { delay: 5m, window: 48h, memory: 840h }
 
 fn to(recipient: Str) -> Triplet { (Network("192.0.2.0/24"), "bo@far.test", recipient) }
 

@@ -1,7 +1,9 @@
+import ./helpers { ip }
+
 fn entry(from: Str, sender: MailAddress, recipient: Str) -> Entry {
   Entry {
     at: Moment.epoch(),
-    address: addr.parse(from) else panic("not an address"),
+    address: ip(from),
     hello: none,
     mail: Mail { sender, recipients: [recipient] },
     cause: :no_such_mailbox,

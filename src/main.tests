@@ -12,12 +12,13 @@ with scenarios
 
 const serve_command = "serve --listen 127.0.0.1:8090 --hostname mx.example.org --mailboxes list"
 const mailbox_list = "ann@example.org\ncy@example.org\n"
+const no_refusals = "No refusals are on record.\n"
 
-fn with_server(flags: Str = "", scene: fn()) {
+fn with_server(flags: Str = "", list: Str = mailbox_list, scene: fn()) {
   scenarios.run(
     main,
     settings: "{serve_command} {flags}".words().list(),
-    files: [("list", mailbox_list)],
+    files: [("list", list)],
     scene,
   )
 }
@@ -84,7 +85,7 @@ test "whatever fails, a stranger who was told to wait gets through afterward" {
 
 test "a caller who got through is remembered for 35 days, across restarts" {
   with_server(() => {
-    introduce_bo()
+    wait_until_due()
     expect code(attempt("ann@example.org")) == "250"
     power_loss()
     start([])
@@ -146,29 +147,25 @@ fn Model.call(edit self, sender: Sender, name: Name) -> Text {
 }
 
 fn compare_with_model(steps: [Step]) {
-  scenarios.run(
-    main,
-    settings: "{serve_command} --delay 30m --window 130m --remember 270m".words().list(),
-    files: [("list", Name.all.map(name => "{name}@example.org").join("\n"))],
-    () => {
-      var model = Model {}
-      for step in steps {
-        match step {
-          :call(sender, name, tag) => model.compare(sender, [name], tag)
-          :call_everyone(sender, tag) => model.compare(sender, Name.all, tag)
-          :guess(sender) => model.compare_guess(sender)
-          :pass(gap) => {
-            move_clock(1m * gap.minutes)
-            model.now += gap.minutes
-          }
-          :restart => {
-            power_loss()
-            start([])
-          }
+  list = Name.all.map(name => "{name}@example.org").join("\n")
+  with_server("--delay 30m --window 130m --remember 270m", list, () => {
+    var model = Model {}
+    for step in steps {
+      match step {
+        :call(sender, name, tag) => model.compare(sender, [name], tag)
+        :call_everyone(sender, tag) => model.compare(sender, Name.all, tag)
+        :guess(sender) => model.compare_guess(sender)
+        :pass(gap) => {
+          move_clock(1m * gap.minutes)
+          model.now += gap.minutes
+        }
+        :restart => {
+          power_loss()
+          start([])
         }
       }
-    },
-  )
+    }
+  })
 }
 
 fn Model.compare(edit self, sender: Sender, names: [Name], tag: Tag) {
@@ -250,9 +247,9 @@ fn spool_files(folder: Str) -> List<Text> {
   names.filter(name => name.starts_with("spool/{folder}/")).map(name => read_file(name) else "")
 }
 
-// Gets bo@far.test past the greylist for Ann.
-fn introduce_bo() {
-  expect code(attempt("ann@example.org")) == "451"
+// Begins a stranger's wait and lets the delay pass. It isn't known until it has retried.
+fn wait_until_due(sender: Str = "bo@far.test", recipient: Str = "ann@example.org") {
+  expect code(attempt(recipient, sender)) == "451"
   move_clock(5m)
 }
 
@@ -265,7 +262,7 @@ fn begin_message(connection: Str) {
 
 test "accepted mail is in the spool, for just the recipients who were accepted" {
   with_server(() => {
-    introduce_bo()
+    wait_until_due()
     begin_mail("bo", "Bo@far.test")
     for (name, expected) in [("ann", "250"), ("cy", "451"), ("zed", "550"), ("ANN", "250")] {
       expect code(say("bo", "RCPT TO:<{name}@example.org>")) == expected
@@ -298,7 +295,7 @@ test "a stranger can't send a message by ignoring the refusal" {
 
 test "a message that's too large, or has no room, is refused and isn't run as commands" {
   with_server("--max-size 12", () => {
-    introduce_bo()
+    wait_until_due()
     begin_message("large")
     expect send("large", "NOOP\r\nNOOP!\r\n") == ""
     expect code(say("large", "QUIT\r\n.")) == "552"
@@ -316,7 +313,7 @@ test "a message that's too large, or has no room, is refused and isn't run as co
 
 test "a message that can't be moved to new/ is refused, and its draft is removed" {
   with_server(() => {
-    introduce_bo()
+    wait_until_due()
     begin_message("bo")
     main_host().run_function(() => io.remove("spool/new") catch _ { panic("it's still there") })
     expect code(say("bo", "hello\r\n.")) == "451"
@@ -326,7 +323,7 @@ test "a message that can't be moved to new/ is refused, and its draft is removed
 
 test "an unfinished message leaves nothing behind" {
   with_server(() => {
-    introduce_bo()
+    wait_until_due()
     begin_message("bo")
     _ = send("bo", "half\r\n")
     expect spool_files("new").is_empty()
@@ -344,7 +341,7 @@ test "an unfinished message leaves nothing behind" {
 
 test "whatever fails, a message is spooled whole or not at all, and an accepted one is kept" {
   with_server(() => {
-    introduce_bo()
+    wait_until_due()
     begin_message("bo")
     reply = simulate(() => say("bo", "hello\r\n."))
     power_loss()
@@ -436,8 +433,7 @@ test "a caller gets only ten guesses, even on many connections at once" {
 
 // Takes a sender through its wait, until it has been accepted for the recipient.
 fn get_through(sender: Str, recipient: Str) {
-  expect code(attempt(recipient, sender)) == "451"
-  move_clock(5m)
+  wait_until_due(sender, recipient)
   expect code(attempt(recipient, sender)) == "250"
 }
 
@@ -456,10 +452,8 @@ test "a known list's message is delivered, and only its stale addresses bounce" 
       expect say("list", "RCPT TO:<gone{n}@example.org>").starts_with("550 5.1.1 No such mailbox (")
     }
 
-    expect code(say("list", "DATA")) == "354"
-    expect code(say("list", "hello\r\n.")) == "250"
-    [file] = spool_files("new") else panic("not one message")
-    expect file.count("Envelope-To") == 1 and file.contains("Envelope-To: <ann@example.org>")
+    deliver("list")
+    expect spooled_for() == ["ann@example.org"]
     expect score_now() == 0
     expect code(attempt("cy@example.org", "colleague@list.test")) == "451"
   })
@@ -505,8 +499,7 @@ test "being excused doesn't keep a list known" {
 }
 
 test "postmaster makes no domain known in any spelling, even if it's in the list" {
-  list = "{mailbox_list}PostMaster@example.org"
-  scenarios.run(main, settings: serve_command.words().list(), files: [("list", list)], () => {
+  with_server(list: "{mailbox_list}PostMaster@example.org", () => {
     get_through(
       "x@spam.test",
       each("Postmaster", "postmaster@example.org", `"postmaster"@example.org`),
@@ -598,7 +591,7 @@ test "an address that isn't ASCII gets 501 and costs nothing, whatever its encod
 
 test "a whole delivery can be pipelined" {
   with_server("--max-size 100", () => {
-    introduce_bo()
+    wait_until_due()
     _ = send("bo", "")
     expect say("bo", "EHLO far.test").ends_with("250-ENHANCEDSTATUSCODES\r\n250 SIZE 100")
     expect code(say("bo", "MAIL FROM:<bo@far.test> SIZE=101")) == "552"
@@ -641,15 +634,11 @@ test "with a full disk, a stranger is told to come back and isn't let in" {
   })
 }
 
-fn explain(arguments: Str) -> Text {
-  outcome = run_command("explain {arguments}")
-  expect outcome.exit_code == 0
-  outcome.stdout
-}
+fn explain(arguments: Str) -> Text { operate("explain {arguments}") }
 
 test "the operator can explain each kind of refusal" {
   with_server("--score-limit 999 --max-size 5", () => {
-    introduce_bo()
+    wait_until_due()
     _ = send("bo", "")
     for (lines, why) in [
       ("BUY NOW", "isn't an SMTP command"),
@@ -671,7 +660,7 @@ test "the operator can explain each kind of refusal" {
 
     expect explain("Ann@example.org --last 1").contains("larger than --max-size")
     expect explain("").count("Refusal ") == 10
-    expect explain("nobody@far.test") == "No refusals are on record.\n"
+    expect explain("nobody@far.test") == no_refusals
     expect run_command("explain 0123").exit_code == 1
   })
 }
@@ -719,18 +708,18 @@ test "a malformed address is recorded whole, and found as it was written and by 
     expect code(reply) == "501" and score_now() == 0
     expect record.contains("\n  {recorded}\n")
     for question in questions { expect explain("'{question}'") == record }
-    expect explain("<>") == "No refusals are on record.\n"
+    expect explain("<>") == no_refusals
   })
 }
 
-// Ways to write a command's address, of which only the first is right.
-table Spelling   | before: Str | after: Str {
-  proper         | "<"         | ">"
-  with_parameter | "<"         | "> RET=FULL"
-  run_on         | "<"         | ">x"
-  unclosed       | "<"         | ""
-  bare           | ""          | ""
-  bare_with_size | " "         | " SIZE=1"
+// What stands around the address in a MAIL or RCPT. Only the first makes a proper command.
+table CommandSyntax | before: Str | after: Str {
+  proper            | "<"         | ">"
+  with_parameter    | "<"         | "> RET=FULL"
+  run_on            | "<"         | ">x"
+  unclosed          | "<"         | ""
+  bare              | ""          | ""
+  bare_with_size    | " "         | " SIZE=1"
 }
 
 table Address | text: Str {
@@ -748,10 +737,15 @@ table Aside | text: Str {
   no_name   | "HELO"
 }
 
-type Line = mail(Address, Spelling) | recipient(Address, Spelling) | aside(Aside) | overlong
+type Line =
+  | mail(Address, CommandSyntax)
+  | recipient(Address, CommandSyntax)
+  | aside(Aside)
+  | overlong
+
 type Lines = List<Line> where it.size <= 6
 
-fn Spelling.of(self, address: Address) -> Text { "{@before}{address.text}{@after}" }
+fn CommandSyntax.of(self, address: Address) -> Text { "{@before}{address.text}{@after}" }
 
 test "any refusal is found by its sender, and by the address in its command" (lines: Lines) {
   with_server("--score-limit 999", () => {
@@ -760,8 +754,8 @@ test "any refusal is found by its sender, and by the address in its command" (li
     var sender: Address? = none
     for line in lines {
       (text, addresses): (Text, List<Address?>) = match line {
-        :mail(address, spelling) => ("MAIL FROM:{spelling.of(address)}", [address])
-        :recipient(address, spelling) => ("RCPT TO:{spelling.of(address)}", [sender, address])
+        :mail(address, syntax) => ("MAIL FROM:{syntax.of(address)}", [address])
+        :recipient(address, syntax) => ("RCPT TO:{syntax.of(address)}", [sender, address])
         :aside(aside) => (aside.text, [sender])
         :overlong => ("x".repeat(3_000), [sender])
       }
@@ -779,8 +773,9 @@ test "any refusal is found by its sender, and by the address in its command" (li
   })
 }
 
-// What a client may put around an address, and how much of that its record keeps.
-table Wrapping | before: Str    | after: Str | kept_before: Str | kept_after: Str {
+// The brackets, and any name, that a client may put around an address, and how much of that its
+// record keeps.
+table Brackets | before: Str    | after: Str | kept_before: Str | kept_after: Str {
   nothing      | ""             | ""         | ""               | ""
   once         | "<"            | ">"        | ""               | ""
   twice        | "<<"           | ">>"       | "<"              | ">"
@@ -815,7 +810,7 @@ table Parameter | text: Str {
 type Parameters = List<Parameter> where it.size <= 3
 
 test "any address is recorded whole and without parameters, and is found with or without its brackets" (
-  wrapping: Wrapping,
+  brackets: Brackets,
   local_part: LocalPart,
   is_longest: Bool,
   parameters: Parameters,
@@ -823,8 +818,8 @@ test "any address is recorded whole and without parameters, and is found with or
 ) {
   domain = if is_longest { "{"x".repeat(60)}.".repeat(4)[local_part.text.size + 1..] } else { "" }
   address = "{local_part.text}@{domain}twice.test"
-  written = "{wrapping.before}{address}{wrapping.after}"
-  whole = "{wrapping.kept_before}{address}{wrapping.kept_after}"
+  written = "{brackets.before}{address}{brackets.after}"
+  whole = "{brackets.kept_before}{address}{brackets.kept_after}"
   recorded = if whole.size <= 254 and whole.is_ascii() { whole } else { address }
   (verb, label) = if is_sender { ("MAIL FROM:", "Sender:   ") } else { ("RCPT TO:", "Recipient:") }
   with_server(() => {
@@ -833,7 +828,7 @@ test "any address is recorded whole and without parameters, and is found with or
     record = explain(reference_in(reply))
     expect record.contains("\n  {label} <{recorded}>\n")
     for question in [address, written] { expect explain("'{question}'") == record }
-    for other in ["<>", "eve@else.test"] { expect explain(other) == "No refusals are on record.\n" }
+    for other in ["<>", "eve@else.test"] { expect explain(other) == no_refusals }
   })
 }
 
@@ -864,11 +859,10 @@ table Route | text: Str {
 
 type Quoting = unquoted | quoted | escaped
 
-// One way to write an address. A mention is one in a command, and whether that is MAIL.
-data Variant { route: Route, quoting: Quoting, is_upper: Bool, has_brackets: Bool }
-type Mentions = List<(Variant, Bool)> where 1 <= it.size <= 4
+// A spelling that the gate reads as the plain address.
+data Synonym { route: Route, quoting: Quoting, is_upper: Bool, has_brackets: Bool }
 
-fn Variant.of(self, name: Str) -> Text {
+fn Synonym.of(self, name: Str) -> Text {
   local_part: Text = match @quoting {
     :unquoted => name
     :quoted => "\"{name}\""
@@ -884,21 +878,24 @@ fn references_in(listing: Str) -> List<Text> {
   listing.lines().filter_map(line => line.strip_prefix("Refusal ")?.words().first())
 }
 
+// An address in a command, and whether that command is MAIL.
+type Mentions = List<(Synonym, Bool)> where 1 <= it.size <= 4
+
 test "any spelling finds all that its address does, each once and newest first" (
   mentions: Mentions,
-  question: Variant,
+  question: Synonym,
   is_longest: Bool,
 ) {
   name = "ann+{"a".repeat(if is_longest { 238 } else { 1 })}"
   with_server(() => {
     _ = send("bo", "")  // With no HELO, even a proper command is refused.
     var expected = List<Text>()
-    for (variant, is_sender) in mentions {
+    for (synonym, is_sender) in mentions {
       // A sender's quotes are part of its address, so they count toward its 254 bytes.
-      if is_sender and is_longest and variant.quoting != :unquoted { continue }
+      if is_sender and is_longest and synonym.quoting != :unquoted { continue }
 
-      reply = say("bo", "{if is_sender { "MAIL FROM" } else { "RCPT TO" }}:<{variant.of(name)}>")
-      if not is_sender or variant.quoting == :unquoted or variant.quoting == question.quoting {
+      reply = say("bo", "{if is_sender { "MAIL FROM" } else { "RCPT TO" }}:<{synonym.of(name)}>")
+      if not is_sender or synonym.quoting == :unquoted or synonym.quoting == question.quoting {
         expected.insert(0, reference_in(reply))
       }
     }
@@ -1139,9 +1136,8 @@ test "a block applies from the next RCPT, and those already accepted still get t
     }
 
     expect code(say("bo", `RCPT TO:<"PostMaster"@example.org>`)) == "451"
-    expect code(say("bo", "DATA")) == "354" and code(say("bo", "hello\r\n.")) == "250"
-    [file] = spool_files("new") else panic("not one message")
-    expect file.count("Envelope-To") == 1 and file.contains("Envelope-To: <ann@example.org>")
+    deliver("bo")
+    expect spooled_for() == ["ann@example.org"]
     expect score_now() == 0
   })
 }
@@ -1213,6 +1209,12 @@ test "callers who race with a block are each accepted or blocked, and all are bl
 
 // ## Tags
 
+// Sends a message for the recipients who have been named, which has to be accepted.
+fn deliver(connection: Str) {
+  expect code(say(connection, "DATA")) == "354"
+  expect code(say(connection, "hello\r\n.")) == "250"
+}
+
 // The addresses that the spool's one message is for.
 fn spooled_for() -> List<Text> {
   [file] = spool_files("new") else panic("not one message")
@@ -1221,14 +1223,14 @@ fn spooled_for() -> List<Text> {
 
 test "accepted mail is in the spool once for each address, with its tag" {
   with_server(() => {
-    if each(false, true) { _ = operate("allow --to ann@example.org") } else { introduce_bo() }
+    if each(false, true) { _ = operate("allow --to ann@example.org") } else { wait_until_due() }
     begin_mail("bo")
     for name in ["Ann+Hats", `"ann+hats"`, "ann+a+b", "ann+", "ann"] {
       expect code(say("bo", "RCPT TO:<{name}@example.org>")) == "250"
     }
 
     expect code(say("bo", "RCPT TO:<cy+hats@example.org>")) == "451"
-    expect code(say("bo", "DATA")) == "354" and code(say("bo", "hello\r\n.")) == "250"
+    deliver("bo")
     power_loss()
     expect spooled_for() == ["ann+hats", "ann+a+b", "ann+", "ann"].map(name => "{name}@example.org")
   })
@@ -1244,12 +1246,12 @@ fn tags(count: Size) -> List<Text> { List.filled_by(count, n => "ann+{n}") }
 
 test "a full message takes a repeated recipient, and no other" {
   with_server(() => {
-    introduce_bo()
+    wait_until_due()
     begin_mail("bo")
     replies = name_all("bo", tags(100) + ["Ann+0", `"ann+1"`, "ann+100", "cy", "gone1"])
     expect replies.map(reply => code(reply))
       == List<Text>.filled(102, "250") + List<Text>.filled(3, "452")
-    expect code(say("bo", "DATA")) == "354" and code(say("bo", "hello\r\n.")) == "250"
+    deliver("bo")
     expect spooled_for() == tags(100).map(name => "{name}@example.org") and score_now() == 0
   })
 }
@@ -1267,7 +1269,7 @@ test "only a new recipient after the 100th gets 452, and the spool has just thos
   is_full: Bool,
 ) {
   with_server("--remember 48h", () => {
-    introduce_bo()
+    wait_until_due()
     begin_mail("bo")
     var accepted = tags(if is_full { 100 } else { 99 })
     expect name_all("bo", accepted).all(reply => code(reply) == "250")
@@ -1289,20 +1291,20 @@ test "only a new recipient after the 100th gets 452, and the spool has just thos
 
     for naming in namings {
       name = "ann+{naming.tag.floor_mod(101)}"
-      variant = Variant {
+      synonym = Synonym {
         route: :direct,
         quoting: naming.quoting,
         is_upper: naming.is_upper,
         has_brackets: true,
       }
 
-      reply = code(say("bo", "RCPT TO:{variant.of(name)}"))
+      reply = code(say("bo", "RCPT TO:{synonym.of(name)}"))
       expect reply == if accepted.size == 100 and not accepted.has(name) { "452" } else { usual }
       if reply == "421" { return }
       if reply == "250" { accepted.push_unique(name) }
     }
 
-    expect code(say("bo", "DATA")) == "354" and code(say("bo", "hello\r\n.")) == "250"
+    deliver("bo")
     expect spooled_for() == accepted.map(name => "{name}@example.org")
   })
 }
@@ -1358,7 +1360,7 @@ test "any refusal of tagged mail is found once by its tag and by its mailbox, an
     expect record.contains("Reply:     {expected}")
     expect record.lower_ascii().contains("recipient: <ann+hats@example.org>")
     expect explain("ann+hats@example.org") == record and explain("ANN@example.org") == record
-    expect explain("ann+shoes@example.org") == "No refusals are on record.\n"
+    expect explain("ann+shoes@example.org") == no_refusals
   })
 }
 
@@ -1372,9 +1374,7 @@ test "a refusal is found by the mailbox that it was for at the time, and by no o
     record = explain(reference_in(attempt("cy+a@example.org")))
     restart_with_list("ann@example.org\ndi@example.org")
     expect explain("cy@example.org") == record
-    for name in ["ann", "di"] {
-      expect explain("{name}@example.org") == "No refusals are on record.\n"
-    }
+    for name in ["ann", "di"] { expect explain("{name}@example.org") == no_refusals }
   })
 }
 
@@ -1499,7 +1499,7 @@ fn rows_after(time: Duration) -> List<Int> {
 
 test "each kind of record is removed once it has expired" {
   with_server(() => {
-    introduce_bo()
+    wait_until_due()
     for name in ["ann", "cy"] { _ = attempt("{name}@example.org") }
     _ = attempt("zed@example.org", "eve@spam.test")
     expect rows_after(23h) == [1, 1, 1, 3]
@@ -1534,7 +1534,7 @@ test "a silent caller is told that it has timed out" {
 
 test "a shutdown lets a message finish, and asks an idle caller to come back" {
   with_server(() => {
-    introduce_bo()
+    wait_until_due()
     begin_mail("idle")
     begin_message("busy")
     (_, reply) = tasks.all(

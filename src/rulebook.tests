@@ -28,7 +28,8 @@ test "only the rules in force take up room, and no number is used twice" {
   expect book.numbers(1m) == [1, 4]
 }
 
-// A plain model of the ticket's words, on a few addresses whose ranges are listed by hand.
+// A plain model of what README.md says of allows and blocks, on a few addresses whose ranges are
+// listed by hand.
 
 table Source | address: Str {
   first      | "192.0.2.1"

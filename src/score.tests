@@ -1,4 +1,4 @@
-fn at(elapsed: Duration) -> Moment { Moment.from_seconds(1_800_000_000) + elapsed }
+import ./helpers { at }
 
 test "an offence fades in a straight line, and counts until it's gone" {
   incident = Incident { offence: :talked_early, at: at(0s) }
