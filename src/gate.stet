@@ -12,7 +12,7 @@ import ./origin
 import ./policy { Policy }
 import ./refusal { Cause }
 import ./rule { Call, Rule, Terms }
-import ./rulebook { Verdict }
+import ./rulebook { Directive }
 import ./score { Incident, Offence }
 import ./state { State }
 
@@ -21,7 +21,8 @@ import ./state { State }
 pub type Admission { pub readonly address: Text }
 pub Admission is Equal
 
-// A refusal is a result and not a failure, since the change that leads to it has to be saved.
+// The gate's answer to a recipient. A refusal is a result and not a failure, since the change that
+// leads to it has to be saved.
 pub type Ruling = accepted(Admission) | refused(Cause)
 
 pub spec fn triplet_of(address: Addr, sender: Str, addressee: Str) -> Triplet {
@@ -191,19 +192,19 @@ pub fn judge_recipient(
 
   // A wrong name with no domain is in none of ours, so no rule covers it.
   is_in_our_domain = lookup is not :other_domain and recipient.has('@')
-  verdict: Verdict = if lookup is :found(_) or is_in_our_domain {
-    state.rulebook.verdict(Call(address, sender, addressee), now)
+  directive: Directive = if lookup is :found(_) or is_in_our_domain {
+    state.rulebook.directive_for(Call(address, sender, addressee), now)
   } else {
     :no_rule
   }
 
-  if verdict is :blocked(block) { return :refused(:blocked(block.line())) }
+  if directive is :blocked(block) { return :refused(:blocked(block.line())) }
 
   network = origin.network_of(address)
   (offence, cause): (Offence, Cause) = match lookup {
     :found(mailbox) => {
       key: Triplet = (network, sender.lower_ascii(), mailbox.address)
-      if verdict is :allowed(_, lifts_a_block) {
+      if directive is :allowed(_, lifts_a_block) {
         // Mail that a block would have stopped gets in only by the allow, so it earns nothing.
         if not lifts_a_block { state.greylist.admit_if_due(key, policy.timing, now) }
         return :accepted(Admission { address: whole })
@@ -217,7 +218,7 @@ pub fn judge_recipient(
     }
     :no_such_mailbox => {
       // Senders can be forged, so only an allow with a range excuses a guess.
-      if verdict is :allowed(some(allow), _) { return :refused(:excused_by(allow.line())) }
+      if directive is :allowed(some(allow), _) { return :refused(:excused_by(allow.line())) }
 
       // Every real list has stale addresses.
       if is_in_our_domain

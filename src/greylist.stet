@@ -23,16 +23,18 @@ pub data Quotas {
 } where waiting.per_network <= ceiling.per_network, waiting.in_all <= ceiling.in_all
 
 pub data Timing {
-  delay: Duration,   // A retry gets through from this long after the first attempt,
-  window: Duration,  // up to and including this long after it.
-  memory: Duration,  // A triplet stays known for this long after it last got through.
+  delay: Duration,     // A retry gets through from this long after the first attempt,
+  window: Duration,    // up to and including this long after it.
+  remember: Duration,  // A triplet stays known for this long after it last got through.
 } where 0s < delay < window
 
 // Why an attempt has to wait. One that is too late starts a new wait.
 pub type WaitReason = first_attempt | too_early | too_late
 
 pub data Deferral { reason: WaitReason, first_attempt: Moment, opens: Moment, closes: Moment }
-pub type Verdict = admitted | deferred(Deferral) | no_room
+
+// What comes of one attempt.
+pub type Outcome = admitted | deferred(Deferral) | no_room
 
 // `holder` is the caller whose share the wait counts toward. Older releases didn't save it.
 data Wait { since: Moment, holder: Caller? = none }
@@ -97,7 +99,7 @@ pub spec fn Greylist.is_in_window(self, triplet: Triplet, timing: Timing, now: M
 }
 
 pub spec fn Greylist.remembers(self, triplet: Triplet, timing: Timing, now: Moment) -> Bool {
-  @last_admitted(triplet) is some(last) and now - last <= timing.memory
+  @last_admitted(triplet) is some(last) and now - last <= timing.remember
 }
 
 spec fn Greylist.remembers_three(
@@ -220,7 +222,7 @@ pub fn Greylist.attempt(
   timing: Timing,
   now: Moment,
   quotas: Quotas = Quotas {},
-) -> Verdict {
+) -> Outcome {
   // **Getting through.** A retry inside the window does, and no other stranger.
   claim (result is :admitted)
     == ((old self).is_in_window(triplet, timing, now)
@@ -285,7 +287,7 @@ fn Greylist.has_room(self, network: Network, caller: Caller, quotas: Quotas) -> 
 }
 
 fn Acquaintance.is_remembered(self, timing: Timing, now: Moment) -> Bool {
-  now - @last_admitted <= timing.memory
+  now - @last_admitted <= timing.remember
 }
 
 fn Greylist.is_familiar(self, triplet: Triplet, timing: Timing, now: Moment) -> Bool {
@@ -347,7 +349,7 @@ pub fn Greylist.is_domain_known(
   latest.first() is some(known) and known.is_remembered(timing, now)
 }
 
-fn Greylist.admit(edit self, triplet: Triplet, now: Moment, quota: Quota) -> Verdict {
+fn Greylist.admit(edit self, triplet: Triplet, now: Moment, quota: Quota) -> Outcome {
   if not @known.has(triplet) {
     if @known.count_under(triplet.0) >= quota.per_network {
       _ = @known.remove_range_by(it => it.by_network, :under(triplet.0), limit: 1)
@@ -370,12 +372,12 @@ fn Greylist.start_wait(
   reason: WaitReason,
   timing: Timing,
   now: Moment,
-) -> Verdict {
+) -> Outcome {
   @waiting.put(triplet, Wait { since: now, holder })
   defer(reason, now, timing)
 }
 
-fn defer(reason: WaitReason, since: Moment, timing: Timing) -> Verdict {
+fn defer(reason: WaitReason, since: Moment, timing: Timing) -> Outcome {
   :deferred(Deferral {
     reason,
     first_attempt: since,
@@ -405,7 +407,8 @@ pub fn Greylist.forget_expired(edit self, timing: Timing, now: Moment, limit: Si
   closed = @waiting.all_by(it => it.since).before(now - timing.window).limit(limit).keys()
   for triplet in closed { @waiting.remove(triplet) }
 
-  forgotten = @known.all_by(it => it.last_admitted).before(now - timing.memory).limit(limit).keys()
+  forgotten =
+    @known.all_by(it => it.last_admitted).before(now - timing.remember).limit(limit).keys()
   for triplet in forgotten { @known.remove(triplet) }
 
   closed.size + forgotten.size

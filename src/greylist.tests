@@ -1,10 +1,10 @@
 import ./helpers { at }
 
-const timing = Timing { delay: 5m, window: 48h, memory: 840h }
+const timing = Timing { delay: 5m, window: 48h, remember: 840h }
 
 fn to(recipient: Str) -> Triplet { (Network("192.0.2.0/24"), "bo@far.test", recipient) }
 
-// Describes the verdict on an attempt, with the time at which a retry will get through.
+// Describes the outcome of an attempt, with the time at which a retry will get through.
 fn Greylist.outcome(edit self, triplet: Triplet, elapsed: Duration) -> Text {
   match @attempt(triplet, Caller("192.0.2.1/32"), timing, at(elapsed)) {
     :admitted => "admitted"
@@ -105,7 +105,7 @@ test "only what has expired is forgotten" {
 
 const small = Quota { per_network: 2, in_all: 3 }
 
-fn Greylist.try_from(edit self, network: Str, recipient: Str, elapsed: Duration) -> Verdict {
+fn Greylist.try_from(edit self, network: Str, recipient: Str, elapsed: Duration) -> Outcome {
   triplet: Triplet = (Network(network), "", recipient)
   quotas = Quotas { waiting: small, known: small, share: 0 }
   @attempt(triplet, Caller(network), timing, at(elapsed), quotas)

@@ -8,7 +8,7 @@ import ./rule { Terms }
 pub const usual = Policy {
   hostname: "mx.example.org",
   mailboxes: mailboxes.parse("ann@example.org") catch _ { panic("a bad list") },
-  timing: Timing { delay: 5m, window: 48h, memory: 840h },
+  timing: Timing { delay: 5m, window: 48h, remember: 840h },
   greeting_pause: 2s,
   score_limit: 100,
   fade: 24h,

@@ -102,7 +102,7 @@ fn serve(options: ServeOptions) {
   policy = Policy {
     hostname: options.hostname,
     mailboxes: read_mailboxes(options.mailboxes.path()),
-    timing: Timing { delay: options.delay, window: options.window, memory: options.remember },
+    timing: Timing { delay: options.delay, window: options.window, remember: options.remember },
     greeting_pause: options.pause,
     score_limit: options.score_limit,
     fade: options.fade,
@@ -111,7 +111,7 @@ fn serve(options: ServeOptions) {
   }
 
   data: Path = options.data?.path() else "data"
-  socket: Path = options.socket?.path() else "frontdoor.sock"
+  socket = socket_path(options.socket)
   with saved_state.Store = database.open_in(data) {
     spool.prepare(policy.spool)  // The store is locked by now, so this gate is the only one.
     sweeper.trim_logbook()       // The upkeep needs memory too, so this can't wait for it.
@@ -125,6 +125,8 @@ fn serve(options: ServeOptions) {
     })
   }
 }
+
+fn socket_path(option: cli.File?) -> Path { option?.path() else "frontdoor.sock" }
 
 fn read_mailboxes(file: Path) -> Mailboxes {
   text = io.read_text(file) catch e { fail settings.invalid("--mailboxes", "{e}") }
@@ -174,13 +176,13 @@ fn add_rule(effect: Effect, options: RuleOptions) {
     note: options.note,
   }
 
-  tell_gate(options.socket?.path(), :change(:add_rule(draft)))
+  tell_gate(options.socket, :change(:add_rule(draft)))
 }
 
-fn tell_gate(socket: Path?, order: operator.Order) {
+fn tell_gate(socket: cli.File?, order: operator.Order) {
   // `serve` and `explain` take the last of a repeated option, but an order mustn't be guessed at.
   _ = cli.read<Mode>("frontdoor", reject_repeats: true)
-  answer = operator.tell(socket else "frontdoor.sock", order)
+  answer = operator.tell(socket_path(socket), order)
   if not answer.is_empty() { Console.print(answer) }
 }
 
@@ -190,14 +192,12 @@ fn main() {
   system.private_file_modes()  // so that this machine's other users can't read what it saves
   match cli.read<Mode>("frontdoor") {
     :serve(options) => serve(options)
-    :explain(what, options) => {
-      socket: Path = options.socket?.path() else "frontdoor.sock"
-      Console.print(operator.ask(socket, what else "", options.last))
-    }
+    :explain(what, options) =>
+      Console.print(operator.ask(socket_path(options.socket), what else "", options.last))
     :allow(options) => add_rule(:allow, options)
     :block(options) => add_rule(:block, options)
-    :rules(options) => tell_gate(options.socket?.path(), :list_rules)
-    :revoke(number, options) => tell_gate(options.socket?.path(), :change(:revoke(number)))
-    :pardon(ip, options) => tell_gate(options.socket?.path(), :change(:pardon(ip)))
+    :rules(options) => tell_gate(options.socket, :list_rules)
+    :revoke(number, options) => tell_gate(options.socket, :change(:revoke(number)))
+    :pardon(ip, options) => tell_gate(options.socket, :change(:pardon(ip)))
   }
 }

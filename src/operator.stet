@@ -11,7 +11,7 @@ import net
 import sockets { Sockets }
 import unix { Process }
 import server/listener { Connection }
-import server/rules
+import server/rules as store_rules
 import ./command
 import ./draft { Draft, Flaw }
 import ./explain
@@ -74,7 +74,7 @@ fn reply_to_order(order: Order, policy: Policy) -> Text {
 
 // Returns the answer once the change is on disk.
 pub fn carry_out(change: Change, policy: Policy) -> Text {
-  database.change(rules.no_caller(), (state, tx) => {
+  database.change(store_rules.no_caller(), (state, tx) => {
     tx.allow_when_full()  // A flood that has filled the gate is when the operator has to act.
     match change {
       :add_rule(draft) => {

@@ -148,7 +148,7 @@ pub fn try_to_skip_the_wait(
     rulebook = copy state.rulebook
     attempt = play(edit state, policy, event) else continue
     is_allowed = policy.mailboxes.look_up(attempt.recipient) is :found(mailbox)
-      and rulebook.verdict(Call(attempt.address, attempt.sender, mailbox.address), event.at)
+      and rulebook.directive_for(Call(attempt.address, attempt.sender, mailbox.address), event.at)
         is :allowed(_, _)
     if not is_allowed { admitted.push(attempt) }
   }
@@ -302,7 +302,7 @@ pub fn write_to_those_who_left(
 ) -> Ruling? {
   spec is_honest = first.addressee(policy).cut_last('@').0 != "postmaster"
     and not (old state).rulebook.allows(first.call(policy), first_at)
-    and later - first_at <= policy.timing.memory
+    and later - first_at <= policy.timing.remember
     and every attempt in stale {
       attempt.has_same_domain(first) and policy.mailboxes.is_missing(attempt.recipient)
     }

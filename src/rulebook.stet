@@ -5,7 +5,7 @@ import ./rule { Call, Conditions, Effect, Range, Rule, Terms, wording }
 pub const max_rules = 10_000
 
 // What the rules say of one attempt.
-pub type Verdict =
+pub type Directive =
   | no_rule
   | blocked(Rule)  // the lowest-numbered block that holds
   // `by_range` is the lowest-numbered matching allow that has a range.
@@ -153,7 +153,7 @@ pub fn Rulebook.in_force(self, now: Moment) -> List<Rule> {
   })
 }
 
-pub fn Rulebook.verdict(self, call: Call, now: Moment) -> Verdict {
+pub fn Rulebook.directive_for(self, call: Call, now: Moment) -> Directive {
   claim match result {
     :blocked(block) => @is_first_to_block(block, call, now)
     :no_rule => not @has_matching_block(call, now) and not @allows(call, now)

@@ -75,7 +75,7 @@ fn Given.is_narrower_than(self, block: Given) -> Bool {
   ours != theirs and [0, 1, 2].all(i => ours[i] >= theirs[i])
 }
 
-fn model(given: [Given], source: Source, sender: Str, recipient: Str) -> Verdict {
+fn model(given: [Given], source: Source, sender: Str, recipient: Str) -> Directive {
   var allows = List<(Given, Rule)>(), blocks = List<(Given, Rule)>()
   for index, one in given {
     if one.has_lapsed or (one.span is some(span) and not holds(span, source)) { continue }
@@ -99,7 +99,7 @@ fn model(given: [Given], source: Source, sender: Str, recipient: Str) -> Verdict
 
 type Drawn = List<Given> where it.size <= 12
 
-test "the verdict is the model's, and reversing the rules blocks the same calls" (drawn: Drawn) {
+test "the directive is the model's, and reversing the rules blocks the same calls" (drawn: Drawn) {
   given = drawn.filter(one => one.span is not none or one.has_from or one.has_to)
   var book = Rulebook.new(), reversed = Rulebook.new()
   for one in given { _ = book.add(one.terms(), at(0s)) }
@@ -108,9 +108,9 @@ test "the verdict is the model's, and reversing the rules blocks the same calls"
     for sender in ["Bo@FAR.test", "bo@mail.far.test", ""] {
       for recipient in ["Ann@example.org", "cy@example.org", "Postmaster"] {
         call = Call(ip(source.address), sender, recipient)
-        verdict = book.verdict(call, at(1m))
-        expect verdict == model(given, source, sender, recipient)
-        expect (reversed.verdict(call, at(1m)) is :blocked(_)) == (verdict is :blocked(_))
+        directive = book.directive_for(call, at(1m))
+        expect directive == model(given, source, sender, recipient)
+        expect (reversed.directive_for(call, at(1m)) is :blocked(_)) == (directive is :blocked(_))
       }
     }
   }

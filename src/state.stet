@@ -1,5 +1,5 @@
 // All that the gate remembers across restarts.
-import server/rules
+import server/rules as store_rules
 import server/saved_state
 import server/store
 import ./conduct { Conduct }
@@ -27,5 +27,5 @@ pub State is saved_state.Stored {
 // to a minute. Call it after `database.state()`, so that nothing in that is dated later.
 pub fn now() -> Moment {
   // Once the disk has failed there are no changes to agree with, and the operator needs answers.
-  database.change(rules.no_caller(), (_, tx) => tx.now) catch _ { Clock.now() }
+  database.change(store_rules.no_caller(), (_, tx) => tx.now) catch _ { Clock.now() }
 }

@@ -1,7 +1,7 @@
 // Removes the records that have expired, which already count for nothing but still take up room,
 // and the refusals that there's no memory for.
 import tasks
-import server/rules
+import server/rules as store_rules
 import ./gate
 import ./memory
 import ./policy { Policy }
@@ -22,7 +22,7 @@ pub fn run(policy: Policy) {
 pub fn trim_logbook() {
   bytes = memory.for_logbook()
   loop {
-    has_more = database.change(rules.no_caller(), (state, tx) => {
+    has_more = database.change(store_rules.no_caller(), (state, tx) => {
       tx.allow_when_full()
       gate.trim_logbook(edit state, bytes)
     }) catch e {
@@ -36,7 +36,7 @@ pub fn trim_logbook() {
 
 // Returns how many rows it removed.
 fn sweep_batch(policy: Policy) -> Int {
-  database.change(rules.no_caller(), (state, tx) => {
+  database.change(store_rules.no_caller(), (state, tx) => {
     gate.forget_expired(edit state, policy, tx.now, batch_size)
   }) catch e {
     if not tasks.is_canceled() { Log.line("can't remove expired records: {e}") }

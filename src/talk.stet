@@ -5,7 +5,7 @@ import net
 import tasks
 import uuid { Uuid }
 import server/listener { Connection }
-import server/rules
+import server/rules as store_rules
 import ./command { Command, HostName, MailAddress }
 import ./gate { Admission }
 import ./logbook { Entry, Mail }
@@ -103,7 +103,7 @@ fn Session.refuse(self, first_cause: Cause, mail: Mail, policy: Policy) -> Text 
   cause = shut_out else first_cause
   tagged_mailboxes = policy.mailboxes.reached_by_tag(mail.all_recipients())
   bytes = memory.for_logbook()
-  reference = database.change(rules.no_caller(), (state, tx) => {
+  reference = database.change(store_rules.no_caller(), (state, tx) => {
     id = tx.new_id()
     entry = Entry { at: tx.now, address: @address, hello: @hello, mail, cause, tagged_mailboxes }
     gate.record_refusal(edit state, id, entry, bytes)
@@ -118,7 +118,7 @@ fn Session.refuse(self, first_cause: Cause, mail: Mail, policy: Policy) -> Text 
 
 // Scores an offence, and returns why the caller is now shut out, if it is.
 fn Session.charge(self, offence: Offence, policy: Policy) -> Cause? {
-  database.change(rules.no_caller(), (state, tx) => {
+  database.change(store_rules.no_caller(), (state, tx) => {
     gate.charge(edit state, policy, @address, offence, tx.now)
   }) catch e {
     Log.line("can't save an offence by {@address}: {e}")
@@ -205,7 +205,7 @@ fn has_room(envelope: Envelope, recipient: MailAddress) -> Bool {
 
 // Fails with the cause of a refusal, unless this caller may send to the recipient now.
 fn admit(envelope: Envelope, recipient: MailAddress, policy: Policy) -> Admission {
-  ruling = database.change(rules.no_caller(), (state, tx) => {
+  ruling = database.change(store_rules.no_caller(), (state, tx) => {
     gate.judge_recipient(edit state, policy, envelope.address, envelope.sender, recipient, tx.now)
   }) catch e {
     Log.line("can't save an attempt: {e}")
