@@ -6,10 +6,11 @@
 // proves what holds however they're interleaved.
 import addr { Addr }
 import ./conduct
-import ./greylist { Quotas, Triplet }
-import ./logbook { Entry, Room }
+import ./greylist { Triplet }
+import ./logbook { Entry }
 import ./origin
 import ./policy { Policy }
+import ./quota { quota_of_known, room_for_refusals, room_for_waits }
 import ./refusal { Cause }
 import ./rule { Call, Rule, Terms }
 import ./rulebook { Directive }
@@ -135,14 +136,14 @@ pub fn judge_recipient(
         :refused(:greylisted(deferral)) =>
           state.greylist.backs_up(deferral, triplet, policy.timing, now)
         :refused(:too_many_waiting) => was.greylist.waiting_since(triplet) is none
-          and was.greylist.is_full_for(triplet.0, caller, Quotas {})
+          and was.greylist.is_full_for(triplet.0, caller, room_for_waits)
         else => false
       }
   } else {
     identical(state.greylist, was.greylist) and result is not :refused(:greylisted(_))
   }
 
-  claim state.greylist.keeps_the_known(was.greylist, triplet, Quotas {})
+  claim state.greylist.keeps_the_known(was.greylist, triplet, quota_of_known)
 
   // A wait costs nobody any points, however often they retry.
   claim if is_ours { identical(state.conduct, was.conduct) }
@@ -239,10 +240,10 @@ pub fn judge_recipient(
 
 // `bytes` is how much memory the logbook may take.
 pub fn record_refusal(edit state: State, reference: Str, take entry: Entry, bytes: Size) {
-  claim state.logbook.has_added((old state).logbook, reference, old entry, Room { bytes })
+  claim state.logbook.has_added((old state).logbook, reference, old entry, bytes, room_for_refusals)
   claim identical(state, State { ..old state, logbook: state.logbook })
 
-  state.logbook.add(reference, entry, Room { bytes })
+  state.logbook.add(reference, entry, bytes)
 }
 
 // Removes some of the oldest refusals if they take more than `bytes`, and returns whether more have

@@ -1,7 +1,7 @@
 // Greylisting: who has to wait, and for how long.
 import server/store
 import ./origin { Caller, Network }
-import ./quota { Quota }
+import ./quota { Quota, Room, as_counted, quota_of_known, room_for_waits }
 
 // The network, the sender and the recipient. The addresses are in lower case, and the sender of a
 // bounce is empty.
@@ -9,18 +9,6 @@ pub type Triplet = (Network, Text, Text)
 
 // A sender who is known to this many recipients, from one network, may write to any of them.
 const recipients_to_be_regular = 3
-
-// A wait is a promise, so a new stranger is refused when there's no room for one. Forgetting who
-// is known only costs them another wait, so there the oldest makes way.
-pub data Quotas {
-  waiting: Quota = Quota { per_network: 2_000, in_all: 500_000 },
-  known: Quota = Quota { per_network: 20_000, in_all: 500_000 },
-
-  // One flood can use up `waiting`, so a caller who holds fewer than `share` waits may go beyond
-  // it, as far as `ceiling`. That leaves room for the shares of all 256 addresses in a /24.
-  share: Int = 10,
-  ceiling: Quota = Quota { per_network: 5_000, in_all: 600_000 },
-} where waiting.per_network <= ceiling.per_network, waiting.in_all <= ceiling.in_all
 
 pub data Timing {
   delay: Duration,     // A retry gets through from this long after the first attempt,
@@ -190,25 +178,20 @@ pub spec fn Greylist.backs_up(
     and deferral.closes == deferral.first_attempt + timing.window
 }
 
-pub spec fn Greylist.is_full_for(self, network: Network, caller: Caller, quotas: Quotas) -> Bool {
+pub spec fn Greylist.is_full_for(self, network: Network, caller: Caller, room: Room) -> Bool {
   in_all = @waiting.count_in(:all)
   in_network = @waiting.count_in(:under(network))
-  held = min(@waiting.rows_with(it => it.holder, caller).size(), 1 << 50)
-  in_all >= quotas.ceiling.in_all
-    or in_network >= quotas.ceiling.per_network
-    or (held >= quotas.share
-      and (in_all >= quotas.waiting.in_all or in_network >= quotas.waiting.per_network))
+  held = as_counted(@waiting.rows_with(it => it.holder, caller).size())
+  in_all >= room.ceiling.in_all
+    or in_network >= room.ceiling.per_network
+    or (held >= room.share
+      and (in_all >= room.quota.in_all or in_network >= room.quota.per_network))
 }
 
 // An attempt for `triplet` makes nobody forgotten while there's room for all who are known.
-pub spec fn Greylist.keeps_the_known(
-  self,
-  was: Greylist,
-  triplet: Triplet,
-  quotas: Quotas,
-) -> Bool {
-  was.known.count_in(:all) >= quotas.known.in_all
-    or was.known.count_in(:under(triplet.0)) >= quotas.known.per_network
+pub spec fn Greylist.keeps_the_known(self, was: Greylist, triplet: Triplet, quota: Quota) -> Bool {
+  was.known.count_in(:all) >= quota.in_all
+    or was.known.count_in(:under(triplet.0)) >= quota.per_network
     or every other: Triplet {
       other == triplet or @last_admitted(other) == was.last_admitted(other)
     }
@@ -221,7 +204,8 @@ pub fn Greylist.attempt(
   caller: Caller,
   timing: Timing,
   now: Moment,
-  quotas: Quotas = Quotas {},
+  room: Room = room_for_waits,
+  known: Quota = quota_of_known,
 ) -> Outcome {
   // **Getting through.** A retry inside the window does, and no other stranger.
   claim (result is :admitted)
@@ -235,7 +219,7 @@ pub fn Greylist.attempt(
   claim (result is :no_room)
     == (result is not :admitted
       and (old self).waiting_since(triplet) is none
-      and (old self).is_full_for(triplet.0, caller, quotas))
+      and (old self).is_full_for(triplet.0, caller, room))
 
   // A new wait counts toward the share of the caller who began it, and never anyone else's.
   claim if @waiting.row(triplet) is some(wait) {
@@ -243,11 +227,11 @@ pub fn Greylist.attempt(
       == if (old self).waiting.row(triplet) is some(earlier) { earlier.holder } else { caller }
   }
 
-  claim @keeps_the_known(old self, triplet, quotas)
+  claim @keeps_the_known(old self, triplet, known)
 
-  if @is_familiar(triplet, timing, now) { return @admit(triplet, now, quotas.known) }
+  if @is_familiar(triplet, timing, now) { return @admit(triplet, now, known) }
   wait = @waiting.get(triplet) else {
-    if not @has_room(triplet.0, caller, quotas) { return :no_room }
+    if not @has_room(triplet.0, caller, room) { return :no_room }
     return @start_wait(triplet, caller, :first_attempt, timing, now)
   }
 
@@ -261,7 +245,7 @@ pub fn Greylist.attempt(
     return @start_wait(triplet, wait.holder, :too_late, timing, now)
   }
 
-  @admit(triplet, now, quotas.known)
+  @admit(triplet, now, known)
 }
 
 // Counts an attempt that gets in whatever the greylist says, if it would have got through anyway.
@@ -273,16 +257,16 @@ pub fn Greylist.admit_if_due(edit self, triplet: Triplet, timing: Timing, now: M
     identical(self, old self)
   }
 
-  claim @keeps_the_known(old self, triplet, Quotas {})
+  claim @keeps_the_known(old self, triplet, quota_of_known)
 
   has_waited =
     @waiting.get(triplet) is some(wait) and timing.delay <= now - wait.since <= timing.window
-  if has_waited or @is_familiar(triplet, timing, now) { _ = @admit(triplet, now, Quotas {}.known) }
+  if has_waited or @is_familiar(triplet, timing, now) { _ = @admit(triplet, now, quota_of_known) }
 }
 
-fn Greylist.has_room(self, network: Network, caller: Caller, quotas: Quotas) -> Bool {
-  is_within_share = @waiting.count_by(it => it.holder, caller) < quotas.share
-  quota = if is_within_share { quotas.ceiling } else { quotas.waiting }
+fn Greylist.has_room(self, network: Network, caller: Caller, room: Room) -> Bool {
+  is_within_share = @waiting.count_by(it => it.holder, caller) < room.share
+  quota = if is_within_share { room.ceiling } else { room.quota }
   @waiting.size() < quota.in_all and @waiting.count_under(network) < quota.per_network
 }
 

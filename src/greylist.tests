@@ -85,7 +85,7 @@ test "asking about a domain is quick when its network has all of its known combi
   network = Network("192.0.2.0/24")
   for n in 0..20_000 {
     triplet: Triplet = (network, "b-{n}@list.test", if n % 2 == 0 { "ann" } else { "postmaster" })
-    _ = list.admit(triplet, at(0s), Quotas {}.known)
+    _ = list.admit(triplet, at(0s), quota_of_known)
   }
 
   for _ in 0..20_000 {
@@ -107,8 +107,8 @@ const small = Quota { per_network: 2, in_all: 3 }
 
 fn Greylist.try_from(edit self, network: Str, recipient: Str, elapsed: Duration) -> Outcome {
   triplet: Triplet = (Network(network), "", recipient)
-  quotas = Quotas { waiting: small, known: small, share: 0 }
-  @attempt(triplet, Caller(network), timing, at(elapsed), quotas)
+  room = Room { quota: small, share: 1, ceiling: small }
+  @attempt(triplet, Caller(network), timing, at(elapsed), room, known: small)
 }
 
 test "a flood of strangers is turned away, and those who are waiting keep their place" {
@@ -124,11 +124,11 @@ test "a flood of strangers is turned away, and those who are waiting keep their 
 // Makes four first attempts, and returns how many of them began a wait. A caller's network is the
 // first letter of its name.
 fn Greylist.flood(edit self, caller: Str) -> Int {
-  quotas = Quotas { waiting: small, share: 1, ceiling: Quota { per_network: 4, in_all: 6 } }
+  room = Room { quota: small, share: 1, ceiling: Quota { per_network: 4, in_all: 6 } }
   var begun = 0
   for n in 0..4 {
     triplet: Triplet = (Network(caller.first_bytes(1)), caller, "user{n}")
-    if @attempt(triplet, Caller(caller), timing, at(0s), quotas) is :deferred(_) { begun += 1 }
+    if @attempt(triplet, Caller(caller), timing, at(0s), room) is :deferred(_) { begun += 1 }
   }
 
   begun

@@ -4,7 +4,7 @@ import addr { Addr }
 import server/store
 import ./command { HostName, MailAddress }
 import ./origin
-import ./quota { Quota }
+import ./quota { Room, as_counted, room_for_refusals }
 import ./refusal { Cause }
 
 const retention = 30 * 24h
@@ -13,14 +13,12 @@ const retention = 30 * 24h
 // This is twice the largest entry, so a logbook that's too heavy gets lighter with each refusal.
 const trim_weight = 256 << 10
 
-// One flood can use up its network's quota, so a caller with fewer than `share` entries may go
-// beyond it, as far as `ceiling`. That leaves room for the shares of all 256 addresses in a /24.
-pub data Room {
-  quota: Quota = Quota { per_network: 10_000, in_all: 500_000 },
-  share: Int = 20,
-  ceiling: Int = 16_000,
-  bytes: Size = Size.largest(),  // what the entries may weigh, apart from the newest
-} where share > 0, quota.per_network <= ceiling
+// Estimates of the bytes that an entry takes, apart from its texts. They're meant to be high, since
+// a logbook that's heavier than it seems could crowd out the waits. Measured by hand, an entry with
+// no address took about 185 bytes, and each address of 30 bytes added about 75.
+const entry_overhead = 250   // its row, its reference, and its place in each of the other indexes
+const address_overhead = 50  // a place in the row's list, and one in the index of addresses
+const reason_size = 24       // one reason for a score, which is three 8-byte words
 
 // As much as the caller had said of the mail that was refused.
 pub data Mail { sender: MailAddress? = none, recipients: List<Text> = [] }
@@ -50,16 +48,19 @@ fn Entry.mail_addresses(self) -> List<Text> {
   addresses.map(address => address.lower_ascii())
 }
 
-// About how many bytes of memory it takes. An address is both in the row and in an index.
-fn Entry.weight(self, addresses: [Text]) -> Size {
+// About how many bytes of memory it takes, apart from its mail addresses.
+fn Entry.base_weight(self) -> Size {
   cause = match @cause {
     :stale_address(text) | :blocked(text) | :excused_by(text) => text.size
-    :bad_conduct(score, _) => 24 * score.reasons.size
+    :bad_conduct(score, _) => reason_size * score.reasons.size
     else => 0
   }
 
-  250 + (@hello?.size else 0) + cause + addresses.sum(address => 50 + 2 * address.size)
+  entry_overhead + (@hello?.size else 0) + cause
 }
+
+// An address is both in the row and in an index.
+fn weight_of_address(address: Str) -> Size { address_overhead + 2 * address.size }
 
 // What to look for.
 pub type Subject = anything | caller(Addr) | neighbours(Addr) | mail_addresses(List<Text>)
@@ -85,9 +86,14 @@ EntryIndexes is store.Indexes<Text, Entry> {
     @at.add(entry.at)
     @network.add(origin.network_of(entry.address))
     @caller.add(origin.caller_at(entry.address))
-    addresses = entry.mail_addresses()
-    @weight.add_amount(0, entry.weight(addresses))
-    for address in addresses { @mail_address.add(address) }
+
+    var weight = entry.base_weight()
+    for address in entry.mail_addresses() {
+      @mail_address.add(address)
+      weight += weight_of_address(address)
+    }
+
+    @weight.add_amount(0, weight)
   }
 }
 
@@ -102,14 +108,14 @@ pub fn Logbook.weight(self) -> Size { @entries.sum_by(it => it.weight, 0) }
 
 // Whether a new refusal of this address may push out an entry. Another caller's goes only if the
 // whole logbook is full, by count or by weight, or their shared network has reached the ceiling.
-spec fn Logbook.may_push_out(self, entry: Entry, address: Addr, room: Room) -> Bool {
+spec fn Logbook.may_push_out(self, entry: Entry, address: Addr, bytes: Size, room: Room) -> Bool {
   network = origin.network_of(address)
-  in_network = min(@entries.rows_with(it => it.network, network).size(), 1 << 50)
+  in_network = as_counted(@entries.rows_with(it => it.network, network).size())
   (origin.caller_at(entry.address) == origin.caller_at(address)
       and in_network >= room.quota.per_network)
-    or (origin.network_of(entry.address) == network and in_network >= room.ceiling)
-    or @entries.count_in(:all) >= room.quota.in_all
-    or @weight() > room.bytes
+    or (origin.network_of(entry.address) == network and in_network >= room.ceiling.per_network)
+    or @entries.count_in(:all) >= room.ceiling.in_all
+    or @weight() > bytes
 }
 
 // The entry is on record, and so is every earlier one that it may not push out.
@@ -118,20 +124,28 @@ pub spec fn Logbook.has_added(
   was: Logbook,
   reference: Str,
   entry: Entry,
+  bytes: Size,
   room: Room,
 ) -> Bool {
   identical(@entries.row(reference), some(entry)) and every other: Text {
     if other != reference and was.entries.row(other) is some(earlier) {
       identical(@entries.row(other), some(earlier))
-        or was.may_push_out(earlier, entry.address, room)
+        or was.may_push_out(earlier, entry.address, bytes, room)
     }
   }
 }
 
-pub fn Logbook.add(edit self, reference: Str, take entry: Entry, room: Room = Room {}) {
-  claim @has_added(old self, reference, old entry, room)
+// `bytes` is what the entries may weigh, apart from this one.
+pub fn Logbook.add(
+  edit self,
+  reference: Str,
+  take entry: Entry,
+  bytes: Size = Size.largest(),
+  room: Room = room_for_refusals,
+) {
+  claim @has_added(old self, reference, old entry, bytes, room)
 
-  _ = @trim(room.bytes)
+  _ = @trim(bytes)
   if @entry_to_make_way(entry.address, room) is some(oldest) { @entries.remove(oldest) }
   @entries.insert(reference, entry)
 }
@@ -156,9 +170,9 @@ fn Logbook.entry_to_make_way(self, address: Addr, room: Room) -> Text? {
   oldest = if in_network >= room.quota.per_network
       and @entries.count_by(it => it.caller, caller) >= room.share {
     @entries.all_with_key(it => it.caller, caller).limit(1).keys()
-  } else if in_network >= room.ceiling {
+  } else if in_network >= room.ceiling.per_network {
     @entries.all_with_key(it => it.network, network).limit(1).keys()
-  } else if @entries.size() >= room.quota.in_all {
+  } else if @entries.size() >= room.ceiling.in_all {
     @entries.all().limit(1).keys()
   } else {
     return none

@@ -1,4 +1,5 @@
 import ./helpers { ip }
+import ./quota { Quota }
 
 fn entry(from: Str, sender: MailAddress, recipient: Str) -> Entry {
   Entry {
@@ -33,20 +34,22 @@ test "refusals are found by caller, network, sender or recipient, newest first" 
 
 test "a network's flood pushes out only its own refusals" {
   var book = Logbook.new()
-  small = Room { quota: Quota { per_network: 2, in_all: 3 }, share: 1 }
-  book.add("a", entry("192.0.3.1", "", "zed"), small)
+  quota = Quota { per_network: 2, in_all: 3 }
+  small = Room { quota, share: 1, ceiling: Quota { ..quota, per_network: 3 } }
+  book.add("a", entry("192.0.3.1", "", "zed"), room: small)
   for reference in ["b", "c", "d", "e"] {
-    book.add(reference, entry("192.0.2.1", "", "zed"), small)
+    book.add(reference, entry("192.0.2.1", "", "zed"), room: small)
   }
 
   expect book.references(:anything) == "eda"
-  book.add("f", entry("192.0.4.1", "", "zed"), small)
+  book.add("f", entry("192.0.4.1", "", "zed"), room: small)
   expect book.references(:anything) == "fed"
 }
 
 test "a caller's flood pushes out only its own refusals, until its network reaches the ceiling" {
   var book = Logbook.new()
-  small = Room { quota: Quota { per_network: 3, in_all: 9 }, share: 2, ceiling: 6 }
+  quota = Quota { per_network: 3, in_all: 9 }
+  small = Room { quota, share: 2, ceiling: Quota { ..quota, per_network: 6 } }
   for (reference, host, kept) in [
     ("a", 1, "a"),
     ("b", 2, "ba"),
@@ -59,7 +62,7 @@ test "a caller's flood pushes out only its own refusals, until its network reach
     ("i", 2, "ihgfda"),
     ("j", 5, "jihgfd"),  // Only at the ceiling does a neighbour's refusal make way.
   ] {
-    book.add(reference, entry("192.0.2.{host}", "", "zed"), small)
+    book.add(reference, entry("192.0.2.{host}", "", "zed"), room: small)
     expect book.references(:anything) == kept
   }
 }
@@ -76,11 +79,27 @@ test "a refusal is kept, though every other address in its network floods the lo
   expect book.entries.size() == 10_000 + 254 * 20
 }
 
+fn weight_of(refusal: Entry) -> Size {
+  var book = Logbook.new()
+  book.add("a", refusal)
+  book.weight()
+}
+
+test "a refusal weighs what README.md says" {
+  blocked = Entry {
+    ..entry("192.0.2.1", "bo@far.test", "zed"),
+    hello: "far",
+    cause: :blocked("1 block"),
+  }
+
+  expect weight_of(blocked) == 250 + 3 + 7 + (50 + 2 * 11) + (50 + 2 * 3)
+}
+
 test "the oldest refusals make way when the logbook is too heavy, whoever's they are" {
   var book = Logbook.new()
   small = entry("192.0.3.1", "", "zed")
   large = Entry { ..entry("192.0.2.1", "", "zed"), hello: "h".repeat(255) }
-  room = Room { bytes: 3 * small.weight(small.mail_addresses()) }
+  bytes = 3 * weight_of(small)
   for (reference, refusal, kept) in [
     ("a", small, "a"),
     ("b", small, "ba"),
@@ -88,7 +107,7 @@ test "the oldest refusals make way when the logbook is too heavy, whoever's they
     ("d", large, "dcba"),
     ("e", small, "edc"),
   ] {
-    book.add(reference, refusal, room)
+    book.add(reference, refusal, bytes)
     expect book.references(:anything) == kept
   }
 }
@@ -107,7 +126,7 @@ test "a logbook that's too heavy gets lighter with each refusal, even the larges
   }
 
   before = book.weight()
-  book.add("z", largest, Room { bytes: 0 })
+  book.add("z", largest, bytes: 0)
   expect book.weight() < before and book.get("z") is not none
   expect book.trim(0) and not book.trim(0) and book.weight() == 0
 }
