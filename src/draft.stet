@@ -4,6 +4,7 @@ import json { Json }
 import smtp
 import time
 import ./command { MailAddress }
+import ./mail_address { is_postmaster }
 import ./mailboxes { Mailboxes }
 import ./rule { Conditions, Effect, Terms }
 
@@ -46,7 +47,7 @@ pub fn Draft.terms(self, mailboxes: Mailboxes, now: Moment) -> Terms {
     recipient = command.parse_recipient(to) catch _ { fail Flaw.not_a_mailbox }
     :found(mailbox) = mailboxes.look_up(recipient) else fail Flaw.not_a_mailbox
     if mailbox.address != recipient.lower_ascii() { fail Flaw.not_a_mailbox }  // It has a tag.
-    if @effect is :block and rule.is_postmaster(mailbox.address) { fail Flaw.blocks_postmaster }
+    if @effect is :block and is_postmaster(mailbox.address) { fail Flaw.blocks_postmaster }
     conditions.mailbox = mailbox.address
   }
 

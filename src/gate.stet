@@ -8,6 +8,7 @@ import addr { Addr }
 import ./conduct
 import ./greylist { Triplet }
 import ./logbook { Entry }
+import ./mail_address { domain_of }
 import ./origin
 import ./policy { Policy }
 import ./quota { quota_of_known, room_for_refusals, room_for_waits }
@@ -136,7 +137,7 @@ pub fn judge_recipient(
         :refused(:greylisted(deferral)) =>
           state.greylist.backs_up(deferral, triplet, policy.timing, now)
         :refused(:too_many_waiting) => was.greylist.waiting_since(triplet) is none
-          and was.greylist.is_full_for(triplet.0, caller, room_for_waits)
+          and was.greylist.is_full_for(triplet, caller, room_for_waits)
         else => false
       }
   } else {
@@ -223,7 +224,7 @@ pub fn judge_recipient(
 
       // Every real list has stale addresses.
       if is_in_our_domain
-          and sender.lower_ascii().cut_last('@').1 is some(domain)
+          and domain_of(sender.lower_ascii()) is some(domain)
           and state.greylist.is_domain_known(network, domain, policy.timing, now) {
         return :refused(:stale_address(domain))
       }

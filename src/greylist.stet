@@ -1,5 +1,6 @@
 // Greylisting: who has to wait, and for how long.
 import server/store
+import ./mail_address { domain_of, is_postmaster }
 import ./origin { Caller, Network }
 import ./quota { Quota, Room, as_counted, quota_of_known, room_for_waits }
 
@@ -45,12 +46,12 @@ data KnownIndexes {
 
 KnownIndexes is store.Indexes<Triplet, Acquaintance> {
   fn add_keys(edit self, triplet: Triplet, known: Acquaintance) {
-    @by_network.add((triplet.0, known.last_admitted))
+    (network, sender, recipient) = triplet
+    @by_network.add((network, known.last_admitted))
     @last_admitted.add(known.last_admitted)
 
     // Anyone can guess postmaster, so getting through to it shows nothing.
-    (network, sender, recipient) = triplet
-    if sender.cut_last('@').1 is some(domain) and recipient.cut_last('@').0 != "postmaster" {
+    if domain_of(sender) is some(domain) and not is_postmaster(recipient) {
       @by_domain.add((network, domain, known.last_admitted))
     }
   }
@@ -109,8 +110,9 @@ spec fn Greylist.remembers_three(
 
 // The triplet got through lately, or its network and sender did to three different recipients.
 pub spec fn Greylist.has_earned_entry(self, triplet: Triplet, timing: Timing, now: Moment) -> Bool {
+  (network, sender, _) = triplet
   @remembers(triplet, timing, now)
-    or (triplet.1 != "" and @remembers_three(triplet.0, triplet.1, timing, now))
+    or (sender != "" and @remembers_three(network, sender, timing, now))
 }
 
 // Some sender at the domain is known from the network, to a mailbox other than postmaster.
@@ -122,10 +124,11 @@ pub spec fn Greylist.remembers_domain(
   now: Moment,
 ) -> Bool {
   any triplet: Triplet {
+    (known_from, sender, recipient) = triplet
     @remembers(triplet, timing, now)
-      and triplet.0 == network
-      and triplet.1.cut_last('@').1 == domain
-      and triplet.2.cut_last('@').0 != "postmaster"
+      and known_from == network
+      and sender.cut_last('@').1 == domain
+      and recipient.cut_last('@').0 != "postmaster"
   }
 }
 
@@ -178,7 +181,8 @@ pub spec fn Greylist.backs_up(
     and deferral.closes == deferral.first_attempt + timing.window
 }
 
-pub spec fn Greylist.is_full_for(self, network: Network, caller: Caller, room: Room) -> Bool {
+pub spec fn Greylist.is_full_for(self, triplet: Triplet, caller: Caller, room: Room) -> Bool {
+  (network, _, _) = triplet
   in_all = @waiting.count_in(:all)
   in_network = @waiting.count_in(:under(network))
   held = as_counted(@waiting.rows_with(it => it.holder, caller).size())
@@ -190,8 +194,9 @@ pub spec fn Greylist.is_full_for(self, network: Network, caller: Caller, room: R
 
 // An attempt for `triplet` makes nobody forgotten while there's room for all who are known.
 pub spec fn Greylist.keeps_the_known(self, was: Greylist, triplet: Triplet, quota: Quota) -> Bool {
+  (network, _, _) = triplet
   was.known.count_in(:all) >= quota.in_all
-    or was.known.count_in(:under(triplet.0)) >= quota.per_network
+    or was.known.count_in(:under(network)) >= quota.per_network
     or every other: Triplet {
       other == triplet or @last_admitted(other) == was.last_admitted(other)
     }
@@ -219,7 +224,7 @@ pub fn Greylist.attempt(
   claim (result is :no_room)
     == (result is not :admitted
       and (old self).waiting_since(triplet) is none
-      and (old self).is_full_for(triplet.0, caller, room))
+      and (old self).is_full_for(triplet, caller, room))
 
   // A new wait counts toward the share of the caller who began it, and never anyone else's.
   claim if @waiting.row(triplet) is some(wait) {
@@ -231,21 +236,17 @@ pub fn Greylist.attempt(
 
   if @is_familiar(triplet, timing, now) { return @admit(triplet, now, known) }
   wait = @waiting.get(triplet) else {
-    if not @has_room(triplet.0, caller, room) { return :no_room }
+    if not @has_room(triplet, caller, room) { return :no_room }
     return @start_wait(triplet, caller, :first_attempt, timing, now)
   }
 
-  // If the clock was set back, the wait would otherwise last until the clock had caught up.
-  if now < wait.since {
-    return @start_wait(triplet, wait.holder, :first_attempt, timing, now)
+  match wait.stage(timing, now) {
+    // If the clock was set back, the wait would otherwise last until the clock had caught up.
+    :not_begun => @start_wait(triplet, wait.holder, :first_attempt, timing, now)
+    :too_early => defer(:too_early, wait.since, timing)
+    :in_window => @admit(triplet, now, known)
+    :too_late => @start_wait(triplet, wait.holder, :too_late, timing, now)
   }
-
-  if now - wait.since < timing.delay { return defer(:too_early, wait.since, timing) }
-  if now - wait.since > timing.window {
-    return @start_wait(triplet, wait.holder, :too_late, timing, now)
-  }
-
-  @admit(triplet, now, known)
 }
 
 // Counts an attempt that gets in whatever the greylist says, if it would have got through anyway.
@@ -259,12 +260,20 @@ pub fn Greylist.admit_if_due(edit self, triplet: Triplet, timing: Timing, now: M
 
   claim @keeps_the_known(old self, triplet, quota_of_known)
 
-  has_waited =
-    @waiting.get(triplet) is some(wait) and timing.delay <= now - wait.since <= timing.window
+  has_waited = @waiting.get(triplet) is some(wait) and wait.stage(timing, now) is :in_window
   if has_waited or @is_familiar(triplet, timing, now) { _ = @admit(triplet, now, quota_of_known) }
 }
 
-fn Greylist.has_room(self, network: Network, caller: Caller, room: Room) -> Bool {
+type Stage = not_begun | too_early | in_window | too_late
+
+fn Wait.stage(self, timing: Timing, now: Moment) -> Stage {
+  if now < @since { return :not_begun }
+  if now - @since < timing.delay { return :too_early }
+  if now - @since <= timing.window { :in_window } else { :too_late }
+}
+
+fn Greylist.has_room(self, triplet: Triplet, caller: Caller, room: Room) -> Bool {
+  (network, _, _) = triplet
   is_within_share = @waiting.count_by(it => it.holder, caller) < room.share
   quota = if is_within_share { room.ceiling } else { room.quota }
   @waiting.size() < quota.in_all and @waiting.count_under(network) < quota.per_network
@@ -277,7 +286,8 @@ fn Acquaintance.is_remembered(self, timing: Timing, now: Moment) -> Bool {
 fn Greylist.is_familiar(self, triplet: Triplet, timing: Timing, now: Moment) -> Bool {
   claim result == @has_earned_entry(triplet, timing, now)
 
-  @is_known(triplet, timing, now) or @is_regular(triplet, timing, now)
+  (network, sender, _) = triplet
+  @is_known(triplet, timing, now) or @is_regular(network, sender, timing, now)
 }
 
 fn Greylist.is_known(self, triplet: Triplet, timing: Timing, now: Moment) -> Bool {
@@ -286,10 +296,9 @@ fn Greylist.is_known(self, triplet: Triplet, timing: Timing, now: Moment) -> Boo
   @known.get(triplet) is some(known) and known.is_remembered(timing, now)
 }
 
-fn Greylist.is_regular(self, triplet: Triplet, timing: Timing, now: Moment) -> Bool {
-  claim result == (triplet.1 != "" and @remembers_three(triplet.0, triplet.1, timing, now))
+fn Greylist.is_regular(self, network: Network, sender: Text, timing: Timing, now: Moment) -> Bool {
+  claim result == (sender != "" and @remembers_three(network, sender, timing, now))
 
-  (network, sender, _) = triplet
   if sender.is_empty() { return false }  // Every bounce has this sender, whoever it's from.
 
   var count = 0
@@ -303,13 +312,12 @@ fn Greylist.is_regular(self, triplet: Triplet, timing: Timing, now: Moment) -> B
     }
 
     if row.value().is_remembered(timing, now) {
-      prove @remembers((network, sender, row.key().2), timing, now)
-      prove count < 1
-        or (first != row.key().2 and @remembers((network, sender, first), timing, now))
-      prove count < 2
-        or (second != row.key().2 and @remembers((network, sender, second), timing, now))
-      spec first = if count == 0 { row.key().2 } else { first }
-      spec second = if count == 1 { row.key().2 } else { second }
+      spec (_, _, counted) = row.key()
+      prove @remembers((network, sender, counted), timing, now)
+      prove count < 1 or (first != counted and @remembers((network, sender, first), timing, now))
+      prove count < 2 or (second != counted and @remembers((network, sender, second), timing, now))
+      spec first = if count == 0 { counted } else { first }
+      spec second = if count == 1 { counted } else { second }
       count += 1
     }
 
@@ -334,9 +342,10 @@ pub fn Greylist.is_domain_known(
 }
 
 fn Greylist.admit(edit self, triplet: Triplet, now: Moment, quota: Quota) -> Outcome {
+  (network, _, _) = triplet
   if not @known.has(triplet) {
-    if @known.count_under(triplet.0) >= quota.per_network {
-      _ = @known.remove_range_by(it => it.by_network, :under(triplet.0), limit: 1)
+    if @known.count_under(network) >= quota.per_network {
+      _ = @known.remove_range_by(it => it.by_network, :under(network), limit: 1)
     } else if @known.size() >= quota.in_all {
       _ = @known.remove_range_by(it => it.last_admitted, :all, limit: 1)
     }

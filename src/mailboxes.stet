@@ -1,5 +1,6 @@
 // The addresses that the gate takes mail for.
 import smtp
+import ./mail_address { domain_of }
 import ./tag
 
 // Only `Mailboxes.look_up` makes one of these, so mail can't be accepted for anything else.
@@ -21,7 +22,7 @@ pub fn parse(text: Str) -> Mailboxes {
     entry = line.trim().lower_ascii()
     if entry.is_empty() or entry.starts_with("#") { continue }
     if smtp.Address.parse(entry) is none { fail InvalidList.not_an_address(index + 1) }
-    domain = entry.cut_last('@').1 else panic("an address has a domain")
+    domain = domain_of(entry) else panic("an address has a domain")
     addresses.add(entry)
     addresses.add("postmaster@{domain}")
     domains.add(domain)
@@ -60,7 +61,7 @@ pub fn Mailboxes.look_up(self, recipient: Str) -> Lookup {
     return :found(Mailbox { address: bare })
   }
 
-  if address.cut_last('@').1 is some(domain) and not @domains.has(domain) { return :other_domain }
+  if domain_of(address) is some(domain) and not @domains.has(domain) { return :other_domain }
   :no_such_mailbox
 }
 

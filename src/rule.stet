@@ -1,6 +1,7 @@
 // A rule by which the operator allows or blocks mail.
 import addr { Addr, Net }
 import json { Json }
+import ./mail_address { domain_of }
 
 pub type Effect = allow | block
 pub Effect is Json
@@ -19,7 +20,7 @@ pub data Rule { number: Int, terms: Terms }
 pub data Call { address: Addr, domain: Text?, recipient: Text }
 
 pub fn Call.new(address: Addr, sender: Str, recipient: Str) -> Call {
-  Call { address, domain: sender.lower_ascii().cut_last('@').1, recipient: recipient.lower_ascii() }
+  Call { address, domain: domain_of(sender.lower_ascii()), recipient: recipient.lower_ascii() }
 }
 
 // The terms that claims use. They share nothing with the code below, which they judge.
@@ -61,9 +62,6 @@ pub fn range_of(net: Net) -> Range {
   if first == net.first { return net }
   Net.new(first, net.prefix_length - 96) else panic("an IPv4 address is the last 32 bits")
 }
-
-// `recipient` is in lower case.
-pub fn is_postmaster(recipient: Str) -> Bool { recipient.cut_last('@').0 == "postmaster" }
 
 pub fn Terms.is_in_force(self, now: Moment) -> Bool {
   claim result == not @has_lapsed(now)

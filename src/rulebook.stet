@@ -1,5 +1,6 @@
 // Keeps the operator's rules.
 import server/store
+import ./mail_address { is_postmaster }
 import ./rule { Call, Conditions, Effect, Range, Rule, Terms, wording }
 
 pub const max_rules = 10_000
@@ -167,11 +168,7 @@ pub fn Rulebook.directive_for(self, call: Call, now: Moment) -> Directive {
   }
 
   allows = @matching(:allow, call, now)
-  blocks = if rule.is_postmaster(call.recipient) {
-    List<Rule>()
-  } else {
-    @matching(:block, call, now)
-  }
+  blocks = if is_postmaster(call.recipient) { List<Rule>() } else { @matching(:block, call, now) }
 
   holding = blocks.filter(block => {
     not allows.any(allow => allow.terms.conditions.are_narrower_than(block.terms.conditions))
