@@ -2,19 +2,18 @@
 // greylist. Nothing here waits, so each decision is one change to the store, and callers can't get
 // round it by racing.
 //
-// Every change to the store is one of the functions here that edit a State. promises.stet
+// Every change to the store is one of the public functions here that edit a State. promises.stet
 // proves what holds however they're interleaved.
 import addr { Addr }
 import ./conduct
 import ./greylist { Triplet }
 import ./logbook { Entry }
-import ./mail_address { domain_of }
+import ./mailboxes { Mailbox }
 import ./origin
 import ./policy { Policy }
 import ./quota { quota_of_known, room_for_refusals, room_for_waits }
 import ./refusal { Cause }
 import ./rule { Call, Rule, Terms }
-import ./rulebook { Directive }
 import ./score { Incident, Offence }
 import ./state { State }
 
@@ -89,23 +88,27 @@ pub fn judge_recipient(
   recipient: Str,
   now: Moment,
 ) -> Ruling {
-  spec triplet = triplet_of(address, sender, policy.mailboxes.addressee(recipient))
+  spec addressee = policy.mailboxes.addressee(recipient)
+  spec triplet = triplet_of(address, sender, addressee)
+  spec network = origin.network_of(address)
+  spec sender_domain = sender.lower_ascii().cut_last('@').1
   spec caller = origin.caller_at(address)
   spec was = old state
   spec is_well_behaved = not is_shut_out(was, policy, address, now)
   spec is_ours = policy.mailboxes.look_up(recipient) is :found(_)
+  spec is_missing = policy.mailboxes.is_missing(recipient)
   spec has_waited = was.greylist.is_in_window(triplet, policy.timing, now)
   spec is_familiar = was.greylist.has_earned_entry(triplet, policy.timing, now)
-  spec is_excused = policy.mailboxes.is_missing(recipient)
-    and triplet.1.cut_last('@').1 is some(domain)
-    and was.greylist.remembers_domain(triplet.0, domain, policy.timing, now)
+  spec is_excused_by_domain = is_missing
+    and sender_domain is some(domain)
+    and was.greylist.remembers_domain(network, domain, policy.timing, now)
 
   // Rules cover our mailboxes, and wrong addresses in our domains.
-  spec call = call_of(address, sender, triplet.2)
-  spec is_missing = policy.mailboxes.is_missing(recipient)
+  spec call = call_of(address, sender, addressee)
   spec is_blocked = (is_ours or is_missing) and was.rulebook.blocks(call, now)
   spec is_allowed = is_ours and was.rulebook.allows(call, now)
   spec is_excused_by_rule = is_missing and was.rulebook.excuses(call, now)
+  spec is_excused = is_excused_by_domain or is_excused_by_rule
   spec is_heard = is_well_behaved and not is_blocked
 
   // **Who gets in.** It's the network's wait that counts, whichever address began it.
@@ -124,7 +127,7 @@ pub fn judge_recipient(
   claim if is_blocked { identical(state, was) }
 
   // Whatever the rules are, people can complain.
-  claim if triplet.2.cut_last('@').0 == "postmaster" { result is not :refused(:blocked(_)) }
+  claim if addressee.cut_last('@').0 == "postmaster" { result is not :refused(:blocked(_)) }
 
   // **Who waits.** Any other polite caller is given the times of a wait that's now on record,
   // unless there's no room for one. Getting in only by an allow leaves the greylist as it was.
@@ -155,10 +158,10 @@ pub fn judge_recipient(
 
   // **Stale addresses.** One in our domains changes nothing, if the sender's domain is known or an
   // allow has the caller's range. If both are so, the refusal names the allow.
-  claim if is_excused or is_excused_by_rule { identical(state, was) }
+  claim if is_excused { identical(state, was) }
   claim (result is :refused(:stale_address(_)))
-    == (is_heard and is_excused and not is_excused_by_rule)
-  claim if result is :refused(:stale_address(domain)) { triplet.1.cut_last('@').1 == domain }
+    == (is_heard and is_excused_by_domain and not is_excused_by_rule)
+  claim if result is :refused(:stale_address(domain)) { sender_domain == domain }
   claim (result is :refused(:excused_by(_))) == (is_heard and is_excused_by_rule)
   claim if result is :refused(:excused_by(line)) {
     any allow: Rule {
@@ -177,7 +180,7 @@ pub fn judge_recipient(
     address: recipient.lower_ascii(),
   }
 
-  claim if is_heard and not is_ours and not is_excused and not is_excused_by_rule {
+  claim if is_heard and not is_ours and not is_excused {
     state.conduct.has_added(was.conduct, caller, wrong_address, policy.fade, conduct.max_callers)
   }
 
@@ -186,57 +189,102 @@ pub fn judge_recipient(
   // This comes first, so a caller who is shut out can't learn which mailboxes exist.
   if check_conduct(state, policy, address, now) is some(cause) { return :refused(cause) }
 
-  // Rules go by the mailbox, or a tag would get round a block.
-  lookup = policy.mailboxes.look_up(recipient)
   whole = recipient.lower_ascii()
-  addressee = if lookup is :found(mailbox) { mailbox.address } else { whole }
-  prove addressee == triplet.2 and addressee.lower_ascii() == addressee
 
-  // A wrong name with no domain is in none of ours, so no rule covers it.
-  is_in_our_domain = lookup is not :other_domain and recipient.has('@')
-  directive: Directive = if lookup is :found(_) or is_in_our_domain {
-    state.rulebook.directive_for(Call(address, sender, addressee), now)
-  } else {
-    :no_rule
+  // The helpers below give the rules the addressee that the claims speak of.
+  prove addressee.lower_ascii() == addressee and if not is_ours { addressee == whole }
+
+  refusal: Cause? = match policy.mailboxes.look_up(recipient) {
+    :found(mailbox) => judge_mailbox(edit state, policy, address, sender, mailbox, now)
+    :no_such_mailbox => judge_wrong_address(edit state, policy, address, sender, whole, now)
+    :other_domain => {
+      score_recipient(edit state, policy, address, :tried_to_relay, whole, now)
+      :other_domain
+    }
   }
 
-  if directive is :blocked(block) { return :refused(:blocked(block.line())) }
+  if refusal is some(cause) { :refused(cause) } else { :accepted(Admission { address: whole }) }
+}
 
-  network = origin.network_of(address)
-  (offence, cause): (Offence, Cause) = match lookup {
-    :found(mailbox) => {
-      key: Triplet = (network, sender.lower_ascii(), mailbox.address)
-      if directive is :allowed(_, lifts_a_block) {
-        // Mail that a block would have stopped gets in only by the allow, so it earns nothing.
-        if not lifts_a_block { state.greylist.admit_if_due(key, policy.timing, now) }
-        return :accepted(Admission { address: whole })
-      }
-
-      return match state.greylist.attempt(key, origin.caller_at(address), policy.timing, now) {
-        :admitted => :accepted(Admission { address: whole })
-        :deferred(deferral) => :refused(:greylisted(deferral))
-        :no_room => :refused(:too_many_waiting)
+// Returns why mail for one of our mailboxes is refused, or none if it gets in. Rules and waits go
+// by the mailbox, or a tag would get round them.
+fn judge_mailbox(
+  edit state: State,
+  policy: Policy,
+  address: Addr,
+  sender: Str,
+  mailbox: Mailbox,
+  now: Moment,
+) -> Cause? {
+  triplet: Triplet = (origin.network_of(address), sender.lower_ascii(), mailbox.address)
+  match state.rulebook.directive_for(Call(address, sender, mailbox.address), now) {
+    :blocked(block) => :blocked(block.line())
+    :allowed(_, lifts_a_block) => {
+      // Mail that a block would have stopped gets in only by the allow, so it earns nothing.
+      if not lifts_a_block { state.greylist.admit_if_due(triplet, policy.timing, now) }
+      none
+    }
+    :no_rule => {
+      caller = origin.caller_at(address)
+      match state.greylist.attempt(triplet, caller, policy.timing, now) {
+        :admitted => none
+        :deferred(deferral) => :greylisted(deferral)
+        :no_room => :too_many_waiting
       }
     }
-    :no_such_mailbox => {
-      // Senders can be forged, so only an allow with a range excuses a guess.
-      if directive is :allowed(some(allow), _) { return :refused(:excused_by(allow.line())) }
+  }
+}
 
-      // Every real list has stale addresses.
-      if is_in_our_domain
-          and domain_of(sender.lower_ascii()) is some(domain)
-          and state.greylist.is_domain_known(network, domain, policy.timing, now) {
-        return :refused(:stale_address(domain))
-      }
-
-      (:guessed_address, :no_such_mailbox)
-    }
-    :other_domain => (:tried_to_relay, :other_domain)
+// Returns why a recipient with no mailbox is refused. It's scored as a guess unless a rule or the
+// sender's domain says otherwise. `recipient` is in lower case.
+fn judge_wrong_address(
+  edit state: State,
+  policy: Policy,
+  address: Addr,
+  sender: Str,
+  recipient: Text,
+  now: Moment,
+) -> Cause {
+  // A name with no domain is in none of ours, so nothing covers it.
+  if recipient.has('@') {
+    call = Call(address, sender, recipient)
+    if decide_by_rule(state, call, now) is some(cause) { return cause }
+    if excuse_by_domain(state, policy, call, now) is some(cause) { return cause }
   }
 
-  incident = Incident { offence, at: now, address: whole }
+  score_recipient(edit state, policy, address, :guessed_address, recipient, now)
+  :no_such_mailbox
+}
+
+// Returns the cause of a wrong address's refusal, if a rule blocks or excuses it. Senders can be
+// forged, so only an allow with a range is an excuse.
+fn decide_by_rule(state: State, call: Call, now: Moment) -> Cause? {
+  match state.rulebook.directive_for(call, now) {
+    :blocked(block) => :blocked(block.line())
+    :allowed(some(allow), _) => :excused_by(allow.line())
+    :allowed(none, _) | :no_rule => none
+  }
+}
+
+// Every real list has stale addresses, so they're excused while the sender's domain is known.
+fn excuse_by_domain(state: State, policy: Policy, call: Call, now: Moment) -> Cause? {
+  domain = try call.domain
+  is_known =
+    state.greylist.is_domain_known(origin.network_of(call.address), domain, policy.timing, now)
+  if is_known { :stale_address(domain) } else { none }
+}
+
+// The incident keeps the recipient, so that naming it again costs nothing more.
+fn score_recipient(
+  edit state: State,
+  policy: Policy,
+  address: Addr,
+  offence: Offence,
+  recipient: Text,
+  now: Moment,
+) {
+  incident = Incident { offence, at: now, address: recipient }
   state.conduct.record(origin.caller_at(address), incident, policy.fade)
-  :refused(cause)
 }
 
 // `bytes` is how much memory the logbook may take.
