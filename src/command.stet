@@ -2,7 +2,6 @@
 import smtp
 import ./refusal { Cause }
 import ./tag
-import ./written
 
 pub const max_size = 2_048  // RFC 5321 asks for 512, and more for extensions.
 
@@ -44,11 +43,13 @@ pub fn parse(line: [u8]) -> Command {
     "HELO" => :hello(parse_host_name(argument), false)
     "EHLO" => :hello(parse_host_name(argument), true)
     "MAIL" => {
-      (sender, parameters) = parse_path(argument, "FROM:")
+      text = after_keyword(argument, "FROM:") else fail Cause.bad_argument
+      (sender, parameters) = parse_path(text)
       :mail(parse_sender(sender), declared_size(parameters))
     }
     "RCPT" => {
-      (recipient, parameters) = parse_path(argument, "TO:")
+      text = after_keyword(argument, "TO:") else fail Cause.bad_argument
+      (recipient, parameters) = parse_path(text)
       if not parameters.is_empty() { fail Cause.unknown_parameter }
       :recipient(parse_recipient(recipient))
     }
@@ -62,67 +63,22 @@ pub fn parse(line: [u8]) -> Command {
   }
 }
 
-// The MAIL or RCPT that a malformed line was meant to be, so that its refusal can be found by the
-// address. That address may be invalid, so this is only for the logbook.
-pub fn intended(line: [u8]) -> Command? {
-  (verb, argument) = split_verb(line)
-  match verb {
-    "MAIL" => :mail(try intended_address(try after_keyword(argument, "FROM:"), parse_sender), none)
-    "RCPT" => :recipient(try intended_address(try after_keyword(argument, "TO:"), parse_recipient))
-    else => none
-  }
-}
-
-// `text` is what follows the keyword.
-fn intended_address(text: Str, read: fn(Str) -> MailAddress fails Cause) -> MailAddress? {
-  read(parse_path(text, "").0) catch _ {
-    path = try written.address_in(text)
-
-    // One that's too long to keep, or isn't ASCII, may have a plain one inside that will do.
-    choices = [copy path] + written.addresses_inside(path)
-    try choices.filter_map(choice => read(choice) catch _ { MailAddress.of(choice) }).first()
-  }
-}
-
-// What's inside a malformed address's extra brackets, as it would have been read without them.
-
-pub fn senders_inside(malformed: Str) -> List<Text> {
-  written.addresses_inside(malformed).map(path => copy (without_route(path) catch _ { path }))
-}
-
-pub fn recipients_inside(malformed: Str) -> List<Text> {
-  written.addresses_inside(malformed).map(path => parse_recipient(path) catch _ { path })
-}
-
-// The addresses that the operator may mean: the question itself, and what the logbook would have if
-// a caller had sent it, as a sender or as a recipient. Its angle brackets may have been left off.
-pub fn meanings(question: Str) -> List<Text> {
-  path = question.strip_prefix("<")?.strip_suffix(">") else question
-  var addresses: List<Text> = [path]
-  for text in [question, "<{path}>"] {
-    if intended_address(text, parse_sender) is some(sender) { addresses.push_unique(sender) }
-    if intended_address(text, parse_recipient) is some(to) { addresses.push_unique(to) }
-  }
-
-  addresses
-}
-
 // Returns the verb in upper case, and its argument.
-fn split_verb(line: [u8]) -> (Text, Text) {
+pub fn split_verb(line: [u8]) -> (Text, Text) {
   (verb, rest) = line.utf8_lossy().trim().cut(' ')
   (verb.upper_ascii(), (rest else "").trim())
 }
 
-fn after_keyword(argument: Str, keyword: Str) -> Str? {
+pub fn after_keyword(argument: Str, keyword: Str) -> Str? {
   if not argument.first_bytes(keyword.size).equals_no_case_ascii(keyword) { return none }
   argument[keyword.size..].trim_start()
 }
 
 fn parse_host_name(argument: Str) -> HostName { HostName.of(argument) else fail Cause.bad_argument }
 
-// Splits an argument such as `FROM:<bo@far.test> SIZE=100` into its path and its parameters.
-fn parse_path(argument: Str, keyword: Str) -> (Text, Text) {
-  opened = after_keyword(argument, keyword)?.strip_prefix("<") else fail Cause.bad_argument
+// Splits text such as `<bo@far.test> SIZE=100` into its path and its parameters.
+pub fn parse_path(text: Str) -> (Text, Text) {
+  opened = text.strip_prefix("<") else fail Cause.bad_argument
   (path, rest) = opened.cut('>')
   parameters = rest else fail Cause.bad_argument
   if not parameters.is_empty() and not parameters.starts_with(" ") { fail Cause.bad_argument }
@@ -145,7 +101,7 @@ fn declared_size(parameters: Str) -> Int? {
 
 // Nothing is routed by a sender's address, so it may have the characters, such as % and !, that
 // would make a recipient's a way to relay.
-fn parse_sender(path: Str) -> MailAddress {
+pub fn parse_sender(path: Str) -> MailAddress {
   if path.is_empty() { return "" }
 
   mailbox = without_route(path)
@@ -177,7 +133,7 @@ fn without_quotes(mailbox: Str) -> smtp.Address? {
 }
 
 // An old source route, as in <@relay.test:ann@example.org>, has to be accepted and ignored.
-fn without_route(path: Str) -> Str {
+pub fn without_route(path: Str) -> Str {
   if path.starts_with("@") { path.cut(':').1 else fail Cause.bad_argument } else { path }
 }
 

@@ -34,20 +34,6 @@ test "a malformed argument is refused" {
   expect parse(line) fails :bad_argument
 }
 
-expect intended("mail from: Bo <bo@far.test> now") == :mail("bo@far.test", none)
-expect intended(`RCPT TO:<@a.test:"ann"@example.org> RET=FULL`) == :recipient("ann@example.org")
-
-expect intended("MAIL FROM:<bo@far.test> <di@far.test>") == :mail("bo@far.test", none)
-
-// Neither a line of somebody's message nor a control character may reach the logbook.
-expect intended(each("Mail me at: home", "MAIL FROM:", "RCPT TO:<a\tb@example.org>")) is none
-
-test "no bytes after a command make the gate panic" (tail: List<u8>) {
-  line = concat([each("HELO ", "MAIL ", "MAIL FROM:<", "RCPT TO:", "RCPT TO:<\""), tail])
-  _ = intended(line)
-  _ = parse(line) catch _ { return }
-}
-
 test "no line makes the parser panic" (tail: Text) {
   start = each("", "HELO ", "MAIL ", "MAIL FROM:<", "RCPT TO:<\"")
   _ = parse("{start}{tail}{each("", "@far.test>")}") catch _ { return }

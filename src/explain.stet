@@ -1,7 +1,6 @@
 // Answers the operator's questions in plain words.
 import addr { Addr }
 import time
-import ./command
 import ./gate
 import ./greylist { Deferral }
 import ./logbook { Entry, Subject }
@@ -24,7 +23,7 @@ pub fn answer(
 ) -> Text? {
   if question.is_empty() { return list_refusals(state, :anything, count) }
 
-  mail: Subject = :mail_addresses(command.meanings(question))
+  mail: Subject = :mail_address(question)
   if question.contains("@") or (question.starts_with("<") and question.ends_with(">")) {
     return list_refusals(state, mail, count)
   }

@@ -1,6 +1,6 @@
 import ./command { MailAddress }
+import ./filing { Mail }
 import ./helpers { at, terms, usual }
-import ./logbook { Mail }
 import ./score { Incident, Offence }
 
 fn describe(cause: Cause) -> Text {

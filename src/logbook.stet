@@ -2,7 +2,8 @@
 // has changed since. It never holds a line that the caller sent, which could be part of a message.
 import addr { Addr }
 import server/store
-import ./command { HostName, MailAddress }
+import ./command { HostName }
+import ./filing { Mail }
 import ./origin
 import ./quota { Room, as_counted, room_for_refusals }
 import ./refusal { Cause }
@@ -20,14 +21,6 @@ const entry_overhead = 250   // its row, its reference, and its place in each of
 const address_overhead = 50  // a place in the row's list, and one in the index of addresses
 const reason_size = 24       // one reason for a score, which is three 8-byte words
 
-// As much as the caller had said of the mail that was refused.
-pub data Mail { sender: MailAddress? = none, recipients: List<Text> = [] }
-
-// Its recipients, and the plain addresses inside any that are malformed.
-pub fn Mail.all_recipients(self) -> List<Text> {
-  @recipients + @recipients.flat_map(recipient => command.recipients_inside(recipient))
-}
-
 pub data Entry {
   at: Moment,
   address: Addr,
@@ -35,17 +28,6 @@ pub data Entry {
   mail: Mail,
   cause: Cause,
   tagged_mailboxes: List<Text> = [],  // whom its tagged recipients were for, as the list was then
-}
-
-// The addresses that it's found by.
-fn Entry.mail_addresses(self) -> List<Text> {
-  var addresses = @mail.all_recipients() + @tagged_mailboxes
-  if @mail.sender is some(sender) {
-    addresses.push(sender)
-    addresses.append(command.senders_inside(sender))
-  }
-
-  addresses.map(address => address.lower_ascii())
 }
 
 // About how many bytes of memory it takes, apart from its mail addresses.
@@ -62,8 +44,8 @@ fn Entry.base_weight(self) -> Size {
 // An address is both in the row and in an index.
 fn weight_of_address(address: Str) -> Size { address_overhead + 2 * address.size }
 
-// What to look for.
-pub type Subject = anything | caller(Addr) | neighbours(Addr) | mail_addresses(List<Text>)
+// What to look for. A mail address may be in any spelling.
+pub type Subject = anything | caller(Addr) | neighbours(Addr) | mail_address(Text)
 
 data EntryIndexes {
   at: store.Index<Moment>,
@@ -88,7 +70,7 @@ EntryIndexes is store.Indexes<Text, Entry> {
     @caller.add(origin.caller_at(entry.address))
 
     var weight = entry.base_weight()
-    for address in entry.mail_addresses() {
+    for address in filing.keys_of(entry.mail, entry.tagged_mailboxes) {
       @mail_address.add(address)
       weight += weight_of_address(address)
     }
@@ -193,13 +175,12 @@ pub fn Logbook.latest(self, subject: Subject, count: Int) -> List<(Text, Entry)>
       .limit(count)
       .to_list()
     :neighbours(address) => @latest_of_neighbours(address, count)
-    :mail_addresses(addresses) => @latest_with_any(addresses, count)
+    :mail_address(question) => @latest_with_any(filing.keys_for(question), count)
   }
 }
 
-fn Logbook.latest_with_any(self, addresses: [Text], count: Int) -> List<(Text, Entry)> {
-  var references = addresses.flat_map(address => {
-    key = address.lower_ascii()
+fn Logbook.latest_with_any(self, keys: [Text], count: Int) -> List<(Text, Entry)> {
+  var references = keys.flat_map(key => {
     @entries.all_with_key(it => it.mail_address, key).reversed().limit(count).keys()
   })
 

@@ -1,3 +1,4 @@
+import ./command { MailAddress }
 import ./helpers { ip }
 import ./quota { Quota }
 
@@ -11,8 +12,10 @@ fn entry(from: Str, sender: MailAddress, recipient: Str) -> Entry {
   }
 }
 
+fn listed(found: [(Text, Entry)]) -> Text { found.map(((reference, _)) => reference).join("") }
+
 fn Logbook.references(self, subject: Subject, count: Int = 9) -> Text {
-  @latest(subject, count).map(((reference, _)) => reference).join("")
+  listed(@latest(subject, count))
 }
 
 test "refusals are found by caller, network, sender or recipient, newest first" {
@@ -26,10 +29,12 @@ test "refusals are found by caller, network, sender or recipient, newest first" 
   expect book.references(:neighbours(:v4(0xc000_0209)), 1) == "c"
   expect book.references(:neighbours(:v4(0xc000_0202)), 1) == "a"
   expect book.references(:caller(:v4(0xc000_0201)), 1) == "a"
-  expect book.references(:mail_addresses(["BO@far.test"])) == "ca"
-  expect book.references(:mail_addresses(["zed@example.org"])) == "ba"
-  expect book.references(:mail_addresses(["bo@far.test", "zed@example.org"])) == "cba"
-  expect book.references(:mail_addresses(["bo@far.test", "zed@example.org"]), 2) == "cb"
+  expect book.references(:mail_address("BO@far.test")) == "ca"
+  expect book.references(:mail_address("zed@example.org")) == "ba"
+
+  both: List<Text> = ["bo@far.test", "zed@example.org"]
+  expect listed(book.latest_with_any(both, 9)) == "cba"
+  expect listed(book.latest_with_any(both, 2)) == "cb"
 }
 
 test "a network's flood pushes out only its own refusals" {

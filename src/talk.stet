@@ -7,8 +7,9 @@ import uuid { Uuid }
 import server/listener { Connection }
 import server/rules as store_rules
 import ./command { Command, HostName, MailAddress }
+import ./filing { Mail }
 import ./gate { Admission }
-import ./logbook { Entry, Mail }
+import ./logbook { Entry }
 import ./memory
 import ./message { Decoder }
 import ./policy { Policy }
@@ -16,6 +17,7 @@ import ./refusal { Cause }
 import ./score { Offence }
 import ./spool { Envelope }
 import ./state { database, now }
+import ./written { Mention }
 
 const max_recipients = 100  // A caller with more sends the message again for the rest.
 
@@ -56,33 +58,39 @@ pub fn handle_connection(edit connection: Connection, policy: Policy) {
 
 fn Session.answer_next_command(edit self, edit connection: Connection, policy: Policy) -> Text {
   line = @read_line(edit connection) catch Cause(cause) {
-    return @refuse(cause, @mail_at_stake(none), policy)
+    return @refuse(cause, @mail_with(none), policy)
   }
 
   request = command.parse(line) catch Cause(cause) {
-    return @refuse(cause, @mail_at_stake(command.intended(line)), policy)
+    return @refuse(cause, @mail_with(written.mention_in(line)), policy)
   }
 
   mail = @mail_at_stake(request)
   @respond(edit connection, request, policy) catch Cause(cause) { @refuse(cause, mail, policy) }
 }
 
-// The mail that would be turned away if this command were refused. `request` is none for a line
-// that can't be made out.
-fn Session.mail_at_stake(self, request: Command?) -> Mail {
+// The mail that would be turned away if this command were refused.
+fn Session.mail_at_stake(self, request: Command) -> Mail {
   match request {
-    some(:mail(sender, _)) => Mail { sender }
-    some(:recipient(recipient)) => Mail { sender: @envelope?.sender, recipients: [recipient] }
-    some(:data) => {
+    :mail(sender, _) => @mail_with(:sender(sender))
+    :recipient(recipient) => @mail_with(:recipient(recipient))
+    :data => {
       envelope = @envelope else return Mail {}
       Mail {
         sender: envelope.sender,
         recipients: envelope.recipients.map(recipient => recipient.address),
       }
     }
-    some(:hello(_, _) | :reset | :noop | :verify | :quit) | none => Mail {
-      sender: @envelope?.sender,
-    }
+    :hello(_, _) | :reset | :noop | :verify | :quit => @mail_with(none)
+  }
+}
+
+// The mail that a line is about, given the address that it has, if any.
+fn Session.mail_with(self, mention: Mention?) -> Mail {
+  match mention {
+    some(:sender(sender)) => Mail { sender }
+    some(:recipient(recipient)) => Mail { sender: @envelope?.sender, recipients: [recipient] }
+    none => Mail { sender: @envelope?.sender }
   }
 }
 
@@ -101,7 +109,7 @@ fn Session.greet(self, edit connection: Connection, policy: Policy) -> Text {
 fn Session.refuse(self, first_cause: Cause, mail: Mail, policy: Policy) -> Text {
   shut_out = if first_cause.offence() is some(offence) { @charge(offence, policy) } else { none }
   cause = shut_out else first_cause
-  tagged_mailboxes = policy.mailboxes.reached_by_tag(mail.all_recipients())
+  tagged_mailboxes = mail.tagged_mailboxes(policy.mailboxes)
   bytes = memory.for_logbook()
   reference = database.change(store_rules.no_caller(), (state, tx) => {
     id = tx.new_id()

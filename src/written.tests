@@ -1,3 +1,16 @@
+expect mention_in("mail from: Bo <bo@far.test> now") == :sender("bo@far.test")
+expect mention_in(`RCPT TO:<@a.test:"ann"@example.org> RET=FULL`) == :recipient("ann@example.org")
+expect mention_in("MAIL FROM:<bo@far.test> <di@far.test>") == :sender("bo@far.test")
+
+// Neither a line of somebody's message nor a control character may reach the logbook.
+expect mention_in(each("Mail me at: home", "MAIL FROM:", "RCPT TO:<a\tb@example.org>")) is none
+
+test "no bytes after a command make the gate panic" (tail: List<u8>) {
+  line = concat([each("HELO ", "MAIL ", "MAIL FROM:<", "RCPT TO:", "RCPT TO:<\""), tail])
+  _ = mention_in(line)
+  _ = command.parse(line) catch _ { return }
+}
+
 test "an address ends at the last > before the parameters, or else with its word" {
   (argument, address): (Str, Str?) = each(
     ("<a>b@far.test> AUTH=<>", "a>b@far.test"),
