@@ -1,30 +1,58 @@
 # Greylisting Front Door
 
-An SMTP gate that cuts down junk without reading anyone's mail. It asks a stranger to try again in
-five minutes, which proper mail systems do, and then remembers them. It scores bad manners, and
-shuts a caller out until a high score has faded. Accepted mail goes to a spool folder, and the
-operator can ask why anything was refused, and allow, block or pardon callers.
+This is an SMTP gate for a mail administrator who wants less junk without reading anyone's mail. It
+asks a stranger to try again in five minutes, which proper mail systems do and much junk doesn't, and
+it remembers those who come back. That is called greylisting. It also scores bad manners, and shuts a
+caller out until a high score has faded. Accepted mail goes to a spool folder. The operator can ask why
+anything was refused, and can allow, block or pardon callers.
 
 ## Running it
 
-    stet build && cp tmp/main tmp/frontdoor
-    echo ann@example.org > tmp/mailboxes
-    tmp/frontdoor serve --listen 127.0.0.1:2525 --hostname mx.example.org --mailboxes tmp/mailboxes
+Build the gate, and start it with one mailbox. This example shortens the wait to 30 seconds.
 
-In another terminal, in the same folder, call as a stranger and then ask what happened:
+```sh
+stet build && cp tmp/main tmp/frontdoor
+echo ann@example.org > tmp/mailboxes
+tmp/frontdoor serve --listen 127.0.0.1:2525 --hostname mx.example.org --mailboxes tmp/mailboxes --delay 30s
+```
 
-    python3 -c 'import smtplib; smtplib.SMTP("127.0.0.1", 2525).sendmail("bo@far.test", "ann@example.org", "Hi")'
-    tmp/frontdoor explain bo@far.test
+The first time, it warns that it has no data yet and no backup. It's ready when it prints
+`listening on 127.0.0.1:2525`, and it runs until you press Ctrl-C. In another terminal, in the same
+folder, send it some mail as a stranger:
+
+```sh
+cat > tmp/send.py <<'EOF'
+import smtplib
+with smtplib.SMTP("127.0.0.1", 2525, "far.test") as gate:
+    try:
+        gate.sendmail("bo@far.test", "ann@example.org", "Subject: Hi\n\nHello, Ann.")
+        print("Accepted")
+    except smtplib.SMTPRecipientsRefused as refusal:
+        code, text = refusal.recipients["ann@example.org"]
+        print(code, text.decode())
+EOF
+python3 tmp/send.py
+```
+
+The gate refuses it for now. Your times and reference will differ.
+
+    451 4.7.1 Greylisted, please try again from 2027-01-06T06:12:34.512Z (ref 0657f7a3c1e2409b52d6e0a4c7f1835d)
+
+Ask the gate why:
+
+```sh
+tmp/frontdoor explain bo@far.test
+```
 
     Refusal 0657f7a3c1e2409b52d6e0a4c7f1835d at 2027-01-06T06:12:04.512Z
-      Caller:    127.0.0.1, calling itself [127.0.0.1]
+      Caller:    127.0.0.1, calling itself far.test
       Sender:    <bo@far.test>
       Recipient: <ann@example.org>
-      Reply:     451 4.7.1 Greylisted, please try again from 2027-01-06T06:17:04.512Z
+      Reply:     451 4.7.1 Greylisted, please try again from 2027-01-06T06:12:34.512Z
       Why:       This sender and recipient weren't known from 127.0.0.0/24, so a wait began.
-                 A retry from 127.0.0.0/24 gets through from 2027-01-06T06:17:04.512Z to 2027-01-08T06:12:04.512Z.
+                 A retry from 127.0.0.0/24 gets through from 2027-01-06T06:12:34.512Z to 2027-01-08T06:12:04.512Z.
 
-Five minutes later, the same call puts the message in spool/new.
+After 30 seconds, run `python3 tmp/send.py` again. It prints `Accepted`, and the message is in spool/new.
 
 | Option of `serve` | Default | What it sets |
 |-|-|-|
@@ -68,8 +96,11 @@ early costs no points, and nor do harmless commands, such as HELP and STARTTLS.
 Every real mailing list has stale addresses. So a wrong address in one of our domains costs no points
 while the sender's domain is known from the caller's network, which means that some sender at that
 domain is known from there to a mailbox other than postmaster. The address still gets 550, and
-`explain` says why it cost nothing. The gate can't tell an honest list from a guesser by the addresses
-alone, so there are two limits, unless the operator gives a rule:
+`explain` says why it cost nothing. Being excused skips no wait, keeps nobody known for longer, and
+takes away no earlier points.
+
+The gate can't tell an honest list from a guesser by the addresses alone, so there are two limits,
+unless the operator gives a rule:
 
 - A list that has never got through is still scored, and ten stale addresses can shut it out.
 - A sender who has got through can guess freely, as can anyone in its network who uses its domain.
@@ -225,112 +256,122 @@ fade. `explain` needs memory for its answer too, and fails if `--last` asks for 
 
 ## What's proved
 
-The proofs are about the gate's decisions, for any state, options, addresses and times. They take
-the store's word for its tables, and they don't cover the conversation or the operator's commands,
-which call them. Nor do they cover how many points each offence costs, or how much room the gate has
-for anything. Where they speak of waiting, being known or rules, a tagged recipient is its mailbox.
+`stet prove` proves the gate's decisions for any state, options, addresses and times. The proofs take
+the store's word for its tables. They don't cover the conversation or the operator's commands, which
+call those decisions. Where they speak of waiting, being known or rules, a tagged recipient is its
+mailbox.
 
-**Over any history** of attempts, offences, refusals, rules, pardons and tidying up
-(src/promises.stet), while the options and the list of mailboxes stay the same:
+### The main promises
 
-- Once a stranger has been told to wait, a retry inside the window gets through from any address in
-  its network and under any tag, whatever happened in between, early retries included. The exceptions
-  are a caller who is shut out, a block that holds, and a clock that's set back in between. The
-  promise ends with the first retry that gets through.
-- A network and sender who are known to nobody, and have no wait open, get nothing through until
-  the delay has passed, whatever they or anyone else try, unless an allow matches at that moment or
-  the clock is set back.
-- A network and sender who are known to nobody, and have no wait on record, earn nothing by allows.
-  Until they are told to wait, they get in only while an allow matches, however often they have before.
-- A block that hasn't been revoked or lapsed keeps out the mail that it matches, unless a narrower
-  allow matches too. The count that numbers the rules never goes back.
-- While a caller behaves, nothing is added to its record, and one with no record is never shut out.
+The first four hold over any history of attempts, offences, refusals, rules, pardons and tidying up,
+while the options and the list of mailboxes stay the same. They're in src/promises.stet.
 
-**Over one mailing,** with no other calls in between: say that a mailing list has got through, with no
-allow, to a mailbox other than postmaster. Until `--remember` has passed, its stale addresses change
-no score, whichever sender at its domain and server in its network names them. It then gets through
-to that mailbox again, unless its earlier points shut it out or a block holds.
+1. **A stranger who retries gets through.** Once it has been told to wait, a retry inside the window is
+   accepted, from any address in its network and under any tag, however many early ones were refused. The
+   exceptions are a caller who is shut out, a block that holds, and a clock that's set back in between.
+   The promise ends with the first retry that gets through.
+2. **Nobody skips the wait.** A network and sender who are known to nobody, and have no wait open, get
+   nothing through until the delay has passed. The exceptions are an allow that matches at that moment,
+   and a clock that's set back.
+3. **A block holds.** Until it's revoked or has lapsed, it keeps out the mail that it matches, unless a
+   narrower allow matches too.
+4. **A caller who behaves gains no points,** whatever its neighbours do. If it had no record, it's never
+   shut out.
+5. **A score adds up, and fades.** Its reasons come to exactly its total. Once their dates have come,
+   the same offences never score more, and they score nothing after the fade time.
+6. **Mail is accepted only for our mailboxes.** An address reaches one exactly when it's in the list,
+   either whole or without its tag.
+7. **A message is decoded unchanged.** One that's read to its closing dot comes out byte for byte,
+   however it was split, and nothing after that dot is taken as part of it.
 
-**In each decision:**
+### In more detail
 
-- An address reaches a mailbox exactly when it's in the list of mailboxes, either whole or without its
-  tag. No tag is `.` or `..`, or has a slash. An accepted recipient keeps its tag, in lower case. Taking
-  off needless quotes, and writing the `Envelope-To` lines, are only tested.
-- A recipient is accepted exactly when the caller's score is under the limit, the mailbox is in the
-  list, no block holds, and either an allow matches, or this is a retry inside the window, or the
-  network, sender and recipient are known, or the network and sender are known to three recipients
-  and it isn't a bounce. The spool takes no other recipient. Reading the list is only tested.
-- Any other caller who is under the limit, with a real mailbox and no block that holds, is given the
-  opening and closing times of a wait that's on record, unless there's no room for one. A new wait
-  counts from now, and an open one is never moved.
-- A caller who is under the limit is blocked exactly when the recipient is a mailbox or in one of our
-  domains, isn't postmaster, and a block matches with no narrower allow that does, whatever their
-  numbers. That changes no score, no wait and nobody's time among the known.
-- Getting in only by an allow changes no wait and nobody's time among the known. Mail that would have
-  got through without any allow counts as it does with no rules.
-- A refusal that a rule decided has the line of the lowest-numbered such rule. How a line is written
-  is only tested.
-- The rulebook gives a new rule the next number, and refuses it exactly when it's full. Adding, revoking
-  and tidying up remove no other rule that's in force. That `allow`, `block` and `revoke` make the change
-  that was asked for, that lapsed rules take no room, and listing the rules are only tested.
-- A caller who holds less than its share of waits has room for another, until its network or the
-  gate reaches a ceiling. NOTES.md has the sizes. That a /24 can't reach its ceiling isn't proved.
-- Two addresses share a network exactly when they're in one IPv4 /24 or IPv6 /48, and a score exactly
-  when they're one IPv4 address or in one /64.
-- Only getting through makes anyone known, and an attempt makes nobody forgotten while there's room.
-- A wrong address is excused exactly when it's in one of our domains, the caller isn't shut out or
-  blocked, and either a matching allow has `--ip` or the sender's domain is known from the caller's
-  network. It's refused, and changes no score, no wait and nobody's time among the known. That the
-  conversation adds no points for it or for a block, and what `explain` says, are only tested.
-- Any other offence adds its full points to its own caller's score and nobody else's, unless it
-  repeats a wrong address that still counts, or the caller is shut out. An attempt for a real mailbox
-  changes no score. Noticing the offences, other than a wrong address, is only tested.
-- A caller who is shut out is refused for its conduct, whoever the recipient is. But a malformed
-  recipient, or a new one after a message's 100th, is refused for that first.
-- A pardon clears one caller's score and changes nothing else, and its count is what that score was.
-- The reasons in any score add up to it exactly. That the points are listed under the right offences,
-  and printing them, are only tested.
-- An offence fades in a straight line, rounded up. So once their dates have come, the same offences
-  never score more, and they score nothing after the fade time.
-- A new refusal goes in the logbook, and pushes out another caller's only if their network is at its
-  ceiling, or the whole logbook is full or over its share of memory. That the conversation records each
-  refusal, and that `explain` finds it, are only tested.
-- The logbook's share of memory is at least a 32nd of the limit, and at least what the other records
-  leave of half. While they take up to 70%, they and that share come to under three quarters, which is
-  where the store stops saving. Measuring the memory, and keeping to the share, are only tested.
-- Tidying up never removes an open wait, someone who's still known, or an offence that hasn't faded.
-  It removes a refusal from the last 30 days only if the logbook is over its share of memory. That it
-  removes the rest is only tested.
+**Who gets in.** A recipient is accepted exactly when its mailbox is in the list, the caller isn't shut
+out, no block holds, and one of these is so:
 
-**Of a message:**
+- An allow matches.
+- This is a retry inside the window.
+- The network, sender and recipient are known.
+- The network and sender are known to three recipients, and it isn't a bounce.
 
-- A message that's read to its closing dot comes out byte for byte, however it's split, and nothing
-  after that dot is taken as part of it. That reading never stops sooner, and passing the bytes from
-  the connection to the file, are only tested.
-- A message gets its ID, which the 250 quotes, only after the step that moves its file has
-  succeeded. That the file is then in spool/new, and on disk, is only tested.
+The spool takes no other recipient. An accepted one keeps its tag, in lower case, and no tag is `.` or
+`..`, or has a slash. A message gets its ID, which the 250 quotes, only after the step that moves its
+file has succeeded.
+
+**Waits.** If none of those four is so, such a caller is given the times of a wait that's on record,
+unless there's no room for one. A new wait counts from now, and an open one is never moved. Only getting
+through makes anyone known. Two addresses share a network exactly when they're in one IPv4 /24 or IPv6
+/48.
+
+**Scores.** An offence adds its full points to its own caller's score and nobody else's, unless it
+repeats a wrong address that still counts, or the caller is shut out. It then fades in a straight line,
+rounded up. An attempt for a real mailbox changes no score. A caller who is shut out is refused for its
+conduct, whichever recipient is judged. A pardon clears one caller's score, changes nothing else, and
+counts what that score was. Two addresses share a score exactly when they're one IPv4 address or in one
+IPv6 /64.
+
+**Stale addresses.** A wrong address is excused exactly when it's in one of our domains, the caller isn't
+shut out or blocked, and either a matching allow has `--ip` or the sender's domain is known from the
+caller's network. It's refused, and changes no score, no wait and nobody's time among the known.
+
+Say that a list has got through, with no allow, to a mailbox other than postmaster, and that nobody else
+calls. Until `--remember` has passed, its stale addresses change no score, whichever sender at its domain
+and server in its network names them. It then gets through to that mailbox again, unless its earlier
+points shut it out or a block holds.
+
+**Blocks.** A caller who isn't shut out is blocked exactly when the recipient is a mailbox or in one of
+our domains, isn't postmaster, and a block matches with no narrower allow that does. The rules' numbers
+make no difference to that. Being blocked changes no score, no wait and nobody's time among the known. A
+refusal that a block or an allow decided has the line of the lowest-numbered such rule.
+
+**Allows.** Getting in only by an allow changes no wait and nobody's time among the known. So a network
+and sender who are known to nobody, and have no wait on record, earn nothing by allows. Until they're told
+to wait, they get in only while an allow matches. Mail that would have got through without any allow
+counts as it does with no rules.
+
+**Keeping rules.** The rulebook gives a new rule the next number, and refuses it exactly when it's full.
+That count never goes back. Adding, revoking and tidying up remove no other rule that's in force.
+
+**Room.** A caller who holds less than its share of waits has room for another, until its network or the
+gate reaches a ceiling. NOTES.md has the sizes. An attempt makes nobody forgotten while there's room. A
+new refusal goes in the logbook, and pushes out another caller's only if their network is at its ceiling,
+or the whole logbook is full or over its share of memory.
+
+That share is at least a 32nd of the limit, and at least what the other records leave of half. While they
+take up to 70%, they and that share come to under three quarters, which is where the store stops saving.
+
+**Tidying up.** It never removes an open wait, someone who's still known, or an offence that hasn't
+faded. It removes a refusal from the last 30 days only if the logbook is over its share of memory.
 
 ## What's only tested
 
-- The SMTP conversation, and that it gives the decisions the right options, addresses and clock. The
-  running server is compared with a plain model of the greylist, across restarts.
-- That the greeting, RCPT and the operator's commands agree when the clock is set back.
-- Reading commands: that any sender the standard allows is taken, apart from those that NOTES.md
-  rules out, and that a mailbox is the same in quotes. Making out a malformed address, and finding a
-  refusal by any spelling.
-- That a repeated recipient takes no room in a full message.
-- That accepted mail, waits and rules survive crashes and disk faults, and callers and operators who
-  race.
-- The operator's commands: who may give them, and that a bad one fails and changes nothing.
-- That a stranger gets through, and a refusal is kept, when the other 255 addresses of its /24 flood
-  the gate. The other limits on room are tested only at small sizes.
-- That a stranger gets through after a flood of refusals that would have filled the memory.
-- That excusing an address stays quick when its network has 20,000 known combinations, and that
-  judging a recipient stays quick with 10,000 rules.
-- The scripts in test/ drive the built gate with a real client from many addresses. So does
-  slow/memory.py, which floods 256 MB. Run it from an empty folder, with the gate's path in `PROGRAM`
-  and a free port in `PORT`.
+`stet test --scripts` runs these tests. Those in src/scenes/ run the whole server on a simulated network,
+disk and clock, and the scripts in test/ drive the built gate with a real client from many addresses.
 
-By hand, the gate took 5 s to start with 600,000 waits and 500,000 refusals on record, and 3 s with
-500,000 known combinations. A recipient took 0.2 to 0.4 ms with 10,000 rules, and 1.5 ms at worst,
+- **The conversation** gives the decisions the right options, addresses and clock. The running server is
+  compared with a plain model of the greylist, across restarts. A malformed recipient, or a new one after
+  a message's 100th, is refused before it's judged, and a repeat takes no room in a full message.
+- **Commands and the list of mailboxes are read correctly.** Any sender that the standard allows is
+  taken, apart from those that NOTES.md rules out, and a mailbox is the same in quotes.
+- **Offences** other than a wrong address are noticed. Each costs the points in the table, and is listed
+  and printed under the right reason. The conversation adds none for a block or an excused address.
+- **A message reaches the spool.** Reading doesn't stop before its closing dot, and its bytes and its
+  `Envelope-To` lines go to a file that's in spool/new, and on disk, before the 250.
+- **Accepted mail, waits and rules survive** crashes, disk faults, and callers and operators who race.
+- **Each refusal is recorded, and `explain` finds it** by any spelling of its addresses, even malformed
+  ones. What `explain` says is tested too.
+- **The operator's commands** make the change that was asked for, and a bad one fails and changes
+  nothing. Other users can't give them. Rules are listed, their lines are written as shown, and lapsed
+  ones take no room.
+- **The greeting, RCPT and the operator's commands agree** when the clock is set back.
+- **Tidying up** removes the records that have expired.
+- **A /24 can't reach its ceiling,** so a stranger gets through, and a refusal is kept, when its 255
+  neighbours flood the gate. The limits for the whole gate are tested only at small sizes.
+- **The logbook measures the memory, and keeps to its share,** so a stranger gets through after a flood of
+  refusals that would have filled it. slow/memory.py tries that with 256 MB. Run it from an empty folder,
+  with the gate's path in `PROGRAM` and a free port in `PORT`.
+- **Decisions stay quick** when a network has 20,000 known combinations, or there are 10,000 rules.
+
+Measured by hand, the gate took 5 s to start with 600,000 waits and 500,000 refusals on record, and 3 s
+with 500,000 known combinations. A recipient took 0.2 to 0.4 ms with 10,000 rules, and 1.5 ms at worst,
 when an allow and a block matched at every IPv6 prefix length.
